@@ -1,0 +1,43 @@
+// The shape of the ground, and the crust on it. Places are measured in plots from the north-west
+// corner, and the ground falls toward the south.
+import shading { Vec2, noise, random, smoothstep, vec2 }
+import ./grid { Grid }
+
+// How far the ground falls from one plot to the next, where 1000 is typical of the middle of the
+// slope. `crust` is how readily the bare soil takes in water, where 100 is typical.
+pub data Ground { fall_east: Int, fall_south: Int, crust: Size }
+
+pub fn survey(grid: Grid) -> List<Ground> {
+  claim result.size == grid.size()
+
+  List.filled_by(grid.size(), plot => {
+    at = center_of(grid, plot)
+    Ground {
+      fall_east: fall_between(at, at + vec2(1, 0)),
+      fall_south: fall_between(at, at + vec2(0, 1)),
+      crust: (80 + random(plot) * 40).to_int_clamped(80, 120),
+    }
+  })
+}
+
+pub fn center_of(grid: Grid, plot: Size) -> Vec2 {
+  vec2(F32(grid.column_of(plot)), F32(grid.row_of(plot))) + 0.5
+}
+
+// The ground is a level shelf in the north, and then a long slope. Low swells run down it, which
+// bend the bands into arcs.
+pub fn height(at: Vec2) -> F32 {
+  descent = (at.y * at.y + 144).sqrt()
+  swells = noise(vec2(at.x / 46 + 3.3, at.y / 150 + 7.6)) * 14 + noise(at / 27 + 11.2) * 2.5
+  swells * smoothstep(-30, 50, at.y) - descent
+}
+
+// The way that water runs, with a length of about 1 in the middle of the slope.
+pub fn downhill(at: Vec2) -> Vec2 {
+  vec2(height(at - vec2(0.5, 0)), height(at - vec2(0, 0.5)))
+    - vec2(height(at + vec2(0.5, 0)), height(at + vec2(0, 0.5)))
+}
+
+fn fall_between(from: Vec2, to: Vec2) -> Int {
+  ((height(from) - height(to)) * 1000).to_int_clamped(-1500, 1500)
+}

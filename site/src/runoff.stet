@@ -1,0 +1,107 @@
+// What a day does to the water: rain falls, slides over the crust, soaks in and dries up.
+// Shares are in parts of `whole`.
+import ./grid { Grid }
+import ./land { Ground }
+import ./water { Water, millimeter }
+
+// Millimeters of rain a year.
+pub type Rainfall = Int where 0 <= it <= 1000
+
+// How steep the plain is, as a percentage of the steepest that it can be.
+pub type Slope = Int where 0 <= it <= 100
+
+pub const days_in_year = 365
+
+const whole = 10_000
+
+// Crust takes in little, and roots open it. This difference is what makes the patterns.
+const soaks_through_crust = 50
+const soaks_under_grass = 1200
+const grass_that_half_opens_crust = 50 * millimeter
+
+const spreads_over_surface = 4000
+const slides_on_steepest_slope = 5000
+const seeps_through_soil = 500
+const dries_from_surface = 20
+const dries_from_soil = 400
+
+// The units of water that fall on each plot in a day.
+pub fn daily_rain(rainfall: Rainfall) -> Size { rainfall * millimeter / days_in_year }
+
+pub fn rain(edit water: Water, rainfall: Rainfall) {
+  amount = daily_rain(rainfall)
+  for plot in 0..water.surface.size { water.rain_on(plot, amount) }
+}
+
+pub fn soak_and_dry(edit water: Water, ground: [Ground], grass: [Size]) {
+  for plot in 0..water.surface.size {
+    soaking = soaks_through_crust * ground[plot].crust / 100 + opened_by(grass[plot])
+    water.soak_in(plot, share_of(water.surface[plot], soaking))
+    water.evaporate(
+      plot,
+      share_of(water.surface[plot], dries_from_surface),
+      share_of(water.soil[plot], dries_from_soil),
+    )
+  }
+}
+
+// A few seedlings hardly open the crust at all, so grass does best in clumps.
+fn opened_by(grass: Size) -> Size {
+  half = grass_that_half_opens_crust
+  soaks_under_grass * grass * grass / (grass * grass + half * half)
+}
+
+// Water moves along the rows and then along the columns. Each pass works from the amounts that it
+// began with, so that the order of the plots doesn't favor any direction.
+pub fn flow(edit water: Water, grid: Grid, ground: [Ground], slope: Slope) {
+  flow_across(edit water, grid, ground, slope)
+  flow_down(edit water, grid, ground, slope)
+}
+
+fn flow_across(edit water: Water, grid: Grid, ground: [Ground], slope: Slope) {
+  (surface, soil) = (copy water.surface, copy water.soil)
+  for plot in 0..grid.size() {
+    east = grid.beside(plot, :east)
+    sliding = slide(ground[plot].fall_east, slope)
+    exchange(edit water, plot, east, net_flow(surface[plot], surface[east], sliding))
+    even_out(edit water, plot, east, soil[plot] - soil[east])
+  }
+}
+
+fn flow_down(edit water: Water, grid: Grid, ground: [Ground], slope: Slope) {
+  (surface, soil) = (copy water.surface, copy water.soil)
+  for plot in 0..grid.size() {
+    south = grid.beside(plot, :south)
+    sliding = slide(ground[plot].fall_south, slope)
+    amount = net_flow(surface[plot], surface[south], sliding)
+
+    // The last row has no plot below it, so its runoff leaves the plain.
+    if south == plot {
+      water.leave_downhill(plot, max(amount, 0))
+    } else {
+      exchange(edit water, plot, south, amount)
+      even_out(edit water, plot, south, soil[plot] - soil[south])
+    }
+  }
+}
+
+// The share of the surface water that this fall carries off in a day.
+fn slide(fall: Int, slope: Slope) -> Int { fall * slope * slides_on_steepest_slope / 100_000 }
+
+// Water spreads from the deeper of two plots, and slides from the higher.
+fn net_flow(here: Size, there: Size, sliding: Int) -> Int {
+  ((here - there) * spreads_over_surface + (here + there) * sliding / 2) / whole
+}
+
+// A negative amount flows the other way.
+fn exchange(edit water: Water, from: Size, to: Size, amount: Int) {
+  if amount > 0 { water.run_off(from, to, amount) } else { water.run_off(to, from, -amount) }
+}
+
+fn even_out(edit water: Water, from: Size, to: Size, excess: Int) {
+  amount = excess.abs() * seeps_through_soil / whole
+  if excess > 0 { water.seep(from, to, amount) } else { water.seep(to, from, amount) }
+}
+
+// It's rounded up, so that the last drop goes too.
+fn share_of(amount: Size, share: Size) -> Size { (amount * share + whole - 1) / whole }

@@ -1,0 +1,63 @@
+const field = Grid { columns: 5, rows: 5 }
+const middle = 12
+
+fn even_slope() -> List<Ground> {
+  List.filled(field.size(), Ground { fall_east: 0, fall_south: 1000, crust: 100 })
+}
+
+fn puddle(plot: Size) -> Water {
+  var water = Water(field.size())
+  water.rain_on(plot, 100_000)
+  water
+}
+
+test "a year's rain is the rainfall" {
+  var water = Water(1)
+  for _ in 0..days_in_year { rain(edit water, 730) }
+  expect water.surface == [730 * millimeter]
+}
+
+test "on level ground a puddle spreads the same in every direction, and none leaves" {
+  var water = puddle(middle)
+  for _ in 0..3 { flow(edit water, field, even_slope(), 0) }
+  expect [11, 13, 7, 17].all(plot => water.surface[plot] == water.surface[11] > 0)
+  expect water.gone_downhill == 0
+}
+
+test "on a slope a puddle slides south, and in the end it's gone downhill" {
+  var water = puddle(middle)
+  flow(edit water, field, even_slope(), 100)
+  expect (water.surface[7], water.surface[17]) == (3000, 13_000)
+
+  for _ in 0..200 { flow(edit water, field, even_slope(), 100) }
+  expect water.gone_downhill > 99_900
+}
+
+test "water slides sideways where the ground falls that way" {
+  var water = puddle(middle)
+  flow(
+    edit water,
+    field,
+    List.filled(25, Ground { fall_east: -1000, fall_south: 0, crust: 100 }),
+    100,
+  )
+  expect (water.surface[11], water.surface[13]) == (13_000, 3000)
+}
+
+test "rain sinks in beside roots, and stays on top of the crust" {
+  var water = Water(2)
+  for plot in 0..2 { water.rain_on(plot, 100_000) }
+  soak_and_dry(edit water, even_slope(), [0, 100 * millimeter])
+  expect water.soil == [480, 9696]
+}
+
+test "with no rain, the ground dries out completely" {
+  var water = puddle(middle)
+  for _ in 0..2000 { soak_and_dry(edit water, even_slope(), List.filled(25, 0)) }
+  expect water.evaporated == 100_000
+}
+
+test "the land falls toward the south, so no pit traps the runoff" {
+  expect land.survey(Grid { columns: 168, rows: 112 })[168 * 5..]
+    .all(ground => ground.fall_south > 0)
+}

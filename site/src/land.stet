@@ -1,11 +1,14 @@
-// The shape of the ground, and the crust on it. Places are measured in plots from the north-west
+// The shape of the ground, and its soil. Places are measured in plots from the north-west
 // corner, and the ground falls toward the south.
 import shading { Vec2, noise, random, smoothstep, vec2 }
 import ./grid { Grid }
 
+// The plain that the page shows. Tests use a smaller corner of the same land.
+pub const whole_plain = Grid { columns: 168, rows: 112 }
+
 // How far the ground falls from one plot to the next, where 1000 is typical of the middle of the
-// slope. `crust` is how readily the bare soil takes in water, where 100 is typical.
-pub data Ground { fall_east: Int, fall_south: Int, crust: Size }
+// slope. `porosity` is how readily the soil takes in water, where 100 is typical.
+pub data Ground { fall_east: Int, fall_south: Int, porosity: Size }
 
 pub fn survey(grid: Grid) -> List<Ground> {
   claim result.size == grid.size()
@@ -15,7 +18,7 @@ pub fn survey(grid: Grid) -> List<Ground> {
     Ground {
       fall_east: fall_between(at, at + vec2(1, 0)),
       fall_south: fall_between(at, at + vec2(0, 1)),
-      crust: (80 + random(plot) * 40).to_int_clamped(80, 120),
+      porosity: (90 + random(plot) * 10 + noise(at / 3.7) * 10).to_int_clamped(80, 120),
     }
   })
 }
@@ -24,10 +27,11 @@ pub fn center_of(grid: Grid, plot: Size) -> Vec2 {
   vec2(F32(grid.column_of(plot)), F32(grid.row_of(plot))) + 0.5
 }
 
-// The ground is a level shelf in the north, and then a long slope. Low swells run down it, which
-// bend the bands into arcs.
+// The ground is a level shelf in the north, and then a long slope. That eases at its foot, where
+// runoff gathers and new bands are born. Low swells run down it, which bend the bands into arcs.
 pub fn height(at: Vec2) -> F32 {
-  descent = (at.y * at.y + 144).sqrt()
+  past_foot = at.y - 102
+  descent = (at.y * at.y + 64).sqrt() - (past_foot + (past_foot * past_foot + 100).sqrt()) * 0.28
   swells = noise(vec2(at.x / 46 + 3.3, at.y / 150 + 7.6)) * 14 + noise(at / 27 + 11.2) * 2.5
   swells * smoothstep(-30, 50, at.y) - descent
 }

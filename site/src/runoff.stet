@@ -15,9 +15,9 @@ pub const days_in_year = 365
 const whole = 10_000
 
 // Crust takes in little, and roots open it. This difference is what makes the patterns.
-const soaks_through_crust = 50
+const soaks_through_crust = 70
 const soaks_under_grass = 1200
-const grass_that_half_opens_crust = 50 * millimeter
+const grass_that_half_opens_crust = 30 * millimeter
 
 const spreads_over_surface = 4000
 const slides_on_steepest_slope = 5000
@@ -35,7 +35,7 @@ pub fn rain(edit water: Water, rainfall: Rainfall) {
 
 pub fn soak_and_dry(edit water: Water, ground: [Ground], grass: [Size]) {
   for plot in 0..water.surface.size {
-    soaking = soaks_through_crust * ground[plot].crust / 100 + opened_by(grass[plot])
+    soaking = (soaks_through_crust + opened_by(grass[plot])) * ground[plot].porosity / 100
     water.soak_in(plot, share_of(water.surface[plot], soaking))
     water.evaporate(
       plot,

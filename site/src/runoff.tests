@@ -2,7 +2,7 @@ const field = Grid { columns: 5, rows: 5 }
 const middle = 12
 
 fn even_slope() -> List<Ground> {
-  List.filled(field.size(), Ground { fall_east: 0, fall_south: 1000, crust: 100 })
+  List.filled(field.size(), Ground { fall_east: 0, fall_south: 1000, porosity: 100 })
 }
 
 fn puddle(plot: Size) -> Water {
@@ -38,7 +38,7 @@ test "water slides sideways where the ground falls that way" {
   flow(
     edit water,
     field,
-    List.filled(25, Ground { fall_east: -1000, fall_south: 0, crust: 100 }),
+    List.filled(25, Ground { fall_east: -1000, fall_south: 0, porosity: 100 }),
     100,
   )
   expect (water.surface[11], water.surface[13]) == (13_000, 3000)
@@ -48,7 +48,7 @@ test "rain sinks in beside roots, and stays on top of the crust" {
   var water = Water(2)
   for plot in 0..2 { water.rain_on(plot, 100_000) }
   soak_and_dry(edit water, even_slope(), [0, 100 * millimeter])
-  expect water.soil == [480, 9696]
+  expect water.soil == [672, 11_232]
 }
 
 test "with no rain, the ground dries out completely" {
@@ -58,6 +58,5 @@ test "with no rain, the ground dries out completely" {
 }
 
 test "the land falls toward the south, so no pit traps the runoff" {
-  expect land.survey(Grid { columns: 168, rows: 112 })[168 * 5..]
-    .all(ground => ground.fall_south > 0)
+  expect land.survey(land.whole_plain)[168 * 5..].all(ground => ground.fall_south > 0)
 }

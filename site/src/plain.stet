@@ -1,0 +1,94 @@
+// The plain: its land, its water and its grass, from one day to the next. The world's rules are
+// stated here. Other modules can only change a Plain through these methods.
+import random
+import ./grid { Grid }
+import ./land { Ground }
+import ./roots { total_around }
+import ./runoff { Rainfall, Slope }
+import ./sward { Seeds, Sward }
+import ./water { Water }
+
+// A plot sheds a seed, or loses one, about once in this many days.
+const days_between_seeds = 700
+
+pub data Conditions { rainfall: Rainfall, slope: Slope }
+
+// Water's own claim says that every unit of rain is somewhere.
+pub type Plain {
+  pub readonly grid: Grid,
+  pub readonly ground: List<Ground>,
+  pub readonly water: Water,
+  pub readonly sward: Sward,
+  pub readonly day: Size = 0,
+  chance: random.Rng,
+}
+  claim @grid.size() == @ground.size == @water.soil.size == @sward.grass.size
+  // All the grass that has ever grown was paid for with water.
+  claim @sward.grown() == @water.used
+
+// A new plain is bare and dry, and has no seed.
+pub fn Plain.new(grid: Grid) -> Plain {
+  Plain {
+    grid,
+    ground: land.survey(grid),
+    water: Water(grid.size()),
+    sward: Sward(grid.size()),
+    chance: random.new(1),
+  }
+}
+
+pub fn Plain.pass_day(edit self, conditions: Conditions) {
+  claim @grid == old @grid
+
+  // The rain that's accounted for is the rain that the student chose.
+  claim @water.rained == old @water.rained + @grid.size() * (conditions.rainfall * 1000 / 365)
+
+  // No plot grows by more than the water that was in reach of its roots.
+  claim every plot in 0..@grid.size() {
+    @sward.grass[plot] <= (old @sward.grass)[plot] + total_around(@grid, old @water.soil, plot)
+  }
+
+  // Bare ground greens only from seed or a neighbor, and seed only falls from grass.
+  claim every plot in 0..@grid.size() {
+    if @sward.grass[plot] > 0 { (old @sward).can_green(@grid, plot) }
+  }
+
+  claim every plot in 0..@grid.size() {
+    if @sward.seeds[plot] > (old @sward.seeds)[plot] { @sward.grass[plot] > 0 }
+  }
+
+  // No amount of rain brings a dead plain back to life.
+  claim if old @is_dead() { @is_dead() }
+
+  @sward.grow(edit @water, @grid)
+  @sward.wither()
+  for _ in 0..@grid.size().ceil_div(days_between_seeds) {
+    @sward.shed_or_rot(@chance.below(@grid.size()))
+  }
+
+  runoff.rain(edit @water, conditions.rainfall)
+  runoff.soak_and_dry(edit @water, @ground, @sward.grass)
+  runoff.flow(edit @water, @grid, @ground, conditions.slope)
+  @day += 1
+}
+
+// Whether there's no grass and no seed anywhere.
+pub fn Plain.is_dead(self) -> Bool {
+  @sward.grass.all(grass => grass == 0) and @sward.seeds.all(seeds => seeds == 0)
+}
+
+pub fn Plain.sow(edit self, plot: Size, seeds: Seeds) {
+  claim identical(@water, old @water) and @sward.grass == old @sward.grass
+
+  @sward.sow(plot, seeds)
+}
+
+pub fn Plain.graze(edit self, plot: Size, bite: Size) {
+  claim identical(@water, old @water) and @sward.seeds == old @sward.seeds
+  claim every other in 0..@grid.size() {
+    @sward.grass[other]
+      == max((old @sward.grass)[other] - (if other == plot { bite } else { 0 }), 0)
+  }
+
+  @sward.cut(plot, bite)
+}

@@ -1,0 +1,111 @@
+import ./water { millimeter }
+
+const field = Grid { columns: 64, rows: 72 }
+
+fn Plain.pass_days(edit self, days: Size, rainfall: Rainfall, slope: Slope = 0) {
+  for _ in 0..days { @pass_day(Conditions { rainfall, slope }) }
+}
+
+// A plain that was sown all over, and has had a wet year.
+fn meadow() -> Plain {
+  var plain = Plain(field)
+  for plot in 0..field.size() { plain.sow(plot, 6) }
+  plain.pass_days(365, 900)
+  plain
+}
+
+test "a plain with no seed stays bare in any rain, until it's sown" {
+  var plain = Plain(field)
+  plain.pass_days(400, 1000)
+  expect plain.is_dead() and plain.water.used == 0
+
+  plain.sow(1220, 6)
+  plain.pass_days(400, 1000)
+  expect plain.sward.cover() > 100
+}
+
+test "heavy rain covers the plain, and with none the grass dies" {
+  var plain = meadow()
+  expect plain.sward.cover() > 700
+
+  plain.pass_days(365, 0)
+  expect plain.sward.grass.all(grass => grass == 0)
+}
+
+// Lowers the rain by 2 mm a day from a wet year's, and then gives the grass time to settle.
+fn dried_to(rainfall: Rainfall, slope: Slope = 0) -> Plain {
+  var plain = meadow()
+  for fall in 0..900 - rainfall by 2 { plain.pass_days(1, 900 - fall, slope) }
+  plain.pass_days(700, rainfall, slope)
+  plain
+}
+
+fn Plain.is_green(self, plot: Size) -> Bool { @sward.grass[plot] >= sward.thick }
+
+fn all_plots() -> List<Size> { List.filled_by(field.size(), plot => plot) }
+
+// The number of plots in the largest connected patch of grass.
+fn Plain.largest_patch(self) -> Size {
+  var seen = Set<Size>(), largest = 0
+  for first in all_plots() {
+    var waiting: List<Size> = [first], size = 0
+    while waiting.pop() is some(plot) {
+      if seen.has(plot) or not @is_green(plot) { continue }
+      seen.add(plot)
+      size += 1
+      for side in grid.Side.all { waiting.push(field.beside(plot, side)) }
+    }
+
+    largest = max(largest, size)
+  }
+
+  largest
+}
+
+// How many green plots have bare ground on this side.
+fn Plain.edges_facing(self, side: grid.Side) -> Size {
+  all_plots().count(plot => @is_green(plot) and not @is_green(field.beside(plot, side)))
+}
+
+test "on level ground, little rain makes spots and more makes a maze" {
+  (spots, maze) = (dried_to(350), dried_to(650))
+  expect 100 < spots.sward.cover() < 300 and spots.largest_patch() < 50
+  expect 400 < maze.sward.cover() < 600 and maze.largest_patch() > 300
+}
+
+test "on a slope the grass forms bands across it, which climb" {
+  var before = dried_to(600, slope: 80)
+  before.pass_days(1500, 600, slope: 80)
+  expect before.edges_facing(:north) > 2 * before.edges_facing(:east)
+
+  var after = copy before
+  after.pass_days(60, 600, slope: 80)
+  gained = all_plots().filter(plot => after.is_green(plot) and not before.is_green(plot))
+  uphill = gained.count(plot => before.is_green(field.beside(plot, :south)))
+  downhill = gained.count(plot => before.is_green(field.beside(plot, :north)))
+  expect uphill > 40 and uphill > 5 * downhill
+}
+
+test "a clump feeds itself, and leaves the ground between drier" {
+  plain = dried_to(400)
+  green = all_plots().filter(plot => plain.is_green(plot))
+  bare = all_plots().filter(plot => plain.sward.grass[plot] < millimeter)
+  expect green.sum(plot => plain.water.soil[plot]) / green.size
+    > bare.sum(plot => plain.water.soil[plot]) / bare.size
+}
+
+test "an even meadow that has no time to form clumps dies of a fall that clumps survive" {
+  var plain = meadow()
+  plain.pass_days(365, 350)
+  expect plain.sward.cover() == 0
+}
+
+test "rain that kept the grass alive isn't enough to bring it back" {
+  var plain = dried_to(350)
+  plain.pass_days(400, 100)
+  plain.pass_days(700, 350)
+  expect plain.sward.cover() == 0
+
+  plain.pass_days(700, 700)
+  expect plain.sward.cover() > 300
+}

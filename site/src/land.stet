@@ -6,9 +6,13 @@ import ./grid { Grid }
 // The plain that the page shows. Tests use a smaller corner of the same land.
 pub const whole_plain = Grid { columns: 168, rows: 112 }
 
-// How far the ground falls from one plot to the next, where 1000 is typical of the middle of the
-// slope. `porosity` is how readily the soil takes in water, where 100 is typical.
-pub data Ground { fall_east: Int, fall_south: Int, porosity: Size }
+// How far the ground falls from one plot to the next, where 1000 is typical of the slope.
+pub type Fall = Int where -1500 <= it <= 1500
+
+// How readily the soil takes in water, where 100 is typical.
+pub type Porosity = Int where 80 <= it <= 120
+
+pub data Ground { fall_east: Fall, fall_south: Fall, porosity: Porosity }
 
 pub fn survey(grid: Grid) -> List<Ground> {
   claim result.size == grid.size()
@@ -42,6 +46,6 @@ pub fn downhill(at: Vec2) -> Vec2 {
     - vec2(height(at + vec2(0.5, 0)), height(at + vec2(0, 0.5)))
 }
 
-fn fall_between(from: Vec2, to: Vec2) -> Int {
+fn fall_between(from: Vec2, to: Vec2) -> Fall {
   ((height(from) - height(to)) * 1000).to_int_clamped(-1500, 1500)
 }

@@ -1,6 +1,6 @@
 // How a plant drinks. Its roots reach its own plot, and the four that share a side with it.
 import ./grid { Grid, Side }
-import ./water { Water }
+import ./water { Water, gauge }
 
 // A plant takes one part in this many of the water in a plot, for each unit of its vigor.
 const parts_of_own_plot = 600_000
@@ -39,5 +39,5 @@ pub fn drink(edit water: Water, grid: Grid, plot: Size, vigor: Size) -> Size {
 }
 
 fn sip(edit water: Water, plot: Size, vigor: Size, parts: Size) -> Size {
-  water.draw(plot, water.soil[plot] * vigor / parts)
+  water.draw(plot, gauge(water.soil[plot]) * gauge(vigor) / parts)
 }

@@ -1,8 +1,8 @@
 // What a day does to the water: rain falls, slides over the crust, soaks in and dries up.
 // Shares are in parts of `whole`.
 import ./grid { Grid }
-import ./land { Ground }
-import ./water { Water, millimeter }
+import ./land { Fall, Ground }
+import ./water { Reading, Water, gauge, millimeter }
 
 // Millimeters of rain a year.
 pub type Rainfall = Int where 0 <= it <= 1000
@@ -13,6 +13,10 @@ pub type Slope = Int where 0 <= it <= 100
 pub const days_in_year = 365
 
 const whole = 10_000
+type Share = Int where 0 <= it <= whole
+
+// A share that runs east or south, or the other way if it's negative.
+type Sliding = Int where -whole <= it <= whole
 
 // Crust takes in little, and roots open it. This difference is what makes the patterns.
 const soaks_through_crust = 70
@@ -35,7 +39,7 @@ pub fn rain(edit water: Water, rainfall: Rainfall) {
 
 pub fn soak_and_dry(edit water: Water, ground: [Ground], grass: [Size]) {
   for plot in 0..water.surface.size {
-    soaking = (soaks_through_crust + opened_by(grass[plot])) * ground[plot].porosity / 100
+    soaking = (soaks_through_crust + opened_by(gauge(grass[plot]))) * ground[plot].porosity / 100
     water.soak_in(plot, share_of(water.surface[plot], soaking))
     water.evaporate(
       plot,
@@ -46,7 +50,7 @@ pub fn soak_and_dry(edit water: Water, ground: [Ground], grass: [Size]) {
 }
 
 // A few seedlings hardly open the crust at all, so grass does best in clumps.
-fn opened_by(grass: Size) -> Size {
+fn opened_by(grass: Reading) -> Share {
   half = grass_that_half_opens_crust
   soaks_under_grass * grass * grass / (grass * grass + half * half)
 }
@@ -60,11 +64,14 @@ pub fn flow(edit water: Water, grid: Grid, ground: [Ground], slope: Slope) {
 
 fn flow_across(edit water: Water, grid: Grid, ground: [Ground], slope: Slope) {
   (surface, soil) = (copy water.surface, copy water.soil)
-  for plot in 0..grid.size() {
-    east = grid.beside(plot, :east)
-    sliding = slide(ground[plot].fall_east, slope)
-    exchange(edit water, plot, east, net_flow(surface[plot], surface[east], sliding))
-    even_out(edit water, plot, east, soil[plot] - soil[east])
+  for row in 0..grid.rows {
+    for column in 1..grid.columns {
+      east = row * grid.columns + column
+      west = east - 1
+      sliding = slide(ground[west].fall_east, slope)
+      exchange(edit water, west, east, net_flow(surface[west], surface[east], sliding))
+      even_out(edit water, west, east, soil[west] - soil[east])
+    }
   }
 }
 
@@ -86,11 +93,12 @@ fn flow_down(edit water: Water, grid: Grid, ground: [Ground], slope: Slope) {
 }
 
 // The share of the surface water that this fall carries off in a day.
-fn slide(fall: Int, slope: Slope) -> Int { fall * slope * slides_on_steepest_slope / 100_000 }
+fn slide(fall: Fall, slope: Slope) -> Sliding { fall * slope * slides_on_steepest_slope / 100_000 }
 
 // Water spreads from the deeper of two plots, and slides from the higher.
-fn net_flow(here: Size, there: Size, sliding: Int) -> Int {
-  ((here - there) * spreads_over_surface + (here + there) * sliding / 2) / whole
+fn net_flow(here: Size, there: Size, sliding: Sliding) -> Int {
+  (near, far) = (gauge(here), gauge(there))
+  ((near - far) * spreads_over_surface + (near + far) * sliding / 2) / whole
 }
 
 // A negative amount flows the other way.
@@ -99,9 +107,9 @@ fn exchange(edit water: Water, from: Size, to: Size, amount: Int) {
 }
 
 fn even_out(edit water: Water, from: Size, to: Size, excess: Int) {
-  amount = excess.abs() * seeps_through_soil / whole
+  amount = gauge(excess.abs()) * seeps_through_soil / whole
   if excess > 0 { water.seep(from, to, amount) } else { water.seep(to, from, amount) }
 }
 
 // It's rounded up, so that the last drop goes too.
-fn share_of(amount: Size, share: Size) -> Size { (amount * share + whole - 1) / whole }
+fn share_of(amount: Size, share: Share) -> Size { (gauge(amount) * share + whole - 1) / whole }

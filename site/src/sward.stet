@@ -2,7 +2,7 @@
 // grow, so a unit of water makes a unit of grass.
 import ./grid { Grid }
 import ./roots { total_around }
-import ./water { Water, millimeter }
+import ./water { Water, gauge, millimeter }
 
 pub const most_seeds = 12
 pub type Seeds = Int where 0 <= it <= most_seeds
@@ -79,7 +79,7 @@ fn is_wet_enough(seeds: Seeds, soil: Size) -> Bool {
 
 pub fn Sward.wither(edit self) {
   for plot in 0..@grass.size {
-    @cut(plot, @grass[plot] * percent_withering / 100 + least_withering)
+    @cut(plot, gauge(@grass[plot]) * percent_withering / 100 + least_withering)
   }
 }
 

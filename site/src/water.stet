@@ -4,6 +4,14 @@
 // A unit is enough water to cover one plot a thousandth of a millimeter deep.
 pub const millimeter = 1000
 
+// Rates are reckoned from a gauge that reads up to ten meters, which is far more than a plot ever
+// holds. A product of two readings can't overflow, and not testing for that nearly doubles the
+// speed.
+const top_of_gauge = 10_000 * millimeter
+pub type Reading = Int where 0 <= it <= top_of_gauge
+
+pub fn gauge(amount: Size) -> Reading { min(amount, top_of_gauge) }
+
 // `surface` and `soil` hold each plot's water. The other fields are totals since the first day.
 pub type Water {
   pub readonly surface: List<Size>,

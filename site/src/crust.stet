@@ -1,0 +1,47 @@
+// The color of the ground: red crust in the open, and dark damp earth under the grass.
+import shading { Rgb, Vec2, floor, noise, smoothstep, srgb, vec2 }
+import ./samples { Sample }
+import ./sky { Sky }
+
+const laterite = srgb(0xb9754c)
+const sand = srgb(0xd9b383)
+const silt = srgb(0xe8cf9f)
+const litter = srgb(0x8d7a3c)
+const thatch = srgb(0x33491f)
+
+pub fn color_at(at: Vec2, here: Sample, sky: Sky) -> Rgb {
+  grain = noise(at * 2.3) - 0.5 + (noise(at * 7.9) - 0.5) * sky.shows(0.13)
+  dampness = smoothstep(4, 34, here.soil)
+  bare = bare_color(at) * (1 + grain * 0.17 - cracks(at, sky) * (0.5 - dampness * 0.4))
+  damp = bare.mix(bare * bare * 1.15, dampness * 0.55)
+  ragged_grass = here.grass * (1 + grain * 0.7)
+  damp
+    .mix(litter, smoothstep(0.02, 0.9, ragged_grass) * 0.6)
+    .mix(thatch, smoothstep(0.7, 3, ragged_grass))
+}
+
+// Sand lies in drifts over the red earth, and runoff has combed pale silt down the slope.
+fn bare_color(at: Vec2) -> Rgb {
+  drifts = noise(at / 31) * 0.55 + noise(at.rotate(vec2(0.08, 0.05))) * 0.3 + noise(at / 3.1) * 0.15
+  meander = noise(at / 6) * 3.2
+  combing = noise(vec2((at.x + meander) * 0.9, at.y * 0.09))
+  laterite.mix(sand, smoothstep(0.2, 0.75, drifts)).mix(silt, smoothstep(0.5, 1, combing) * 0.3)
+}
+
+// The crust breaks into plates, each around a point of its own. A crack is wherever the two nearest
+// points are equally far. It's 1 in a crack and 0 elsewhere.
+fn cracks(at: Vec2, sky: Sky) -> F32 {
+  clarity = sky.shows(0.12)
+  if clarity == 0 { return 0 }
+
+  place = at * 1.5
+  var nearest: F32 = 9, second: F32 = 9
+  for k in 0..9 {
+    cell = place.map(floor) + vec2(F32(k % 3 - 1), F32(k / 3 - 1))
+    distance = (cell + vec2(noise(cell), noise(cell + 57)) - place).length()
+    second = min(second, max(nearest, distance))
+    nearest = min(nearest, distance)
+  }
+
+  smoothstep(0.09, 0.01, second - nearest) * clarity * smoothstep(0.25, 0.65, noise(at / 4.3))
+}

@@ -1,0 +1,49 @@
+// Helpers for the tests that open the page and look at its picture.
+import shading { Vec2, vec2 }
+import test_tabs { BrowserTab, TestColor, css, open_blank_tab, wait }
+import ./fields { plain_size }
+import ./land { whole_plain }
+import ./world { World }
+
+// The GPU is drawn in software, so nothing is drawn until a test calls `look`.
+pub fn open_plain() -> BrowserTab {
+  tab = open_blank_tab()
+  tab.add_gpu()
+  tab.resize(1008, 672)
+  tab.visit("/")
+  tab.set_gpu_drawing(false)
+  wait(50ms)
+  tab
+}
+
+pub fn look(tab: BrowserTab) {
+  tab.set_gpu_drawing(true)
+  wait(34ms)
+  tab.set_gpu_drawing(false)
+}
+
+// Where a place on the plain is on the canvas, which shows exactly the whole plain in these tests.
+pub fn on_canvas(tab: BrowserTab, place: Vec2) -> (F64, F64) {
+  scale = tab.bounding_box(css("canvas")).width / F64(plain_size.x)
+  (F64(place.x) * scale, F64(place.y) * scale)
+}
+
+pub fn color_of(tab: BrowserTab, place: Vec2) -> TestColor {
+  (x, y) = on_canvas(tab, place)
+  tab.color_at(css("canvas"), x, y)
+}
+
+pub fn is_green(color: TestColor) -> Bool { color.g > color.r and color.g > color.b + 15 }
+
+pub fn is_earth(color: TestColor) -> Bool { color.r > 130 and color.r > color.g > color.b }
+
+// About twenty places, from all over the opening world, whose grass meets a condition. The grass is
+// in sixteenths of what counts as cover.
+pub fn places_where(is_wanted: fn(u32) -> Bool) -> List<Vec2> {
+  var places = List<Vec2>()
+  for plot, sample in World().samples() {
+    if is_wanted(sample & 255) { places.push(land.center_of(whole_plain, plot)) }
+  }
+
+  List.filled_by(20, k => places[(2 * k + 1) * places.size / 40])
+}

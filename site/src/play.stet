@@ -1,0 +1,73 @@
+// Runs the world in time with the screen, and draws it.
+import browser
+import gpu
+import graphics
+import shading { Camera2d, vec2 }
+import ./fields { plain_size }
+import ./scene { Scene }
+import ./world { World }
+
+const days_a_second = 60.0
+
+// A hidden tab gets no frames, and a slow one gets few. The world waits for them.
+const longest_frame = 0.05
+
+// A GPU that's found has a number, which tells it from one that was lost before.
+pub type Graphics = searching | missing | found(Size)
+
+pub var graphics_card = Graphics.searching
+
+// A browser may take its GPU away, as after a long sleep, and then have none for a while.
+task find_gpu {
+  var tries = 0
+  loop {
+    tries += 1
+    if await gpu.start() {
+      @graphics_card = :found(tries)
+      await gpu.lost()
+      @graphics_card = :searching
+    } else {
+      @graphics_card = :missing
+    }
+
+    await sleep(2s)
+  }
+}
+
+// The world outlasts any one GPU, so a student's work isn't lost with it.
+pub fn run(canvas: HTMLCanvasElement) {
+  var world = World()
+  loop {
+    _ = await Window.next_frame()
+    if @graphics_card is :found(_) { await run_until_gpu_is_lost(edit world, canvas) }
+  }
+}
+
+fn run_until_gpu_is_lost(edit world: World, canvas: HTMLCanvasElement) {
+  card = @graphics_card
+  var scene = Scene(), days_owed = 0.5
+  var last_frame = await Window.next_frame()
+  loop {
+    now = await Window.next_frame()
+    if @graphics_card != card { return }
+    seconds = min((now - last_frame) / 1000.0, longest_frame)
+    last_frame = now
+
+    days_owed += seconds * days_a_second
+    while days_owed >= 1.0 {
+      world.pass_day()
+      days_owed -= 1.0
+    }
+
+    graphics.resize_to_display(canvas)
+    scene.follow(world, seconds)
+    scene.draw(canvas, camera_for(canvas))
+  }
+}
+
+// The plain fills the canvas, and what doesn't fit is cut off.
+fn camera_for(canvas: HTMLCanvasElement) -> Camera2d {
+  pixels = vec2(F32(canvas.width), F32(canvas.height))
+  size = pixels * min(plain_size.x / pixels.x, plain_size.y / pixels.y)
+  Camera2d { top_left: (plain_size - size) / 2, size }
+}

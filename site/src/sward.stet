@@ -53,6 +53,18 @@ pub fn Sward.grow(edit self, edit water: Water, grid: Grid) {
 
   before = copy @grass
   for plot in 0..grid.size() {
+    invariant grid.size() == @grass.size == @seeds.size == water.soil.size
+    invariant water.rained == old water.rained
+    invariant @grown() - old @grown() == water.used - old water.used
+    invariant every other in 0..grid.size() {
+      water.soil[other] <= (old water.soil)[other] and @seeds[other] <= (old @seeds)[other]
+    }
+    invariant every other in plot..grid.size() { @grass[other] == before[other] }
+    invariant every other in 0..plot {
+      @grass[other] <= before[other] + total_around(grid, old water.soil, other)
+    }
+    invariant every other in 0..plot { @grass[other] == 0 or (old self).can_green(grid, other) }
+
     var vigor = vigor_of_grass(grid, before, plot)
     if is_wet_enough(@seeds[plot], water.soil[plot]) {
       @seeds[plot] -= 1
@@ -65,6 +77,9 @@ pub fn Sward.grow(edit self, edit water: Water, grid: Grid) {
 
 // Grass sends out runners, so a plot's new shoots come as much from each neighbor as from itself.
 fn vigor_of_grass(grid: Grid, grass: [Size], plot: Size) -> Size {
+  require plot < grid.size() == grass.size
+  claim if result > 0 { total_around(grid, grass, plot) > 0 }
+
   neighbors = grass[grid.beside(plot, :west)]
     + grass[grid.beside(plot, :east)]
     + grass[grid.beside(plot, :north)]
@@ -78,6 +93,9 @@ fn is_wet_enough(seeds: Seeds, soil: Size) -> Bool {
 }
 
 pub fn Sward.wither(edit self) {
+  claim @grown() == old @grown() and @seeds == old @seeds
+  claim every plot in 0..@grass.size { @grass[plot] <= (old @grass)[plot] }
+
   for plot in 0..@grass.size {
     @cut(plot, gauge(@grass[plot]) * percent_withering / 100 + least_withering)
   }

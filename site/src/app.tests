@@ -7,8 +7,8 @@ test "the picture is green where the world has grass, and earth where it has non
   set_time_limit(120s)
   tab = open_plain()
   look(tab)
-  expect places_where(grass => grass > 60).count(at => is_green(color_of(tab, at))) >= 18
-  expect places_where(grass => grass == 0).count(at => is_earth(color_of(tab, at))) >= 18
+  expect places_where(here => here.grass > 3).count(at => is_green(color_of(tab, at))) >= 18
+  expect places_where(here => here.grass == 0).count(at => is_earth(color_of(tab, at))) >= 18
 }
 
 test "a browser that has no GPU is told so" {

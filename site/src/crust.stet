@@ -1,7 +1,7 @@
 // The color of the ground: red crust in the open, and dark damp earth under the grass.
 import shading { Rgb, Vec2, floor, noise, smoothstep, srgb, vec2 }
-import ./samples { Sample }
-import ./sky { Sky }
+import ./fields { Fields }
+import ./sky { Sky, shadow_direction }
 
 const laterite = srgb(0xb9754c)
 const sand = srgb(0xd9b383)
@@ -9,15 +9,16 @@ const silt = srgb(0xe8cf9f)
 const litter = srgb(0x8d7a3c)
 const thatch = srgb(0x33491f)
 
-pub fn color_at(at: Vec2, here: Sample, sky: Sky) -> Rgb {
+pub fn color_at(at: Vec2, fields: Fields, sky: Sky) -> Rgb {
+  here = fields.at(at)
   grain = noise(at * 2.3) - 0.5 + (noise(at * 7.9) - 0.5) * sky.shows(0.13)
   dampness = smoothstep(4, 34, here.soil)
   bare = bare_color(at) * (1 + grain * 0.17 - cracks(at, sky) * (0.5 - dampness * 0.4))
   damp = bare.mix(bare * bare * 1.15, dampness * 0.55)
+  shadow = smoothstep(0.6, 3.5, fields.at(at - shadow_direction * 0.8).grass * (1 + grain))
   ragged_grass = here.grass * (1 + grain * 0.7)
-  damp
-    .mix(litter, smoothstep(0.02, 0.9, ragged_grass) * 0.6)
-    .mix(thatch, smoothstep(0.7, 3, ragged_grass))
+  littered = (damp * (1 - shadow * 0.5)).mix(litter, smoothstep(0.02, 0.9, ragged_grass) * 0.4)
+  littered.mix(thatch, smoothstep(0.7, 3, ragged_grass))
 }
 
 // Sand lies in drifts over the red earth, and runoff has combed pale silt down the slope.

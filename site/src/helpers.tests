@@ -1,8 +1,9 @@
 // Helpers for the tests that open the page and look at its picture.
-import shading { Vec2, vec2 }
+import shading { Rgba, Vec2 }
 import test_tabs { BrowserTab, TestColor, css, open_blank_tab, wait }
 import ./fields { plain_size }
 import ./land { whole_plain }
+import ./samples { Sample }
 import ./world { World }
 
 // The GPU is drawn in software, so nothing is drawn until a test calls `look`.
@@ -37,12 +38,13 @@ pub fn is_green(color: TestColor) -> Bool { color.g > color.r and color.g > colo
 
 pub fn is_earth(color: TestColor) -> Bool { color.r > 130 and color.r > color.g > color.b }
 
-// About twenty places, from all over the opening world, whose grass meets a condition. The grass is
-// in sixteenths of what counts as cover.
-pub fn places_where(is_wanted: fn(u32) -> Bool) -> List<Vec2> {
+// About twenty places, from all over the opening world, that meet a condition.
+pub fn places_where(is_wanted: fn(Sample) -> Bool) -> List<Vec2> {
   var places = List<Vec2>()
-  for plot, sample in World().samples() {
-    if is_wanted(sample & 255) { places.push(land.center_of(whole_plain, plot)) }
+  for plot, packed in World().samples() {
+    if is_wanted(samples.unpack(Rgba.from_bytes(packed))) {
+      places.push(land.center_of(whole_plain, plot))
+    }
   }
 
   List.filled_by(20, k => places[(2 * k + 1) * places.size / 40])

@@ -31,14 +31,18 @@ pub fn center_of(grid: Grid, plot: Size) -> Vec2 {
   vec2(F32(grid.column_of(plot)), F32(grid.row_of(plot))) + 0.5
 }
 
-// The ground is a level shelf in the north, and then a long slope. That eases at its foot, where
-// runoff gathers and new bands are born. Low swells run down it, which bend the bands into arcs.
+// The ground is a level shelf in the north-west, and then a long slope. That eases at its foot,
+// where runoff gathers and new bands are born. Low swells run down it, which bend the bands into
+// arcs.
 pub fn height(at: Vec2) -> F32 {
-  past_foot = at.y - 102
-  descent = (at.y * at.y + 64).sqrt() - (past_foot + (past_foot * past_foot + 100).sqrt()) * 0.28
+  shelf = 30 * smoothstep(135, 5, at.x) * smoothstep(130, 25, at.y)
+  descent = ramp(at.y - shelf, 12) - ramp(at.y - 102, 10) * 0.56
   swells = noise(vec2(at.x / 46 + 3.3, at.y / 150 + 7.6)) * 14 + noise(at / 27 + 11.2) * 2.5
-  swells * smoothstep(-30, 50, at.y) - descent
+  swells * smoothstep(-10, 60, at.y) - descent
 }
+
+// This is about 0 for a negative x, and x for a positive one. The corner is rounded over `width`.
+fn ramp(x: F32, width: F32) -> F32 { (x + (x * x + width * width).sqrt()) / 2 }
 
 // The way that water runs, with a length of about 1 in the middle of the slope.
 pub fn downhill(at: Vec2) -> Vec2 {

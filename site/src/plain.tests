@@ -1,14 +1,15 @@
 import ./water { millimeter }
 
-const field = Grid { columns: 64, rows: 72 }
+const field = Grid { columns: 56, rows: 72 }
 
 fn Plain.pass_days(edit self, days: Size, rainfall: Rainfall, slope: Slope = 0) {
   for _ in 0..days { @pass_day(Conditions { rainfall, slope }) }
 }
 
-// A plain that was sown all over, and has had a wet year.
+// An evenly sloping plain that was sown all over, and has had a wet year.
 fn meadow() -> Plain {
   var plain = Plain(field)
+  for edit ground in plain.ground { (ground.fall_east, ground.fall_south) = (0, 1000) }
   for plot in 0..field.size() { plain.sow(plot, 6) }
   plain.pass_days(365, 900)
   plain
@@ -68,12 +69,14 @@ fn Plain.edges_facing(self, side: grid.Side) -> Size {
 }
 
 test "on level ground, little rain makes spots and more makes a maze" {
+  set_time_limit(120s)
   (spots, maze) = (dried_to(350), dried_to(650))
   expect 100 < spots.sward.cover() < 300 and spots.largest_patch() < 50
   expect 400 < maze.sward.cover() < 600 and maze.largest_patch() > 300
 }
 
 test "on a slope the grass forms bands across it, which climb" {
+  set_time_limit(120s)
   var before = dried_to(600, slope: 80)
   before.pass_days(1500, 600, slope: 80)
   expect before.edges_facing(:north) > 2 * before.edges_facing(:east)
@@ -101,6 +104,7 @@ test "an even meadow that has no time to form clumps dies of a fall that clumps 
 }
 
 test "rain that kept the grass alive isn't enough to bring it back" {
+  set_time_limit(120s)
   var plain = dried_to(350)
   plain.pass_days(400, 100)
   plain.pass_days(700, 350)

@@ -57,6 +57,6 @@ test "with no rain, the ground dries out completely" {
   expect water.evaporated == 100_000
 }
 
-test "the land falls toward the south, so no pit traps the runoff" {
-  expect land.survey(land.whole_plain)[168 * 5..].all(ground => ground.fall_south > 0)
+test "below the shelf, the land falls toward the south everywhere" {
+  expect land.survey(land.whole_plain)[168 * 30..].all(ground => ground.fall_south > 0)
 }

@@ -1,21 +1,39 @@
 // The plain as it's seen from the air. All of this lives on the GPU, and can be made again from the
 // World if the GPU is lost.
 import browser
-import graphics { Frame }
+import gpu
+import graphics { Frame, RenderPass }
 import shading { Camera2d, black }
 import ./crust
 import ./fields { Fields }
+import ./shrubs { Shrub }
 import ./sky { Sky }
+import ./tufts { Tuft }
 import ./world { World }
 
-pub type Scene { fields: Fields, time: F64 = 0.0, rain: F32 = 0.6 }
+pub type Scene {
+  fields: Fields,
+  tufts: gpu.Buffer<Tuft>,
+  shrubs: gpu.Buffer<Shrub>,
+  day: Size = 0,
+  time: F64 = 0.0,
+  rain: F32 = 0.6,
+}
 
-pub fn Scene.new() -> Scene { Scene { fields: Fields() } }
+pub fn Scene.new() -> Scene {
+  Scene { fields: Fields(), tufts: tufts.new(), shrubs: shrubs.new() }
+}
 
 // Brings the scene up to date with a world that has run on for this long.
 pub fn Scene.follow(edit self, world: World, seconds: F64) {
   @time += seconds
   @fields.update(world.samples())
+
+  // A new scene is many days behind, so its plants are full grown at once.
+  days = F32(world.day() - @day)
+  @day = world.day()
+  tufts.follow(edit @tufts, @fields, days)
+  shrubs.follow(edit @shrubs, @fields, days)
 }
 
 pub fn Scene.draw(self, canvas: HTMLCanvasElement, camera: Camera2d) {
@@ -25,7 +43,30 @@ pub fn Scene.draw(self, canvas: HTMLCanvasElement, camera: Camera2d) {
     pass.camera = camera
     pass.fill(pixel => {
       at = pixel.position_2d()
-      crust.color_at(at, @fields.at(at), sky) * sky.light(at)
+      crust.color_at(at, @fields, sky) * sky.light(at)
     })
+
+    @draw_plants(edit pass, sky)
   })
+}
+
+fn Scene.draw_plants(self, edit pass: RenderPass, sky: Sky) {
+  pass.draw_quads(
+    @tufts,
+    :alpha,
+    tuft => tuft.quad(sky),
+    (pixel, tuft) => tuft.color_at(pixel, sky),
+  )
+  pass.draw_quads(
+    @shrubs,
+    :alpha,
+    shrub => shrub.shadow_quad(),
+    (pixel, shrub) => shrub.shadow_at(pixel),
+  )
+  pass.draw_quads(
+    @shrubs,
+    :alpha,
+    shrub => shrub.quad(),
+    (pixel, shrub) => shrub.color_at(pixel, sky),
+  )
 }

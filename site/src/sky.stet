@@ -14,7 +14,7 @@ pub fn Sky.light(self, at: Vec2) -> Rgb {
   cloud = noise(drifted / 47) * 0.7 + noise(drifted / 17 + 5.3) * 0.3
   edge = mix(0.95, 0.42, @rain)
   sun = rgb(1.16, 1.1, 1).mix(rgb(1.04, 1.04, 1), @rain)
-  sun.mix(rgb(0.74, 0.74, 0.8), smoothstep(edge - 0.06, edge + 0.14, cloud))
+  sun.mix(rgb(0.76, 0.73, 0.74), smoothstep(edge - 0.06, edge + 0.14, cloud))
 }
 
 // How much of a detail this many plots wide to draw, which is none if it would only flicker.

@@ -59,10 +59,12 @@ pub fn Sward.grow(edit self, edit water: Water, grid: Grid) {
     invariant every other in 0..grid.size() {
       water.soil[other] <= (old water.soil)[other] and @seeds[other] <= (old @seeds)[other]
     }
+
     invariant every other in plot..grid.size() { @grass[other] == before[other] }
     invariant every other in 0..plot {
       @grass[other] <= before[other] + total_around(grid, old water.soil, other)
     }
+
     invariant every other in 0..plot { @grass[other] == 0 or (old self).can_green(grid, other) }
 
     var vigor = vigor_of_grass(grid, before, plot)

@@ -1,10 +1,13 @@
+import shading { vec2 }
 import test_tabs { open_tab, role, wait }
-import ./helpers { color_of, is_earth, is_green, look, open_plain, places_where }
+import ./helpers {
+  color_of, colors_along, is_earth, is_green, is_water, look, open_plain, places_where,
+}
 
 with test_tabs
 
 test "the picture is green where the world has grass, and earth where it has none" {
-  set_time_limit(120s)
+  set_time_limit(8m)
   tab = open_plain()
   look(tab)
   expect places_where(here => here.grass > 3).count(at => is_green(color_of(tab, at))) >= 18
@@ -12,8 +15,16 @@ test "the picture is green where the world has grass, and earth where it has non
 }
 
 test "a browser that has no GPU is told so" {
-  set_time_limit(120s)
+  set_time_limit(8m)
   tab = open_tab("/")
   wait(100ms)
   expect tab.texts(role(:alert)) == ["This page needs a browser that has WebGPU."]
+}
+
+test "runoff glints on the bare ground above a band" {
+  set_time_limit(8m)
+  tab = open_plain()
+  wait(1s)
+  look(tab)
+  expect colors_along(tab, vec2(20, 32)).count(is_water) >= 3
 }

@@ -6,6 +6,7 @@ import ./sky { Sky, shadow_direction }
 const laterite = srgb(0xb9754c)
 const sand = srgb(0xd9b383)
 const silt = srgb(0xe8cf9f)
+const sheen = srgb(0x8cc6dc)
 const litter = srgb(0x8d7a3c)
 const thatch = srgb(0x33491f)
 
@@ -14,7 +15,7 @@ pub fn color_at(at: Vec2, fields: Fields, sky: Sky) -> Rgb {
   grain = noise(at * 2.3) - 0.5 + (noise(at * 7.9) - 0.5) * sky.shows(0.13)
   dampness = smoothstep(4, 34, here.soil)
   bare = bare_color(at) * (1 + grain * 0.17 - cracks(at, sky) * (0.5 - dampness * 0.4))
-  damp = bare.mix(bare * bare * 1.15, dampness * 0.55)
+  damp = bare.mix(bare * bare * 1.15, dampness * 0.55).mix(sheen, puddles(at, here.surface, sky))
   shadow = smoothstep(0.6, 3.5, fields.at(at - shadow_direction * 0.8).grass * (1 + grain))
   ragged_grass = here.grass * (1 + grain * 0.7)
   littered = (damp * (1 - shadow * 0.5)).mix(litter, smoothstep(0.02, 0.9, ragged_grass) * 0.4)
@@ -27,6 +28,15 @@ fn bare_color(at: Vec2) -> Rgb {
   meander = noise(at / 6) * 3.2
   combing = noise(vec2((at.x + meander) * 0.9, at.y * 0.09))
   laterite.mix(sand, smoothstep(0.2, 0.75, drifts)).mix(silt, smoothstep(0.5, 1, combing) * 0.3)
+}
+
+// Water fills the lowest dips in the crust first, and more of them as it deepens. This is how much
+// of the sky it reflects.
+fn puddles(at: Vec2, surface: F32, sky: Sky) -> F32 {
+  dips = noise(at * vec2(0.7, 1.1) + 31) * 0.6 + noise(at * 1.9) * 0.25 + noise(at / 5) * 0.15
+  level = smoothstep(15, 170, surface).sqrt() * 0.42
+  ripples = noise(at * 3 - vec2(0.4, 2.5) * sky.time)
+  smoothstep(0, 0.05, level - dips) * (0.55 + ripples * 0.25)
 }
 
 // The crust breaks into plates, each around a point of its own. A crack is wherever the two nearest

@@ -49,3 +49,11 @@ pub fn places_where(is_wanted: fn(Sample) -> Bool) -> List<Vec2> {
 
   List.filled_by(20, k => places[(2 * k + 1) * places.size / 40])
 }
+
+pub fn is_water(color: TestColor) -> Bool { color.b > color.r + 8 and color.b > 120 }
+
+// The colors of 150 pixels in a row, going east from a place.
+pub fn colors_along(tab: BrowserTab, from: Vec2) -> List<TestColor> {
+  (x, y) = on_canvas(tab, from)
+  List.filled_by(150, k => tab.color_at(css("canvas"), x + F64(k), y))
+}

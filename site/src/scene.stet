@@ -6,6 +6,8 @@ import graphics { Frame, RenderPass }
 import shading { Camera2d, black }
 import ./crust
 import ./fields { Fields }
+import ./raindrops { Drop }
+import ./rivulets { Glint }
 import ./shrubs { Shrub }
 import ./sky { Sky }
 import ./tufts { Tuft }
@@ -15,13 +17,21 @@ pub type Scene {
   fields: Fields,
   tufts: gpu.Buffer<Tuft>,
   shrubs: gpu.Buffer<Shrub>,
+  glints: gpu.Buffer<Glint>,
+  drops: gpu.Buffer<Drop>,
   day: Size = 0,
   time: F64 = 0.0,
-  rain: F32 = 0.6,
+  rain: F32 = 0,
 }
 
 pub fn Scene.new() -> Scene {
-  Scene { fields: Fields(), tufts: tufts.new(), shrubs: shrubs.new() }
+  Scene {
+    fields: Fields(),
+    tufts: tufts.new(),
+    shrubs: shrubs.new(),
+    glints: rivulets.new(),
+    drops: raindrops.new(),
+  }
 }
 
 // Brings the scene up to date with a world that has run on for this long.
@@ -34,6 +44,10 @@ pub fn Scene.follow(edit self, world: World, seconds: F64) {
   @day = world.day()
   tufts.follow(edit @tufts, @fields, days)
   shrubs.follow(edit @shrubs, @fields, days)
+
+  conditions = world.conditions()
+  rivulets.follow(edit @glints, @fields, F32(conditions.slope) / 100, u32.wrap(@day), days)
+  @rain = F32(conditions.rainfall) / 1000
 }
 
 pub fn Scene.draw(self, canvas: HTMLCanvasElement, camera: Camera2d) {
@@ -46,7 +60,19 @@ pub fn Scene.draw(self, canvas: HTMLCanvasElement, camera: Camera2d) {
       crust.color_at(at, @fields, sky) * sky.light(at)
     })
 
+    pass.draw_quads(
+      @glints,
+      :alpha,
+      glint => glint.quad(sky),
+      (pixel, glint) => glint.color_at(pixel, sky),
+    )
     @draw_plants(edit pass, sky)
+    pass.draw_quads(
+      @drops,
+      :alpha,
+      drop => drop.quad(sky, camera),
+      (pixel, drop) => drop.color_at(pixel, sky),
+    )
   })
 }
 

@@ -38,3 +38,5 @@ export fn World.pass_day(edit self) { @plain.pass_day(@conditions) }
 export fn World.samples(self) -> List<u32> { samples.pack_all(@plain) }
 
 export fn World.day(self) -> Size { @plain.day }
+
+export fn World.conditions(self) -> Conditions { @conditions }

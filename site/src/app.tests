@@ -1,7 +1,7 @@
 import shading { vec2 }
 import test_tabs { open_tab, role, wait }
 import ./helpers {
-  color_of, colors_along, is_earth, is_green, is_water, look, open_plain, places_where,
+  color_of, colors_along, is_earth, is_green, is_water, look, open_plain, pass_days, places_where,
 }
 
 with test_tabs
@@ -27,4 +27,14 @@ test "runoff glints on the bare ground above a band" {
   wait(1s)
   look(tab)
   expect colors_along(tab, vec2(20, 32)).count(is_water) >= 3
+}
+
+test "with no rain the grass turns to straw, and the runoff stops" {
+  set_time_limit(8m)
+  tab = open_plain()
+  tab.type("Rainfall", "0")
+  pass_days(tab, 420)
+  look(tab)
+  expect places_where(here => here.grass > 3).count(at => is_green(color_of(tab, at))) == 0
+  expect colors_along(tab, vec2(20, 32)).count(is_water) == 0
 }

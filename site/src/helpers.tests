@@ -10,7 +10,7 @@ import ./world { World }
 pub fn open_plain() -> BrowserTab {
   tab = open_blank_tab()
   tab.add_gpu()
-  tab.resize(1008, 672)
+  tab.resize(1170, 560)
   tab.visit("/")
   tab.set_gpu_drawing(false)
   wait(50ms)
@@ -56,4 +56,13 @@ pub fn is_water(color: TestColor) -> Bool { color.b > color.r + 8 and color.b > 
 pub fn colors_along(tab: BrowserTab, from: Vec2) -> List<TestColor> {
   (x, y) = on_canvas(tab, from)
   List.filled_by(150, k => tab.color_at(css("canvas"), x + F64(k), y))
+}
+
+// Lets about this many days pass, in as few frames as the page allows.
+pub fn pass_days(tab: BrowserTab, days: Size) {
+  tab.click("Fast forward")
+  tab.set_frame_rate(40)
+  wait(25ms * (days / 6))
+  tab.set_frame_rate(60)
+  tab.click("Play")
 }

@@ -3,19 +3,23 @@ import browser
 import gpu
 import graphics
 import shading { Camera2d, vec2 }
+import ./controls
 import ./fields { plain_size }
 import ./scene { Scene }
-import ./world { World }
-
-const days_a_second = 60.0
+import ./world { Readings, World }
 
 // A hidden tab gets no frames, and a slow one gets few. The world waits for them.
 const longest_frame = 0.05
+const most_days_in_a_frame = 6.0
+
+// Figures that changed at every frame would be hard to read.
+const seconds_between_readings = 0.1
 
 // A GPU that's found has a number, which tells it from one that was lost before.
 pub type Graphics = searching | missing | found(Size)
 
 pub var graphics_card = Graphics.searching
+pub var readings: Readings? = none
 
 // A browser may take its GPU away, as after a long sleep, and then have none for a while.
 task find_gpu {
@@ -45,7 +49,7 @@ pub fn run(canvas: HTMLCanvasElement) {
 
 fn run_until_gpu_is_lost(edit world: World, canvas: HTMLCanvasElement) {
   card = @graphics_card
-  var scene = Scene(), days_owed = 0.5
+  var scene = Scene(), days_owed = 0.5, next_reading = 0.0
   var last_frame = await Window.next_frame()
   loop {
     now = await Window.next_frame()
@@ -53,14 +57,22 @@ fn run_until_gpu_is_lost(edit world: World, canvas: HTMLCanvasElement) {
     seconds = min((now - last_frame) / 1000.0, longest_frame)
     last_frame = now
 
-    days_owed += seconds * days_a_second
+    orders = controls.take_orders()
+    for order in orders { world.obey(order) }
+
+    days_owed += min(seconds * controls.pace.days_a_second, most_days_in_a_frame)
     while days_owed >= 1.0 {
       world.pass_day()
       days_owed -= 1.0
     }
 
+    if now >= next_reading or not orders.is_empty() {
+      @readings = world.readings()
+      next_reading = now + seconds_between_readings * 1000.0
+    }
+
     graphics.resize_to_display(canvas)
-    scene.follow(world, seconds)
+    scene.follow(world, if controls.pace == :paused { 0.0 } else { seconds })
     scene.draw(canvas, camera_for(canvas))
   }
 }

@@ -48,7 +48,7 @@ fn current(fields: Fields, at: Vec2, slope: F32) -> Vec2 {
     fields.at(at + east).surface - fields.at(at - east).surface,
     fields.at(at + south).surface - fields.at(at - south).surface,
   ) / 3
-  flow = land.downhill(at) * (slope * 0.5) - deepening / (fields.at(at).surface + 5)
+  flow = land.downhill(at) * (slope * 0.5) - deepening * 2 / (fields.at(at).surface + 5)
   (flow + flow.perpendicular() * ((noise(at * vec2(0.55, 0.3)) - 0.5) * 1.5)) * pace
 }
 
@@ -59,6 +59,7 @@ pub fn Glint.quad(self, sky: Sky) -> Quad {
 pub fn Glint.color_at(self, pixel: Fragment, sky: Sky) -> Rgba {
   head = pixel.uv.x
   body = smoothstep(1, 0.2, (pixel.uv.y * 2 - 1).abs()) * head.sqrt() * smoothstep(1, 0.88, head)
-  presence = smoothstep(0, 0.15, @age) * smoothstep(1, 0.8, @age) * @wetness
+  running = smoothstep(0.005, 0.06, @velocity.length())
+  presence = smoothstep(0, 0.15, @age) * smoothstep(1, 0.8, @age) * @wetness * running
   (deep.mix(sparkle, head.powi(3)) * sky.light(@at)).with_alpha(body * presence * 0.9)
 }

@@ -1,8 +1,10 @@
 // All that lives and changes in the world. It knows nothing of the page or the GPU. It runs as
 // Wasm, which is several times faster here than JavaScript, so the page only calls what's exported.
 import shading { Vec2, fract, noise, step }
+import ./climate { Climate, Stage }
 import ./land { whole_plain }
 import ./plain { Conditions, Plain }
+import ./runoff { Rainfall, Slope }
 import ./samples
 import ./sward
 
@@ -11,7 +13,13 @@ const opening = Conditions { rainfall: 640, slope: 75 }
 // Runoff would leave the top of the slope too dry for seed, so the world begins with a soaking.
 const soaking = Conditions { rainfall: 800, slope: 20 }
 
-pub unique type World { plain: Plain, conditions: Conditions = opening }
+pub unique type World { plain: Plain, climate: Climate = Climate(opening) }
+
+// What the student can ask of the world.
+pub type Order = set_rainfall(Rainfall) | set_slope(Slope) | start_drought | stop_drought
+
+// What the page shows in words and figures.
+pub data Readings { year: Size, aim: Conditions, drought: Stage? }
 
 // Bands take years to line up by themselves, so the first seed is sown along the contours. The
 // grass then grows from it by the usual rules, before anyone is watching.
@@ -33,10 +41,26 @@ fn is_sown_first(at: Vec2) -> Bool {
   fract(land.height(at) / 13.5 + offset) < 0.3
 }
 
-export fn World.pass_day(edit self) { @plain.pass_day(@conditions) }
+export fn World.pass_day(edit self) {
+  @climate.pass_day()
+  @plain.pass_day(@climate.now)
+}
+
+export fn World.obey(edit self, order: Order) {
+  match order {
+    :set_rainfall(rainfall) => @climate.set_rainfall(rainfall)
+    :set_slope(slope) => @climate.set_slope(slope)
+    :start_drought => @climate.start_drought()
+    :stop_drought => @climate.stop_drought()
+  }
+}
+
+export fn World.readings(self) -> Readings {
+  Readings { year: @plain.day / runoff.days_in_year, aim: @climate.aim, drought: @climate.stage() }
+}
 
 export fn World.samples(self) -> List<u32> { samples.pack_all(@plain) }
 
 export fn World.day(self) -> Size { @plain.day }
 
-export fn World.conditions(self) -> Conditions { @conditions }
+export fn World.conditions(self) -> Conditions { @climate.now }

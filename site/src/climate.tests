@@ -1,0 +1,43 @@
+fn climate_of(rainfall: Rainfall) -> Climate { Climate(Conditions { rainfall, slope: 50 }) }
+
+fn Climate.pass_days(edit self, days: Size) {
+  for _ in 0..days { @pass_day() }
+}
+
+test "the slope changes at once, and the rain follows by 2 mm a day" {
+  var climate = climate_of(600)
+  climate.set_rainfall(495)
+  climate.set_slope(10)
+  climate.pass_day()
+  expect climate.now == Conditions { rainfall: 598, slope: 10 }
+
+  climate.pass_days(60)
+  expect climate.now.rainfall == 495
+}
+
+test "a drought falls to 100 mm, rises to 900 and settles where it began" {
+  var climate = climate_of(600)
+  climate.start_drought()
+  climate.pass_days(500 * 3)
+  expect climate.now.rainfall == 100 and climate.stage() == :recovering
+  climate.pass_days(800 * 3)
+  expect climate.now.rainfall == 900 and climate.stage() == :settling
+  climate.pass_days(300 * 3)
+  expect climate.now.rainfall == 600 and climate.stage() is none
+}
+
+test "a drought ends from any rainfall" (rainfall: Rainfall) {
+  var climate = climate_of(rainfall)
+  climate.start_drought()
+  climate.pass_days(6000)
+  expect climate.now.rainfall == rainfall and climate.stage() is none
+}
+
+test "choosing the rain ends a drought, and choosing the slope doesn't" {
+  var climate = climate_of(600)
+  climate.start_drought()
+  climate.set_slope(0)
+  expect climate.stage() == :drying
+  climate.set_rainfall(700)
+  expect climate.stage() is none
+}

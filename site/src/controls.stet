@@ -1,0 +1,18 @@
+// What the student has chosen, and the orders that are waiting for the world's next frame.
+import ./world { Order }
+
+pub table Pace | days_a_second: F64 {
+  paused       | 0.0
+  steady       | 60.0
+  fast         | 240.0
+}
+
+pub var pace = Pace.steady
+
+var orders: List<Order> = []
+
+pub fn set_pace(chosen: Pace) { @pace = chosen }
+
+pub fn give(order: Order) { @orders.push(order) }
+
+pub fn take_orders() -> List<Order> { replace(edit @orders, []) }

@@ -48,11 +48,19 @@ canvas { position: absolute; inset: 0; width: 100%; height: 100%; touch-action: 
 h1 { margin: 0 0 6px; font-size: 23px; font-weight: 500; }
 
 .reading { display: flex; justify-content: space-between; align-items: baseline; font-weight: 600; }
-.reading output { color: var(--dust); font-weight: 400; font-variant-numeric: tabular-nums; margin: 0; }
+.reading > * { color: var(--dust); font-weight: 400; font-variant-numeric: tabular-nums; margin: 0; }
 input[type="range"] { width: 100%; --primary: var(--dust); }
 input.rainfall { --primary: var(--water); }
 .segmented { display: flex; width: 100%; background: var(--rule); }
 .segmented button { flex: 1; }
+.notebook h2 { margin: 0; font-family: inherit; font-size: 1rem; letter-spacing: 0; }
+
+.shares { display: flex; gap: 1px; height: 10px; border-radius: 5px; overflow: hidden; }
+.shares div { min-width: 2px; }
+.ledger dl { display: grid; gap: 1px; margin: 0; font-size: 0.93rem; }
+.ledger dl > div { display: flex; justify-content: space-between; }
+.ledger dt, .ledger dd { margin: 0; color: var(--dust); font-weight: 400; font-variant-numeric: tabular-nums; }
+.ledger i { display: inline-block; width: 8px; height: 8px; margin-right: 8px; border-radius: 50%; }
 
 @media (max-width: 720px) and (orientation: portrait) {
   main { grid-template: 58% minmax(0, 1fr) / minmax(0, 1fr); }

@@ -3,6 +3,7 @@ import browser
 import site
 import widgets/tooltips
 import ./clock_bar { ClockBar }
+import ./ledger_panel { LedgerPanel }
 import ./play
 import ./weather_panel { WeatherPanel }
 
@@ -28,7 +29,10 @@ view Page() {
           "Rain slides off the bare crust and sinks in beside roots, so each clump feeds itself and starves the ground below."
         </p>
       </hgroup>
-      if play.readings is some(readings) { <WeatherPanel aim={readings.aim}/> }
+      if play.readings is some(readings) {
+        <WeatherPanel aim={readings.aim}/>
+        <LedgerPanel ledger={readings.ledger}/>
+      }
     </aside>
     <tooltips.Tooltips/>
   </main>

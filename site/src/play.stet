@@ -41,6 +41,7 @@ task find_gpu {
 // The world outlasts any one GPU, so a student's work isn't lost with it.
 pub fn run(canvas: HTMLCanvasElement) {
   var world = World()
+  @readings = world.readings()
   loop {
     _ = await Window.next_frame()
     if @graphics_card is :found(_) { await run_until_gpu_is_lost(edit world, canvas) }

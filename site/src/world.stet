@@ -3,6 +3,7 @@
 import shading { Vec2, fract, noise, step }
 import ./climate { Climate, Stage }
 import ./land { whole_plain }
+import ./ledger { Ledger }
 import ./plain { Conditions, Plain }
 import ./runoff { Rainfall, Slope }
 import ./samples
@@ -19,7 +20,7 @@ pub unique type World { plain: Plain, climate: Climate = Climate(opening) }
 pub type Order = set_rainfall(Rainfall) | set_slope(Slope) | start_drought | stop_drought
 
 // What the page shows in words and figures.
-pub data Readings { year: Size, aim: Conditions, drought: Stage? }
+pub data Readings { year: Size, aim: Conditions, drought: Stage?, ledger: Ledger }
 
 // Bands take years to line up by themselves, so the first seed is sown along the contours. The
 // grass then grows from it by the usual rules, before anyone is watching.
@@ -56,7 +57,7 @@ export fn World.obey(edit self, order: Order) {
 }
 
 export fn World.readings(self) -> Readings {
-  Readings { year: @plain.day / runoff.days_in_year, aim: @climate.aim, drought: @climate.stage() }
+  Readings { year: @plain.day / runoff.days_in_year, aim: @climate.aim, drought: @climate.stage(), ledger: ledger.of(@plain.water) }
 }
 
 export fn World.samples(self) -> List<u32> { samples.pack_all(@plain) }

@@ -10,6 +10,7 @@
   --rule: #45372b;
   --grass: #9cc65a;
   --water: #6fbbe0;
+  --drought: #f09a4e;
 }
 
 html, body { height: 100%; margin: 0; overflow: hidden; background: var(--earth); }
@@ -54,6 +55,16 @@ input.rainfall { --primary: var(--water); }
 .segmented { display: flex; width: 100%; background: var(--rule); }
 .segmented button { flex: 1; }
 .notebook h2 { margin: 0; font-family: inherit; font-size: 1rem; letter-spacing: 0; }
+
+.trace svg { width: 100%; max-width: 420px; font-size: 10.5px; }
+.trace line { stroke: var(--rule); }
+.trace text { fill: currentColor; }
+.trace polyline { fill: none; stroke: currentColor; stroke-width: 2; stroke-linejoin: round; stroke-linecap: round; }
+.trace circle { fill: var(--sand); stroke: var(--earth); }
+.axes { color: var(--dust); }
+.decline { color: var(--drought); }
+.recovery { color: var(--grass); }
+.finding { min-height: 2.8em; }
 
 .shares { display: flex; gap: 1px; height: 10px; border-radius: 5px; overflow: hidden; }
 .shares div { min-width: 2px; }

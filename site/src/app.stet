@@ -5,6 +5,7 @@ import widgets/tooltips
 import ./clock_bar { ClockBar }
 import ./ledger_panel { LedgerPanel }
 import ./play
+import ./trace_panel { TracePanel }
 import ./weather_panel { WeatherPanel }
 
 const config = site.Config { wasm: ["site/src/world"] }
@@ -31,6 +32,7 @@ view Page() {
       </hgroup>
       if play.readings is some(readings) {
         <WeatherPanel aim={readings.aim}/>
+        <TracePanel chart={readings.chart} drought={readings.drought}/>
         <LedgerPanel ledger={readings.ledger}/>
       }
     </aside>

@@ -8,19 +8,20 @@ import ./plain { Conditions, Plain }
 import ./runoff { Rainfall, Slope }
 import ./samples
 import ./sward
+import ./trace { Chart, Mark, Trace }
 
 const opening = Conditions { rainfall: 640, slope: 75 }
 
 // Runoff would leave the top of the slope too dry for seed, so the world begins with a soaking.
 const soaking = Conditions { rainfall: 800, slope: 20 }
 
-pub unique type World { plain: Plain, climate: Climate = Climate(opening) }
+pub unique type World { plain: Plain, trace: Trace, climate: Climate = Climate(opening) }
 
 // What the student can ask of the world.
 pub type Order = set_rainfall(Rainfall) | set_slope(Slope) | start_drought | stop_drought
 
 // What the page shows in words and figures.
-pub data Readings { year: Size, aim: Conditions, drought: Stage?, ledger: Ledger }
+pub data Readings { year: Size, aim: Conditions, drought: Stage?, ledger: Ledger, chart: Chart }
 
 // Bands take years to line up by themselves, so the first seed is sown along the contours. The
 // grass then grows from it by the usual rules, before anyone is watching.
@@ -32,7 +33,7 @@ export fn World.new() -> World {
 
   for _ in 0..100 { plain.pass_day(soaking) }
   for _ in 0..265 { plain.pass_day(opening) }
-  World { plain }
+  World { plain, trace: Trace(Mark { rainfall: opening.rainfall, cover: plain.sward.cover() }) }
 }
 
 // The level shelf is sown in clumps. Some of the bands are half a step out, so that they fork.
@@ -45,6 +46,7 @@ fn is_sown_first(at: Vec2) -> Bool {
 export fn World.pass_day(edit self) {
   @climate.pass_day()
   @plain.pass_day(@climate.now)
+  @trace.record(Mark { rainfall: @climate.now.rainfall, cover: @plain.sward.cover() })
 }
 
 export fn World.obey(edit self, order: Order) {
@@ -57,7 +59,13 @@ export fn World.obey(edit self, order: Order) {
 }
 
 export fn World.readings(self) -> Readings {
-  Readings { year: @plain.day / runoff.days_in_year, aim: @climate.aim, drought: @climate.stage(), ledger: ledger.of(@plain.water) }
+  Readings {
+    year: @plain.day / runoff.days_in_year,
+    aim: @climate.aim,
+    drought: @climate.stage(),
+    ledger: ledger.of(@plain.water),
+    chart: @trace.chart(),
+  }
 }
 
 export fn World.samples(self) -> List<u32> { samples.pack_all(@plain) }

@@ -1,0 +1,70 @@
+// The student's trace of cover against rainfall. It has one line for when the rain was last falling
+// through each amount, and another for when it was last rising.
+import ./runoff { Rainfall }
+
+// The trace has a mark for each multiple of this many millimeters a year.
+const spacing = 10
+
+type Trend = decline | recovery
+
+// `cover` is in tenths of a percent.
+pub data Mark { rainfall: Rainfall, cover: Size }
+
+pub type Trace {
+  now: Mark,
+  trend: Trend? = none,
+  decline: List<Size?> = List.filled(1000 / spacing + 1, none),
+  recovery: List<Size?> = List.filled(1000 / spacing + 1, none),
+}
+
+pub fn Trace.new(now: Mark) -> Trace { Trace { now } }
+
+// While the rain holds steady its mark goes on following the grass, which may take years to settle.
+pub fn Trace.record(edit self, now: Mark) {
+  if now.rainfall < @now.rainfall { @trend = :decline }
+  if now.rainfall > @now.rainfall { @trend = :recovery }
+  @now = now
+
+  slot = (now.rainfall + spacing / 2) / spacing
+  if @trend == :decline { @decline[slot] = now.cover }
+  if @trend == :recovery { @recovery[slot] = now.cover }
+}
+
+// All that the page shows of a trace.
+pub data Chart { now: Mark, decline: List<Mark>, recovery: List<Mark>, widest_gap: Gap? }
+
+pub fn Trace.chart(self) -> Chart {
+  Chart {
+    now: @now,
+    decline: @line(:decline),
+    recovery: @line(:recovery),
+    widest_gap: @widest_gap(),
+  }
+}
+
+// The marks of one line, from the least rain to the most.
+fn Trace.line(self, trend: Trend) -> List<Mark> {
+  var marks = List<Mark>()
+  for slot, recorded in (if trend == :decline { @decline } else { @recovery }) {
+    if recorded is some(cover) { marks.push(Mark { rainfall: slot * spacing, cover }) }
+  }
+
+  marks
+}
+
+// The same rain, and the two covers that it has supported.
+pub data Gap { rainfall: Rainfall, in_decline: Size, in_recovery: Size }
+
+// Where the recovery has fallen furthest short of the decline, if it has anywhere.
+fn Trace.widest_gap(self) -> Gap? {
+  var gaps = List<Gap>()
+  for slot, recorded in @decline {
+    in_decline = recorded else continue
+    in_recovery = @recovery[slot] else continue
+    if in_recovery < in_decline {
+      gaps.push(Gap { rainfall: slot * spacing, in_decline, in_recovery })
+    }
+  }
+
+  gaps.max_by(gap => gap.in_decline - gap.in_recovery)
+}

@@ -1,0 +1,35 @@
+fn trace_of(marks: [(Rainfall, Size)]) -> Trace {
+  var trace = Trace(Mark { rainfall: 500, cover: 400 })
+  for (rainfall, cover) in marks { trace.record(Mark { rainfall, cover }) }
+  trace
+}
+
+fn Trace.pairs(self, trend: Trend) -> List<(Int, Int)> {
+  @line(trend).map(mark => (Int(mark.rainfall), Int(mark.cover)))
+}
+
+test "nothing is traced until the rain changes" {
+  trace = trace_of([(500, 410)])
+  expect trace.pairs(:decline) == [] and trace.pairs(:recovery) == []
+  expect trace.widest_gap() is none
+}
+
+test "falling rain and rising rain make separate lines" {
+  trace = trace_of([(490, 390), (480, 300), (470, 20), (480, 30), (490, 200)])
+  expect trace.pairs(:decline) == [(470, 20), (480, 300), (490, 390)]
+  expect trace.pairs(:recovery) == [(480, 30), (490, 200)]
+  expect trace.widest_gap() == Gap { rainfall: 480, in_decline: 300, in_recovery: 30 }
+}
+
+test "the last mark follows the grass while the rain holds steady" {
+  expect trace_of([(490, 390), (490, 350)]).pairs(:decline) == [(490, 350)]
+}
+
+test "a recovery that does better than the decline leaves no gap" {
+  expect trace_of([(490, 100), (480, 90), (490, 150)]).widest_gap() is none
+}
+
+test "the trace reaches both ends of the rainfall" {
+  trace = trace_of([(0, 0), (1000, 1000)])
+  expect trace.pairs(:decline) == [(0, 0)] and trace.pairs(:recovery) == [(1000, 1000)]
+}

@@ -1,0 +1,21 @@
+import test_tabs { css, wait }
+import ./helpers { open_plain, pass_days }
+
+test "a drought lowers the rain and draws the decline, until it's stopped" with test_tabs {
+  set_time_limit(8m)
+  tab = open_plain()
+  tab.click("Run a drought")
+  pass_days(tab, 150)
+  tab.click("The rain is failing · Stop")
+  wait(50ms)
+  expect tab.is_visible("Run a drought") and tab.value("Rainfall") == "590"
+
+  // There's a mark for each 10 mm from 590 to 640.
+  expect (tab.attribute(css("polyline.decline"), "points") else "").words().list().size == 6
+  expect tab.attribute(css("polyline.recovery"), "points") == ""
+}
+
+test "the finding compares the two lines where they're furthest apart" {
+  expect finding(Gap { rainfall: 490, in_decline: 316, in_recovery: 24 })
+    == "At 490 mm, grass covered 32% in decline, and 2% in recovery."
+}

@@ -45,16 +45,16 @@ canvas { position: absolute; inset: 0; width: 100%; height: 100%; touch-action: 
 
 .notebook { display: flex; flex-direction: column; gap: 14px; padding: 18px 20px; overflow-y: auto; }
 .notebook section { --gap: 8px; padding-top: 14px; border-top: 1px solid var(--rule); }
-.notebook p { margin: 0; color: var(--dust); font-size: 0.93rem; line-height: 1.4; }
+.notebook p { margin: 0; color: var(--dust); line-height: 1.4; }
 h1 { margin: 0 0 6px; font-size: 23px; font-weight: 500; }
 
 .reading { display: flex; justify-content: space-between; align-items: baseline; font-weight: 600; }
 .reading > * { color: var(--dust); font-weight: 400; font-variant-numeric: tabular-nums; margin: 0; }
-input[type="range"] { width: 100%; --primary: var(--dust); }
-input.rainfall { --primary: var(--water); }
+input[type="range"] { width: 100%; --primary-text: var(--dust); }
+input.rainfall { --primary-text: var(--water); }
 .segmented { display: flex; width: 100%; background: var(--rule); }
 .segmented button { flex: 1; }
-.notebook h2 { margin: 0; font-family: inherit; font-size: 1rem; letter-spacing: 0; }
+.notebook h2 { margin: 0; font-family: inherit; font-size: inherit; letter-spacing: 0; }
 
 .trace svg { width: 100%; max-width: 420px; font-size: 10.5px; }
 .trace line { stroke: var(--rule); }
@@ -64,13 +64,15 @@ input.rainfall { --primary: var(--water); }
 .axes { color: var(--dust); }
 .decline { color: var(--drought); }
 .recovery { color: var(--grass); }
+.trace button { width: 100%; }
+.trace button:not(.primary) { background: var(--rule); }
 .finding { min-height: 2.8em; }
 
 .shares { display: flex; gap: 1px; height: 10px; border-radius: 5px; overflow: hidden; }
 .shares div { min-width: 2px; }
-.ledger dl { display: grid; gap: 1px; margin: 0; font-size: 0.93rem; }
+.ledger dl { display: grid; gap: 1px; margin: 0; }
 .ledger dl > div { display: flex; justify-content: space-between; }
-.ledger dt, .ledger dd { margin: 0; color: var(--dust); font-weight: 400; font-variant-numeric: tabular-nums; }
+.ledger dt, .ledger dd { margin: 0; color: var(--dust); font: inherit; font-variant-numeric: tabular-nums; }
 .ledger i { display: inline-block; width: 8px; height: 8px; margin-right: 8px; border-radius: 50%; }
 
 @media (max-width: 720px) and (orientation: portrait) {

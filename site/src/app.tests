@@ -1,7 +1,8 @@
 import shading { vec2 }
-import test_tabs { open_tab, role, wait }
+import test_tabs { css, open_tab, role, wait }
 import ./helpers {
-  color_of, colors_along, is_earth, is_green, is_water, look, open_plain, pass_days, places_where,
+  color_of, colors_along, every_place_where, is_earth, is_green, is_water, look, open_plain,
+  pass_days, places_where,
 }
 
 with test_tabs
@@ -37,4 +38,18 @@ test "with no rain the grass turns to straw, and the runoff stops" {
   look(tab)
   expect places_where(here => here.grass > 3).count(at => is_green(color_of(tab, at))) == 0
   expect colors_along(tab, vec2(20, 32)).count(is_water) == 0
+}
+
+test "the wheel zooms in on the place under the pointer" {
+  set_time_limit(8m)
+  tab = open_plain()
+  tab.point_at(css("canvas"), 420.0, 280.0)
+  for _ in 0..12 { tab.scroll_by(css("canvas"), 0.0, -400.0) }
+  expect tab.is_disabled("Zoom in")
+  look(tab)
+
+  // It's now six times closer, so each of these places is six times as far from the middle.
+  middle = vec2(84, 56)
+  near = every_place_where(here => here.grass > 3).filter(at => (at - middle).length() < 7)
+  expect near.count(at => is_green(color_of(tab, middle + (at - middle) * 6))) * 10 > near.size * 8
 }

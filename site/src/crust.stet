@@ -34,7 +34,7 @@ fn bare_color(at: Vec2) -> Rgb {
 // of the sky it reflects.
 fn puddles(at: Vec2, surface: F32, sky: Sky) -> F32 {
   dips = noise(at * vec2(0.7, 1.1) + 31) * 0.6 + noise(at * 1.9) * 0.25 + noise(at / 5) * 0.15
-  level = smoothstep(15, 170, surface).sqrt() * 0.42
+  level = smoothstep(25, 210, surface).sqrt() * 0.4
   ripples = noise(at * 3 - vec2(0.4, 2.5) * sky.time)
   smoothstep(0, 0.05, level - dips) * (0.55 + ripples * 0.25)
 }

@@ -38,8 +38,8 @@ pub fn is_green(color: TestColor) -> Bool { color.g > color.r and color.g > colo
 
 pub fn is_earth(color: TestColor) -> Bool { color.r > 130 and color.r > color.g > color.b }
 
-// About twenty places, from all over the opening world, that meet a condition.
-pub fn places_where(is_wanted: fn(Sample) -> Bool) -> List<Vec2> {
+// The places in the opening world that meet a condition.
+pub fn every_place_where(is_wanted: fn(Sample) -> Bool) -> List<Vec2> {
   var places = List<Vec2>()
   for plot, packed in World().samples() {
     if is_wanted(samples.unpack(Rgba.from_bytes(packed))) {
@@ -47,6 +47,12 @@ pub fn places_where(is_wanted: fn(Sample) -> Bool) -> List<Vec2> {
     }
   }
 
+  places
+}
+
+// Twenty of those, from all over the plain.
+pub fn places_where(is_wanted: fn(Sample) -> Bool) -> List<Vec2> {
+  places = every_place_where(is_wanted)
   List.filled_by(20, k => places[(2 * k + 1) * places.size / 40])
 }
 

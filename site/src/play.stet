@@ -2,9 +2,8 @@
 import browser
 import gpu
 import graphics
-import shading { Camera2d, vec2 }
 import ./controls
-import ./fields { plain_size }
+import ./pointer
 import ./scene { Scene }
 import ./world { Readings, World }
 
@@ -73,14 +72,8 @@ fn run_until_gpu_is_lost(edit world: World, canvas: HTMLCanvasElement) {
     }
 
     graphics.resize_to_display(canvas)
+    pointer.resize(F64(canvas.client_width), F64(canvas.client_height))
     scene.follow(world, if controls.pace == :paused { 0.0 } else { seconds })
-    scene.draw(canvas, camera_for(canvas))
+    scene.draw(canvas, pointer.outlook.camera())
   }
-}
-
-// The plain fills the canvas, and what doesn't fit is cut off.
-fn camera_for(canvas: HTMLCanvasElement) -> Camera2d {
-  pixels = vec2(F32(canvas.width), F32(canvas.height))
-  size = pixels * min(plain_size.x / pixels.x, plain_size.y / pixels.y)
-  Camera2d { top_left: (plain_size - size) / 2, size }
 }

@@ -16,11 +16,11 @@ const pace = 0.3
 const deep = srgb(0x3f93b5)
 const sparkle = srgb(0xd8f5ff)
 
-// `velocity` is in plots a day. `age` and `wetness` run from 0 to 1.
-pub data Glint { at: Vec2, age: F32, velocity: Vec2 = Vec2.zero(), wetness: F32 = 0 }
+// `velocity` is in plots a day. `luck` is fixed. It, `age` and `wetness` run from 0 to 1.
+pub data Glint { at: Vec2, luck: F32, age: F32, velocity: Vec2 = Vec2.zero(), wetness: F32 = 0 }
 
 pub fn new() -> gpu.Buffer<Glint> {
-  gpu.Buffer.filled_by(count, k => Glint { at: fields.spread_evenly(k, 1), age: random(k) })
+  gpu.Buffer.filled_by(count, k => Glint { at: fields.spread_evenly(k, 1), luck: random(k + 1), age: random(k) })
 }
 
 // `slope` runs from 0 for level to 1 for the steepest.
@@ -36,7 +36,7 @@ pub fn follow(edit glints: gpu.Buffer<Glint>, fields: Fields, slope: F32, today:
     glint.age += step / lifetime_in_days * (1 + min(here.grass, 3) * 3)
     if glint.age >= 1 {
       seed = u32.wrap(k) *% 7919 +% today *% 104_729
-      glint = Glint { at: vec2(random(seed), random(seed +% 1)) * plain_size, age: glint.age % 1 }
+      glint = Glint { at: vec2(random(seed), random(seed +% 1)) * plain_size, luck: glint.luck, age: glint.age % 1 }
     }
   })
 }
@@ -59,7 +59,9 @@ pub fn Glint.quad(self, sky: Sky) -> Quad {
 pub fn Glint.color_at(self, pixel: Fragment, sky: Sky) -> Rgba {
   head = pixel.uv.x
   body = smoothstep(1, 0.2, (pixel.uv.y * 2 - 1).abs()) * head.sqrt() * smoothstep(1, 0.88, head)
+  // Fewer are drawn as the rain gets lighter, so that a drought looks dry.
+  showing = smoothstep(0, 0.15, sky.rain * 1.45 - @luck)
   running = smoothstep(0.005, 0.06, @velocity.length())
-  presence = smoothstep(0, 0.15, @age) * smoothstep(1, 0.8, @age) * @wetness * running
+  presence = smoothstep(0, 0.15, @age) * smoothstep(1, 0.8, @age) * @wetness * running * showing
   (deep.mix(sparkle, head.powi(3)) * sky.light(@at)).with_alpha(body * presence * 0.9)
 }

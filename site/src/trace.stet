@@ -5,6 +5,8 @@ import ./runoff { Rainfall }
 // The trace has a mark for each multiple of this many millimeters a year.
 const spacing = 10
 
+const least_gap = 20
+
 type Trend = decline | recovery
 
 // `cover` is in tenths of a percent.
@@ -55,13 +57,13 @@ fn Trace.line(self, trend: Trend) -> List<Mark> {
 // The same rain, and the two covers that it has supported.
 pub data Gap { rainfall: Rainfall, in_decline: Size, in_recovery: Size }
 
-// Where the recovery has fallen furthest short of the decline, if it has anywhere.
+// Where the recovery has fallen furthest short of the decline, if that's by enough to notice.
 fn Trace.widest_gap(self) -> Gap? {
   var gaps = List<Gap>()
   for slot, recorded in @decline {
     in_decline = recorded else continue
     in_recovery = @recovery[slot] else continue
-    if in_recovery < in_decline {
+    if in_decline - in_recovery >= least_gap {
       gaps.push(Gap { rainfall: slot * spacing, in_decline, in_recovery })
     }
   }

@@ -57,7 +57,7 @@ fn finding(widest_gap: Gap?) -> Text {
     else return "Lower the rain and then raise it. Does the grass come back the way that it went?"
 
   "At {gap.rainfall} mm, grass covered {percent(gap.in_decline)}% in decline, "
-    + "and {percent(gap.in_recovery)}% in recovery."
+    + "but only {percent(gap.in_recovery)}% in recovery."
 }
 
 table describe(stage: Stage) -> Str {

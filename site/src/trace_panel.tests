@@ -17,5 +17,5 @@ test "a drought lowers the rain and draws the decline, until it's stopped" with 
 
 test "the finding compares the two lines where they're furthest apart" {
   expect finding(Gap { rainfall: 490, in_decline: 316, in_recovery: 24 })
-    == "At 490 mm, grass covered 32% in decline, and 2% in recovery."
+    == "At 490 mm, grass covered 32% in decline, but only 2% in recovery."
 }

@@ -50,8 +50,7 @@ h1 { margin: 0 0 6px; font-size: 23px; font-weight: 500; }
 
 .reading { display: flex; justify-content: space-between; align-items: baseline; font-weight: 600; }
 .reading > * { color: var(--dust); font-weight: 400; font-variant-numeric: tabular-nums; margin: 0; }
-input[type="range"] { width: 100%; --primary-text: var(--dust); }
-input.rainfall { --primary-text: var(--water); }
+input[type="range"] { width: 100%; }
 .segmented { display: flex; width: 100%; background: var(--rule); }
 .segmented button { flex: 1; }
 .notebook h2 { margin: 0; font-family: inherit; font-size: inherit; letter-spacing: 0; }

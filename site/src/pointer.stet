@@ -20,4 +20,6 @@ pub fn lift(event: PointerEvent) { @pointers.lift(event) }
 
 pub fn cancel(event: PointerEvent) { @pointers.cancel(event) }
 
-pub fn turn_wheel(event: PointerEvent) { @outlook.follow(gestures.wheel(event, always_zooms: true)) }
+pub fn turn_wheel(event: PointerEvent) {
+  @outlook.follow(gestures.wheel(event, always_zooms: true))
+}

@@ -13,6 +13,8 @@ const lifetime_in_days = 130
 // Glints are slower than the water, which is too quick to follow by eye.
 const pace = 0.3
 
+const quad_width = 0.4
+
 const deep = srgb(0x3f93b5)
 const sparkle = srgb(0xd8f5ff)
 
@@ -20,7 +22,11 @@ const sparkle = srgb(0xd8f5ff)
 pub data Glint { at: Vec2, luck: F32, age: F32, velocity: Vec2 = Vec2.zero(), wetness: F32 = 0 }
 
 pub fn new() -> gpu.Buffer<Glint> {
-  gpu.Buffer.filled_by(count, k => Glint { at: fields.spread_evenly(k, 1), luck: random(k + 1), age: random(k) })
+  gpu.Buffer.filled_by(count, k => Glint {
+    at: fields.spread_evenly(k, 1),
+    luck: random(k + 1),
+    age: random(k),
+  })
 }
 
 // `slope` runs from 0 for level to 1 for the steepest.
@@ -36,7 +42,11 @@ pub fn follow(edit glints: gpu.Buffer<Glint>, fields: Fields, slope: F32, today:
     glint.age += step / lifetime_in_days * (1 + min(here.grass, 3) * 3)
     if glint.age >= 1 {
       seed = u32.wrap(k) *% 7919 +% today *% 104_729
-      glint = Glint { at: vec2(random(seed), random(seed +% 1)) * plain_size, luck: glint.luck, age: glint.age % 1 }
+      glint = Glint {
+        at: vec2(random(seed), random(seed +% 1)) * plain_size,
+        luck: glint.luck,
+        age: glint.age % 1,
+      }
     }
   })
 }
@@ -52,13 +62,19 @@ fn current(fields: Fields, at: Vec2, slope: F32) -> Vec2 {
   (flow + flow.perpendicular() * ((noise(at * vec2(0.55, 0.3)) - 0.5) * 1.5)) * pace
 }
 
-pub fn Glint.quad(self, sky: Sky) -> Quad {
-  Quad.stroke(@at - @velocity * 19 - vec2(0, 0.05), @at, max(0.1, sky.pixel * 1.1))
+pub fn Glint.quad(self) -> Quad {
+  Quad.stroke(@at - @velocity * 19 - vec2(0, 0.05), @at, quad_width)
 }
 
 pub fn Glint.color_at(self, pixel: Fragment, sky: Sky) -> Rgba {
   head = pixel.uv.x
-  body = smoothstep(1, 0.2, (pixel.uv.y * 2 - 1).abs()) * head.sqrt() * smoothstep(1, 0.88, head)
+
+  // The ground decides where it winds, so one glint follows another down the same channel.
+  winding = (noise(pixel.position_2d() * 0.9) - 0.5) * quad_width * 1.3
+  from_middle = ((pixel.uv.y * 2 - 1) * quad_width - winding).abs()
+  body =
+    sky.coverage(from_middle - 0.02 - head * 0.05) * max(head, 0).sqrt() * smoothstep(1, 0.88, head)
+
   // Fewer are drawn as the rain gets lighter, so that a drought looks dry.
   showing = smoothstep(0, 0.15, sky.rain * 1.45 - @luck)
   running = smoothstep(0.005, 0.06, @velocity.length())

@@ -63,7 +63,7 @@ pub fn Scene.draw(self, canvas: HTMLCanvasElement, camera: Camera2d) {
     pass.draw_quads(
       @glints,
       :alpha,
-      glint => glint.quad(sky),
+      glint => glint.quad(),
       (pixel, glint) => glint.color_at(pixel, sky),
     )
     @draw_plants(edit pass, sky)

@@ -2,7 +2,9 @@
 // but they're slower to grow, and their bare branches mark where a band has been.
 import gpu
 import graphics { Fragment }
-import shading { Quad, Rgba, Vec2, fract, mix, noise, random, saturate, sin, smoothstep, srgb }
+import shading {
+  Quad, Rgba, Vec2, fract, mix, noise, random, saturate, sin, smoothstep, srgb, vec2,
+}
 import ./fields { Fields, ease }
 import ./sky { Sky, shadow_direction }
 
@@ -61,14 +63,15 @@ pub fn Shrub.color_at(self, pixel: Fragment, sky: Sky) -> Rgba? {
   // A lump faces the sun if the crown is lower just on the sun's side of it.
   facing =
     (lumps - @lumps(offset - shadow_direction * 0.12)) * 1.5 - offset.dot(shadow_direction) * 0.55
-  foliage = shade.mix(dark_leaf.mix(pale_leaf, fract(@luck * 17)), saturate(0.5 + facing))
+  speckle = (noise(pixel.position_2d().rotate(vec2(7, 5))) - 0.5) * sky.shows(0.12) * 0.7
+  foliage = shade.mix(dark_leaf.mix(pale_leaf, fract(@luck * 17)), saturate(0.5 + facing + speckle))
   (dead_wood.mix(foliage, crown) * sky.light(@at)).with_alpha(
     coverage * smoothstep(0.1, 0.3, @size)
   )
 }
 
 fn Shrub.lumps(self, offset: Vec2) -> F32 {
-  noise(offset * 2.6 + @luck * 300) * 0.7 + noise(offset * 7 + @luck * 500) * 0.3
+  noise(offset * 2.6 + @luck * 300) * 0.7 + noise(offset.rotate(vec2(5, 4)) + @luck * 500) * 0.3
 }
 
 // Seven crooked branches spread from the trunk, and thin toward their tips.

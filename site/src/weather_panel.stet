@@ -17,7 +17,6 @@ pub view WeatherPanel(aim: Conditions) {
       <input
         type="range"
         aria-label="Rainfall"
-        class="rainfall"
         min="0"
         max="1000"
         step="10"

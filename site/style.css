@@ -26,10 +26,10 @@ main {
 /* The plain, and what floats over it. */
 
 .stage { position: relative; overflow: hidden; background: #c99566; }
-canvas { position: absolute; inset: 0; width: 100%; height: 100%; touch-action: none; }
+canvas { position: absolute; inset: 0; width: 100%; height: 100%; touch-action: none; cursor: crosshair; }
+canvas.movable { cursor: grab; }
 
-.bar, .notice {
-  position: absolute;
+.bar, .hint, .notice {
   border-radius: 12px;
   background: rgb(34 26 20 / 0.9);
   box-shadow: 0 2px 12px rgb(40 20 0 / 0.35);
@@ -37,9 +37,20 @@ canvas { position: absolute; inset: 0; width: 100%; height: 100%; touch-action: 
 
 .bar { display: flex; align-items: center; gap: 2px; padding: 4px; }
 .bar button[aria-pressed="true"] { color: var(--earth); background: var(--sand); }
-.clock { top: 12px; right: 12px; }
+.clock { position: absolute; top: 12px; right: 12px; }
 .year { min-width: 5.5em; padding-inline: 10px 4px; font-variant-numeric: tabular-nums; }
-.notice { top: 30%; left: 50%; width: max-content; max-width: 85%; padding: 12px 18px; translate: -50%; }
+.tools {
+  position: absolute;
+  inset: auto 12px 12px;
+  display: grid;
+  justify-items: center;
+  gap: 6px;
+  pointer-events: none;
+}
+
+.tools .bar { pointer-events: auto; }
+.hint { margin: 0; padding: 3px 12px; text-align: center; background: rgb(34 26 20 / 0.72); box-shadow: none; }
+.notice { position: absolute; top: 30%; left: 50%; width: max-content; max-width: 85%; padding: 12px 18px; translate: -50%; }
 
 /* The notebook. */
 

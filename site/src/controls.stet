@@ -1,4 +1,5 @@
 // What the student has chosen, and the orders that are waiting for the world's next frame.
+import ./tools { Tool }
 import ./world { Order }
 
 pub table Pace | days_a_second: F64 {
@@ -8,10 +9,13 @@ pub table Pace | days_a_second: F64 {
 }
 
 pub var pace = Pace.steady
+pub var tool = Tool.sow
 
 var orders: List<Order> = []
 
 pub fn set_pace(chosen: Pace) { @pace = chosen }
+
+pub fn pick_up(chosen: Tool) { @tool = chosen }
 
 pub fn give(order: Order) { @orders.push(order) }
 

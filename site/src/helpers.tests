@@ -58,10 +58,10 @@ pub fn places_where(is_wanted: fn(Sample) -> Bool) -> List<Vec2> {
 
 pub fn is_water(color: TestColor) -> Bool { color.b > color.r + 8 and color.b > 120 }
 
-// The colors of 150 pixels in a row, going east from a place.
-pub fn colors_along(tab: BrowserTab, from: Vec2) -> List<TestColor> {
+// The colors of a row of pixels, going east from a place.
+pub fn colors_along(tab: BrowserTab, from: Vec2, pixels: Size = 150) -> List<TestColor> {
   (x, y) = on_canvas(tab, from)
-  List.filled_by(150, k => tab.color_at(css("canvas"), x + F64(k), y))
+  List.filled_by(pixels, k => tab.color_at(css("canvas"), x + F64(k), y))
 }
 
 // Lets about this many days pass, in as few frames as the page allows.
@@ -71,4 +71,18 @@ pub fn pass_days(tab: BrowserTab, days: Size) {
   wait(25ms * (days / 6))
   tab.set_frame_rate(60)
   tab.click("Play")
+}
+
+pub fn point_at(tab: BrowserTab, place: Vec2) {
+  (x, y) = on_canvas(tab, place)
+  tab.point_at(css("canvas"), x, y)
+}
+
+// Clicks a place with a tool, and then takes the mouse away so that its ring isn't in the picture.
+pub fn use_tool(tab: BrowserTab, tool: Str, place: Vec2) {
+  tab.click(tool)
+  point_at(tab, place)
+  tab.pointer_down()
+  tab.pointer_up()
+  tab.hover(tool)
 }

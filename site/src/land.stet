@@ -31,6 +31,20 @@ pub fn center_of(grid: Grid, plot: Size) -> Vec2 {
   vec2(F32(grid.column_of(plot)), F32(grid.row_of(plot))) + 0.5
 }
 
+// The plots whose centers are within this distance of a place, which may be off the plain.
+pub fn plots_within(grid: Grid, place: Vec2, distance: F32) -> List<Size> {
+  var plots = List<Size>()
+  (first, last) = (place - distance, place + distance)
+  for row in first.y.to_int_clamped(0, grid.rows)..=last.y.to_int_clamped(0, grid.rows) {
+    for column in first.x.to_int_clamped(0, grid.columns)..=last.x.to_int_clamped(0, grid.columns) {
+      plot = grid.plot_at(column, row) else continue
+      if (center_of(grid, plot) - place).length() <= distance { plots.push(plot) }
+    }
+  }
+
+  plots
+}
+
 // The ground is a level shelf in the north-west, and then a long slope. That eases at its foot,
 // where runoff gathers and new bands are born. Low swells run down it, which bend the bands into
 // arcs.

@@ -1,7 +1,9 @@
 // The plain: its land, its water and its grass, from one day to the next. The world's rules are
 // stated here. Other modules can only change a Plain through these methods.
 import random
+import shading { Vec2 }
 import ./grid { Grid }
+import ./hollows { Hollows }
 import ./land { Ground }
 import ./roots { total_around }
 import ./runoff { Rainfall, Slope }
@@ -19,6 +21,7 @@ pub type Plain {
   pub readonly ground: List<Ground>,
   pub readonly water: Water,
   pub readonly sward: Sward,
+  pub readonly hollows: Hollows,
   pub readonly day: Size = 0,
   chance: random.Rng,
 }
@@ -33,6 +36,7 @@ pub fn Plain.new(grid: Grid) -> Plain {
     ground: land.survey(grid),
     water: Water(grid.size()),
     sward: Sward(grid.size()),
+    hollows: Hollows(grid.size()),
     chance: random.new(1),
   }
 }
@@ -71,8 +75,9 @@ pub fn Plain.pass_day(edit self, conditions: Conditions) {
   }
 
   runoff.rain(edit @water, conditions.rainfall)
-  runoff.soak_and_dry(edit @water, @ground, @sward.grass)
-  runoff.flow(edit @water, @grid, @ground, conditions.slope)
+  runoff.soak_and_dry(edit @water, @ground, @sward.grass, @hollows.depths)
+  runoff.flow(edit @water, @grid, @ground, @hollows.depths, conditions.slope)
+  @hollows.silt_up()
   @day += 1
 }
 
@@ -95,4 +100,12 @@ pub fn Plain.graze(edit self, plot: Size, bite: Size) {
   }
 
   @sward.cut(plot, bite)
+}
+
+// Digging uproots the grass in its way, but it moves no water and brings no seed.
+pub fn Plain.dig(edit self, center: Vec2) {
+  claim identical(@water, old @water) and @sward.seeds == old @sward.seeds
+  claim every plot in 0..@grid.size() { @sward.grass[plot] <= (old @sward.grass)[plot] }
+
+  for plot in @hollows.dig(@grid, center) { @sward.cut(plot, @sward.grass[plot]) }
 }

@@ -113,3 +113,17 @@ test "rain that kept the grass alive isn't enough to bring it back" {
   plain.pass_days(700, 700)
   expect plain.sward.cover() > 300
 }
+
+test "seed takes in a hollow, in rain that's too light for seed alone" {
+  var sown = Plain(field), dug = Plain(field)
+  place = Vec2 { x: 28, y: 55 }
+  dug.dig(place)
+  for plot in land.plots_within(field, place, 5) {
+    sown.sow(plot, 12)
+    dug.sow(plot, 12)
+  }
+
+  sown.pass_days(700, 200, slope: 50)
+  dug.pass_days(700, 200, slope: 50)
+  expect sown.sward.cover() == 0 and dug.sward.cover() > 5
+}

@@ -3,6 +3,7 @@ import browser
 import gpu
 import graphics
 import ./controls
+import ./marker { Marker }
 import ./pointer
 import ./scene { Scene }
 import ./world { Readings, World }
@@ -74,6 +75,11 @@ fn run_until_gpu_is_lost(edit world: World, canvas: HTMLCanvasElement) {
     graphics.resize_to_display(canvas)
     pointer.resize(F64(canvas.client_width), F64(canvas.client_height))
     scene.follow(world, if controls.pace == :paused { 0.0 } else { seconds })
-    scene.draw(canvas, pointer.outlook.camera())
+    scene.draw(canvas, pointer.outlook.camera(), tool_marker())
   }
+}
+
+fn tool_marker() -> Marker? {
+  if controls.tool == :look { return none }
+  Marker { at: try pointer.place, reach: controls.tool.reach }
 }

@@ -73,7 +73,7 @@ pub fn Glint.color_at(self, pixel: Fragment, sky: Sky) -> Rgba {
   winding = (noise(pixel.position_2d() * 0.9) - 0.5) * quad_width * 1.3
   from_middle = ((pixel.uv.y * 2 - 1) * quad_width - winding).abs()
   body =
-    sky.coverage(from_middle - 0.02 - head * 0.05) * max(head, 0).sqrt() * smoothstep(1, 0.88, head)
+    sky.coverage(from_middle - max(0.02 + head * 0.05, sky.pixel * 0.6)) * max(head, 0).sqrt() * smoothstep(1, 0.88, head)
 
   // Fewer are drawn as the rain gets lighter, so that a drought looks dry.
   showing = smoothstep(0, 0.15, sky.rain * 1.45 - @luck)

@@ -18,9 +18,11 @@ type Share = Int where 0 <= it <= whole
 // A share that runs east or south, or the other way if it's negative.
 type Sliding = Int where -whole <= it <= whole
 
-// Crust takes in little, and roots open it. This difference is what makes the patterns.
+// Crust takes in little, and roots open it, as a spade does. This difference is what makes the
+// patterns.
 const soaks_through_crust = 70
 const soaks_under_grass = 1200
+const soaks_in_hollow = 250
 const grass_that_half_opens_crust = 30 * millimeter
 
 const spreads_over_surface = 4000
@@ -43,9 +45,10 @@ pub fn rain(edit water: Water, rainfall: Rainfall) {
   }
 }
 
-pub fn soak_and_dry(edit water: Water, ground: [Ground], grass: [Size]) {
+pub fn soak_and_dry(edit water: Water, ground: [Ground], grass: [Size], depths: [Size]) {
   for plot in 0..water.surface.size {
-    soaking = (soaks_through_crust + opened_by(gauge(grass[plot]))) * ground[plot].porosity / 100
+    bare_soaking = if depths[plot] > 0 { soaks_in_hollow } else { soaks_through_crust }
+    soaking = (bare_soaking + opened_by(gauge(grass[plot]))) * ground[plot].porosity / 100
     water.soak_in(plot, share_of(water.surface[plot], soaking))
     water.evaporate(
       plot,
@@ -63,13 +66,13 @@ fn opened_by(grass: Reading) -> Share {
 
 // Water moves along the rows and then along the columns. Each pass works from the amounts that it
 // began with, so that the order of the plots doesn't favor any direction.
-pub fn flow(edit water: Water, grid: Grid, ground: [Ground], slope: Slope) {
-  flow_across(edit water, grid, ground, slope)
-  flow_down(edit water, grid, ground, slope)
+pub fn flow(edit water: Water, grid: Grid, ground: [Ground], depths: [Size], slope: Slope) {
+  flow_across(edit water, grid, ground, depths, slope)
+  flow_down(edit water, grid, ground, depths, slope)
 }
 
-fn flow_across(edit water: Water, grid: Grid, ground: [Ground], slope: Slope) {
-  (surface, soil) = (copy water.surface, copy water.soil)
+fn flow_across(edit water: Water, grid: Grid, ground: [Ground], depths: [Size], slope: Slope) {
+  (surface, soil) = (free_to_flow(water, depths), copy water.soil)
   for row in 0..grid.rows {
     for column in 1..grid.columns {
       east = row * grid.columns + column
@@ -81,8 +84,8 @@ fn flow_across(edit water: Water, grid: Grid, ground: [Ground], slope: Slope) {
   }
 }
 
-fn flow_down(edit water: Water, grid: Grid, ground: [Ground], slope: Slope) {
-  (surface, soil) = (copy water.surface, copy water.soil)
+fn flow_down(edit water: Water, grid: Grid, ground: [Ground], depths: [Size], slope: Slope) {
+  (surface, soil) = (free_to_flow(water, depths), copy water.soil)
   for plot in 0..grid.size() {
     south = grid.beside(plot, :south)
     sliding = slide(ground[plot].fall_south, slope)
@@ -96,6 +99,11 @@ fn flow_down(edit water: Water, grid: Grid, ground: [Ground], slope: Slope) {
       even_out(edit water, plot, south, soil[plot] - soil[south])
     }
   }
+}
+
+// A hollow keeps its water, until it's full and spills over.
+fn free_to_flow(water: Water, depths: [Size]) -> List<Size> {
+  List.filled_by(depths.size, plot => max(water.surface[plot] - depths[plot], 0))
 }
 
 // The share of the surface water that this fall carries off in a day.

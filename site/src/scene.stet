@@ -5,7 +5,9 @@ import gpu
 import graphics { Frame, RenderPass }
 import shading { Camera2d, black }
 import ./crust
+import ./earthworks { Earthwork }
 import ./fields { Fields }
+import ./marker { Marker }
 import ./raindrops { Drop }
 import ./rivulets { Glint }
 import ./shrubs { Shrub }
@@ -19,6 +21,7 @@ pub type Scene {
   shrubs: gpu.Buffer<Shrub>,
   glints: gpu.Buffer<Glint>,
   drops: gpu.Buffer<Drop>,
+  earthworks: List<Earthwork> = [],
   day: Size = 0,
   time: F64 = 0.0,
   rain: F32 = 0,
@@ -45,12 +48,14 @@ pub fn Scene.follow(edit self, world: World, seconds: F64) {
   tufts.follow(edit @tufts, @fields, days)
   shrubs.follow(edit @shrubs, @fields, days)
 
+  @earthworks = world.hollows().map(earthworks.of)
+
   conditions = world.conditions()
   rivulets.follow(edit @glints, @fields, F32(conditions.slope) / 100, u32.wrap(@day), days)
   @rain = F32(conditions.rainfall) / 1000
 }
 
-pub fn Scene.draw(self, canvas: HTMLCanvasElement, camera: Camera2d) {
+pub fn Scene.draw(self, canvas: HTMLCanvasElement, camera: Camera2d, marker: Marker?) {
   frame = Frame.new(canvas)
   sky = Sky { time: F32(@time), rain: @rain, pixel: camera.size.y / F32(frame.height) }
   frame.render_to_screen(black, (edit pass) => {
@@ -73,6 +78,9 @@ pub fn Scene.draw(self, canvas: HTMLCanvasElement, camera: Camera2d) {
       drop => drop.quad(sky, camera),
       (pixel, drop) => drop.color_at(pixel, sky),
     )
+    if marker is some(shown) {
+      pass.draw_quads(gpu.Buffer.of([shown]), :alpha, ring => ring.quad(), (pixel, ring) => ring.color_at(pixel, sky))
+    }
   })
 }
 
@@ -83,6 +91,9 @@ fn Scene.draw_plants(self, edit pass: RenderPass, sky: Sky) {
     tuft => tuft.quad(sky),
     (pixel, tuft) => tuft.color_at(pixel, sky),
   )
+
+  // The hollows are drawn over the grass, so that they can be found once it has filled them.
+  pass.draw_quads(gpu.Buffer.of(@earthworks), :alpha, work => work.quad(), (pixel, work) => work.color_at(pixel, @fields, sky))
   pass.draw_quads(
     @shrubs,
     :alpha,

@@ -2,26 +2,32 @@
 import browser
 import extra/zoomable/buttons
 import ./clock_bar { ClockBar }
+import ./controls
 import ./play
 import ./pointer
+import ./tool_bar { ToolBar }
 import ./viewport
 
 pub view Stage() {
   <div class="stage">
     <canvas
       role="img"
+      class.movable={controls.tool == :look}
       aria-label="A dry plain from the air, with grass in bands that climb the slope"
       on.mount={await play.run(element)}
       on.pointerdown={pointer.press(event)}
       on.pointermove={pointer.move(event)}
       on.pointerup={pointer.lift(event)}
       on.pointercancel={pointer.cancel(event)}
+      on.pointerleave={pointer.leave()}
+      on.contextmenu={event.prevent_default()}
       on.wheel.prevent={pointer.turn_wheel(event)}
     ></canvas>
     if play.graphics_card == :missing {
       <p class="notice" role="alert">"This page needs a browser that has WebGPU."</p>
     }
     if play.readings is some(readings) { <ClockBar year={readings.year}/> }
+    <ToolBar/>
     <buttons.Buttons
       can_zoom_in={pointer.outlook.zoom.scale < viewport.closest}
       can_zoom_out={pointer.outlook.zoom.scale > 1.0}

@@ -10,7 +10,7 @@ pub type Seeds = Int where 0 <= it <= most_seeds
 // Grass this thick covers the ground, and sets seed.
 pub const thick = 12 * millimeter
 
-const most_seeds_shed = 2
+pub const most_seeds_shed = 2
 const vigor_of_a_seed = 150 * millimeter
 const wet_enough_for_any_seed = 24 * millimeter
 const percent_withering = 5

@@ -1,7 +1,9 @@
 // All that lives and changes in the world. It knows nothing of the page or the GPU. It runs as
 // Wasm, which is several times faster here than JavaScript, so the page only calls what's exported.
+import random
 import shading { Vec2, fract, noise, step }
 import ./climate { Climate, Stage }
+import ./hollows { Hollow }
 import ./land { whole_plain }
 import ./ledger { Ledger }
 import ./plain { Conditions, Plain }
@@ -12,13 +14,26 @@ import ./trace { Chart, Mark, Trace }
 
 const opening = Conditions { rainfall: 640, slope: 75 }
 
-// Runoff would leave the top of the slope too dry for seed, so the world begins with a soaking.
-const soaking = Conditions { rainfall: 800, slope: 20 }
+// Bare crust is too dry for seed, so the world begins with a soaking.
+const soaking = Conditions { rainfall: 1000, slope: 0 }
 
-pub unique type World { plain: Plain, trace: Trace, climate: Climate = Climate(opening) }
+pub const sowing_reach: F32 = 5
+
+pub unique type World {
+  plain: Plain,
+  trace: Trace,
+  climate: Climate = Climate(opening),
+  chance: random.Rng = random.new(2),
+}
 
 // What the student can ask of the world.
-pub type Order = set_rainfall(Rainfall) | set_slope(Slope) | start_drought | stop_drought
+pub type Order =
+  | set_rainfall(Rainfall)
+  | set_slope(Slope)
+  | start_drought
+  | stop_drought
+  | sow(Vec2)
+  | dig(Vec2)
 
 // What the page shows in words and figures.
 pub data Readings { year: Size, aim: Conditions, drought: Stage?, ledger: Ledger, chart: Chart }
@@ -27,12 +42,12 @@ pub data Readings { year: Size, aim: Conditions, drought: Stage?, ledger: Ledger
 // grass then grows from it by the usual rules, before anyone is watching.
 export fn World.new() -> World {
   var plain = Plain(whole_plain)
+  for _ in 0..115 { plain.pass_day(soaking) }
   for plot in 0..whole_plain.size() {
-    if is_sown_first(land.center_of(whole_plain, plot)) { plain.sow(plot, sward.most_seeds) }
+    if is_sown_first(land.center_of(whole_plain, plot)) { plain.sow(plot, sward.most_seeds_shed) }
   }
 
-  for _ in 0..100 { plain.pass_day(soaking) }
-  for _ in 0..265 { plain.pass_day(opening) }
+  for _ in 0..250 { plain.pass_day(opening) }
   World { plain, trace: Trace(Mark { rainfall: opening.rainfall, cover: plain.sward.cover() }) }
 }
 
@@ -55,6 +70,16 @@ export fn World.obey(edit self, order: Order) {
     :set_slope(slope) => @climate.set_slope(slope)
     :start_drought => @climate.start_drought()
     :stop_drought => @climate.stop_drought()
+    :sow(place) => @scatter_seed(place)
+    :dig(place) => @plain.dig(place)
+  }
+}
+
+// A handful falls unevenly, and thins out toward its edge.
+fn World.scatter_seed(edit self, place: Vec2) {
+  for plot in land.plots_within(whole_plain, place, sowing_reach) {
+    distance = (land.center_of(whole_plain, plot) - place).length() / sowing_reach
+    if F32(@chance.float()) > distance * distance { @plain.sow(plot, 4 + @chance.below(7)) }
   }
 }
 
@@ -73,3 +98,5 @@ export fn World.samples(self) -> List<u32> { samples.pack_all(@plain) }
 export fn World.day(self) -> Size { @plain.day }
 
 export fn World.conditions(self) -> Conditions { @climate.now }
+
+export fn World.hollows(self) -> List<Hollow> { @plain.hollows.all }

@@ -11,3 +11,14 @@ test "the grass comes back from a drought, but needs more rain than it did to ho
   expect gap.in_decline - gap.in_recovery > 150
   expect chart.decline[0].cover < 30 and chart.now.cover > 400
 }
+
+test "seed falls within the sower's reach, even at the edge of the plain" {
+  for place in [Vec2 { x: 150, y: 4 }, Vec2 { x: -2, y: 111 }] {
+    var world = World { plain: Plain(whole_plain), trace: Trace(Mark { rainfall: 0, cover: 0 }) }
+    world.obey(:sow(place))
+    expect world.plain.sward.seeds.sum() > 0
+    for plot, seeds in world.plain.sward.seeds {
+      expect seeds == 0 or (land.center_of(whole_plain, plot) - place).length() <= sowing_reach
+    }
+  }
+}

@@ -1,0 +1,66 @@
+// The crescent-shaped hollows that the student digs. A hollow's horns point uphill, so that runoff
+// flows in between them, and the earth that's dug out is banked along its lower rim.
+import shading { Vec2, vec2 }
+import ./grid { Grid }
+import ./land
+import ./water { millimeter }
+
+pub const radius: F32 = 5.5
+
+// A hollow silts up by a millimeter every ten days, so it lasts about eight years.
+pub const depth_when_dug = 300 * millimeter
+const silt_in_a_day = 100
+
+// `facing` is a unit vector that points downhill.
+pub data Hollow { center: Vec2, facing: Vec2, depth: Size = depth_when_dug }
+
+// The crescent is a disc with a larger one taken out of its uphill side. This is how far a place is
+// outside it, and is negative inside.
+pub fn outside_crescent(from_center: Vec2, facing: Vec2) -> F32 {
+  max(
+    outside_rim(from_center, facing),
+    radius * 1.12 - (from_center + facing * (radius * 1.08)).length(),
+  )
+}
+
+pub fn outside_rim(from_center: Vec2, facing: Vec2) -> F32 {
+  (from_center + facing * (radius * 0.55)).length() - radius
+}
+
+// `depths` has the depth of each plot, which is 0 outside the hollows.
+pub type Hollows { pub readonly all: List<Hollow> = [], pub readonly depths: List<Size> }
+
+pub fn Hollows.new(plots: Size) -> Hollows { Hollows { depths: List.filled(plots, 0) } }
+
+// Digs a hollow, and returns its plots. There are none if it's off the plain, or would cut into a
+// hollow that's still deep, and it takes the place of any that have mostly silted up.
+pub fn Hollows.dig(edit self, grid: Grid, center: Vec2) -> List<Size> {
+  if land.plots_within(grid, center, 1).is_empty() { return [] }
+  if @all.any(other => other.crowds(center) and other.depth > depth_when_dug / 2) { return [] }
+  for other in @all.filter(other => other.crowds(center)) {
+    for plot in other.plots(grid) { @depths[plot] = 0 }
+  }
+
+  @all.retain(other => not other.crowds(center))
+
+  // On the level shelf there's hardly any downhill, so a hollow there faces south.
+  hollow = Hollow { center, facing: (land.downhill(center) + vec2(0, 0.3)).normalize_or_zero() }
+  plots = hollow.plots(grid)
+  for plot in plots { @depths[plot] = depth_when_dug }
+  @all.push(hollow)
+  plots
+}
+
+fn Hollow.crowds(self, place: Vec2) -> Bool { (@center - place).length() < radius * 2.1 }
+
+fn Hollow.plots(self, grid: Grid) -> List<Size> {
+  land.plots_within(grid, @center, radius * 1.5)
+    .filter(plot => outside_crescent(land.center_of(grid, plot) - @center, @facing) < 0.2)
+}
+
+pub fn Hollows.silt_up(edit self) {
+  if @all.is_empty() { return }
+  for edit depth in @depths { depth = max(depth - silt_in_a_day, 0) }
+  for edit hollow in @all { hollow.depth = max(hollow.depth - silt_in_a_day, 0) }
+  @all.retain(hollow => hollow.depth > 0)
+}

@@ -1,0 +1,52 @@
+import shading { vec2 }
+import test_tabs { BrowserTab, TestColor, css }
+import ./helpers { colors_along, look, on_canvas, open_plain, point_at }
+
+with test_tabs
+
+fn is_seed(color: TestColor) -> Bool { color.r < 160 and color.r > color.g + 20 }
+
+// The top of the slope is bare in the north-east, so seed shows there.
+fn seed_near(tab: BrowserTab, x: F32) -> Size {
+  [2.2, 3.2, 4.2].sum(y => colors_along(tab, vec2(x - 2, F32(y)), 20).count(is_seed))
+}
+
+test "a quick drag sows all along its way, and the mouse has a ring around it" {
+  set_time_limit(8m)
+  tab = open_plain()
+  tab.click("Pause")
+  tab.click("Sow")
+  point_at(tab, vec2(85, 3))
+  tab.pointer_down()
+  point_at(tab, vec2(120, 3))
+  tab.pointer_up()
+  point_at(tab, vec2(84, 56))
+  look(tab)
+  expect seed_near(tab, 110) >= 3 and seed_near(tab, 140) == 0
+
+  is_chalk_on_ring = [55.0, 56.0, 57.0].any(
+    y => colors_along(tab, vec2(88, F32(y)), 10).any(color => color.g > 225 and color.b > 215)
+  )
+  expect is_chalk_on_ring
+}
+
+test "a tap sows, but a pinch only zooms" {
+  set_time_limit(8m)
+  tab = open_plain()
+  tab.click("Pause")
+  tab.click("Sow")
+  canvas = css("canvas")
+  tab.finger_down(canvas, 540.0, 15.0)
+  tab.finger_down(canvas, 500.0, 15.0, finger: 2)
+  tab.finger_move(canvas, 460.0, 15.0, finger: 2)
+  tab.finger_up(finger: 2)
+  tab.finger_move(canvas, 560.0, 15.0)
+  tab.finger_up()
+  tab.click("Show all")
+
+  (x, y) = on_canvas(tab, vec2(124, 3))
+  tab.finger_down(canvas, x, y)
+  tab.finger_up()
+  look(tab)
+  expect seed_near(tab, 124) >= 3 and seed_near(tab, 109) == 0
+}

@@ -9,7 +9,7 @@ pub table Pace | days_a_second: F64 {
 }
 
 pub var pace = Pace.steady
-pub var tool = Tool.sow
+pub var tool = Tool.graze
 
 var orders: List<Order> = []
 

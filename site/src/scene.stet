@@ -7,6 +7,8 @@ import shading { Camera2d, black }
 import ./crust
 import ./earthworks { Earthwork }
 import ./fields { Fields }
+import ./goats
+import ./herd { Goat }
 import ./marker { Marker }
 import ./raindrops { Drop }
 import ./rivulets { Glint }
@@ -22,6 +24,7 @@ pub type Scene {
   glints: gpu.Buffer<Glint>,
   drops: gpu.Buffer<Drop>,
   earthworks: List<Earthwork> = [],
+  goats: List<Goat> = [],
   day: Size = 0,
   time: F64 = 0.0,
   rain: F32 = 0,
@@ -49,6 +52,7 @@ pub fn Scene.follow(edit self, world: World, seconds: F64) {
   shrubs.follow(edit @shrubs, @fields, days)
 
   @earthworks = world.hollows().map(earthworks.of)
+  @goats = world.goats()
 
   conditions = world.conditions()
   rivulets.follow(edit @glints, @fields, F32(conditions.slope) / 100, u32.wrap(@day), days)
@@ -72,6 +76,7 @@ pub fn Scene.draw(self, canvas: HTMLCanvasElement, camera: Camera2d, marker: Mar
       (pixel, glint) => glint.color_at(pixel, sky),
     )
     @draw_plants(edit pass, sky)
+    pass.draw_quads(gpu.Buffer.of(@goats), :alpha, goat => goats.quad(goat), (pixel, goat) => goats.color_at(goat, pixel, sky))
     pass.draw_quads(
       @drops,
       :alpha,

@@ -10,6 +10,7 @@ pub view ToolBar() {
       for tool in Tool.all {
         <button class="ghost" aria-pressed={controls.tool == tool} on.click={controls.pick_up(tool)}>
           match tool {
+            :graze => <Icon name={icons.scissors}/>
             :sow => <Icon name={icons.sprout}/>
             :dig => <Icon name={icons.shovel}/>
             :look => <Icon name={icons.hand}/>

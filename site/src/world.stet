@@ -1,8 +1,9 @@
 // All that lives and changes in the world. It knows nothing of the page or the GPU. It runs as
 // Wasm, which is several times faster here than JavaScript, so the page only calls what's exported.
 import random
-import shading { Vec2, fract, noise, step }
+import shading { Vec2, fract, noise, step, vec2 }
 import ./climate { Climate, Stage }
+import ./herd { Goat, Herd }
 import ./hollows { Hollow }
 import ./land { whole_plain }
 import ./ledger { Ledger }
@@ -23,6 +24,7 @@ pub unique type World {
   plain: Plain,
   trace: Trace,
   climate: Climate = Climate(opening),
+  herd: Herd = Herd(vec2(78, 56)),
   chance: random.Rng = random.new(2),
 }
 
@@ -32,6 +34,7 @@ pub type Order =
   | set_slope(Slope)
   | start_drought
   | stop_drought
+  | graze(Vec2)
   | sow(Vec2)
   | dig(Vec2)
 
@@ -61,6 +64,7 @@ fn is_sown_first(at: Vec2) -> Bool {
 export fn World.pass_day(edit self) {
   @climate.pass_day()
   @plain.pass_day(@climate.now)
+  @herd.pass_day(edit @plain)
   @trace.record(Mark { rainfall: @climate.now.rainfall, cover: @plain.sward.cover() })
 }
 
@@ -70,6 +74,7 @@ export fn World.obey(edit self, order: Order) {
     :set_slope(slope) => @climate.set_slope(slope)
     :start_drought => @climate.start_drought()
     :stop_drought => @climate.stop_drought()
+    :graze(place) => @herd.call_to(place)
     :sow(place) => @scatter_seed(place)
     :dig(place) => @plain.dig(place)
   }
@@ -100,3 +105,5 @@ export fn World.day(self) -> Size { @plain.day }
 export fn World.conditions(self) -> Conditions { @climate.now }
 
 export fn World.hollows(self) -> List<Hollow> { @plain.hollows.all }
+
+export fn World.goats(self) -> List<Goat> { @herd.goats }

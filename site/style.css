@@ -38,6 +38,9 @@ canvas.movable { cursor: grab; }
 .bar { display: flex; align-items: center; gap: 2px; padding: 4px; }
 .bar button[aria-pressed="true"] { color: var(--earth); background: var(--sand); }
 .clock { position: absolute; top: 12px; right: 12px; }
+.map-switch { position: absolute; top: 12px; left: 12px; }
+.legend { display: flex; align-items: center; gap: 6px; padding-inline: 8px; }
+.legend i { width: 90px; height: 10px; border-radius: 5px; background: linear-gradient(90deg, #2a1712, #4b3a5c, #2596b0, #dcfaf4); }
 .year { min-width: 5.5em; padding-inline: 10px 4px; font-variant-numeric: tabular-nums; }
 .tools {
   position: absolute;

@@ -10,12 +10,15 @@ pub table Pace | days_a_second: F64 {
 
 pub var pace = Pace.steady
 pub var tool = Tool.graze
+pub var shows_soil = false
 
 var orders: List<Order> = []
 
 pub fn set_pace(chosen: Pace) { @pace = chosen }
 
 pub fn pick_up(chosen: Tool) { @tool = chosen }
+
+pub fn toggle_soil() { @shows_soil = not @shows_soil }
 
 pub fn give(order: Order) { @orders.push(order) }
 

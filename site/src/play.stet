@@ -12,6 +12,9 @@ import ./world { Readings, World }
 const longest_frame = 0.05
 const most_days_in_a_frame = 6.0
 
+// Each pixel of ground takes a good deal of work, so a very fine screen gets fewer than it has.
+const most_pixels = 2_600_000
+
 // Figures that changed at every frame would be hard to read.
 const seconds_between_readings = 0.1
 
@@ -72,11 +75,16 @@ fn run_until_gpu_is_lost(edit world: World, canvas: HTMLCanvasElement) {
       next_reading = now + seconds_between_readings * 1000.0
     }
 
-    graphics.resize_to_display(canvas)
-    pointer.resize(F64(canvas.client_width), F64(canvas.client_height))
-    scene.follow(world, if controls.pace == :paused { 0.0 } else { seconds })
-    scene.draw(canvas, pointer.outlook.camera(), tool_marker())
+    show(edit scene, world, canvas, seconds)
   }
+}
+
+fn show(edit scene: Scene, world: World, canvas: HTMLCanvasElement, seconds: F64) {
+  graphics.resize_to_display(canvas, most_pixels)
+  pointer.resize(F64(canvas.client_width), F64(canvas.client_height))
+  scene.follow(world, if controls.pace == :paused { 0.0 } else { seconds })
+  scene.fade_soil_map(controls.shows_soil, seconds)
+  scene.draw(canvas, pointer.outlook.camera(), tool_marker())
 }
 
 fn tool_marker() -> Marker? {

@@ -1,5 +1,5 @@
-// The plain as it's seen from the air. All of this lives on the GPU, and can be made again from the
-// World if the GPU is lost.
+// The plain as it's seen from the air. All of this can be made again from the World, if the GPU is
+// lost.
 import browser
 import gpu
 import graphics { Frame, RenderPass }
@@ -14,9 +14,11 @@ import ./raindrops { Drop }
 import ./rivulets { Glint }
 import ./shrubs { Shrub }
 import ./sky { Sky }
+import ./soil_map
 import ./tufts { Tuft }
 import ./world { World }
 
+// `soil_shown` runs from 0 to 1 as the map of soil water fades in.
 pub type Scene {
   fields: Fields,
   tufts: gpu.Buffer<Tuft>,
@@ -28,6 +30,7 @@ pub type Scene {
   day: Size = 0,
   time: F64 = 0.0,
   rain: F32 = 0,
+  soil_shown: F32 = 0,
 }
 
 pub fn Scene.new() -> Scene {
@@ -44,6 +47,8 @@ pub fn Scene.new() -> Scene {
 pub fn Scene.follow(edit self, world: World, seconds: F64) {
   @time += seconds
   @fields.update(world.samples())
+  @earthworks = world.hollows().map(earthworks.of)
+  @goats = world.goats()
 
   // A new scene is many days behind, so its plants are full grown at once.
   days = F32(world.day() - @day)
@@ -51,64 +56,64 @@ pub fn Scene.follow(edit self, world: World, seconds: F64) {
   tufts.follow(edit @tufts, @fields, days)
   shrubs.follow(edit @shrubs, @fields, days)
 
-  @earthworks = world.hollows().map(earthworks.of)
-  @goats = world.goats()
-
   conditions = world.conditions()
   rivulets.follow(edit @glints, @fields, F32(conditions.slope) / 100, u32.wrap(@day), days)
   @rain = F32(conditions.rainfall) / 1000
 }
 
+pub fn Scene.fade_soil_map(edit self, is_wanted: Bool, seconds: F64) {
+  @soil_shown = shading.saturate(@soil_shown + F32(seconds) * (if is_wanted { 4 } else { -4 }))
+}
+
+// The layers are drawn from the ground up.
 pub fn Scene.draw(self, canvas: HTMLCanvasElement, camera: Camera2d, marker: Marker?) {
   frame = Frame.new(canvas)
   sky = Sky { time: F32(@time), rain: @rain, pixel: camera.size.y / F32(frame.height) }
   frame.render_to_screen(black, (edit pass) => {
     pass.camera = camera
-    pass.fill(pixel => {
-      at = pixel.position_2d()
-      crust.color_at(at, @fields, sky) * sky.light(at)
-    })
+    @draw_ground(edit pass, sky)
+    @draw_tufts(edit pass, sky)
 
-    pass.draw_quads(
-      @glints,
-      :alpha,
-      glint => glint.quad(),
-      (pixel, glint) => glint.color_at(pixel, sky),
-    )
-    @draw_plants(edit pass, sky)
-    pass.draw_quads(gpu.Buffer.of(@goats), :alpha, goat => goats.quad(goat), (pixel, goat) => goats.color_at(goat, pixel, sky))
-    pass.draw_quads(
-      @drops,
-      :alpha,
-      drop => drop.quad(sky, camera),
-      (pixel, drop) => drop.color_at(pixel, sky),
-    )
-    if marker is some(shown) {
-      pass.draw_quads(gpu.Buffer.of([shown]), :alpha, ring => ring.quad(), (pixel, ring) => ring.color_at(pixel, sky))
-    }
+    // The hollows are drawn over the grass, so that they can be found once it has filled them.
+    @draw_earthworks(edit pass, sky)
+    @draw_shrubs(edit pass, sky)
+    if @soil_shown > 0 { @draw_soil_map(edit pass, sky) }
+    @draw_goats(edit pass, sky)
+    @draw_rain(edit pass, sky, camera)
+    if marker is some(shown) { draw_marker(edit pass, shown, sky) }
   })
 }
 
-fn Scene.draw_plants(self, edit pass: RenderPass, sky: Sky) {
-  pass.draw_quads(
-    @tufts,
-    :alpha,
-    tuft => tuft.quad(sky),
-    (pixel, tuft) => tuft.color_at(pixel, sky),
-  )
+fn Scene.draw_ground(self, edit pass: RenderPass, sky: Sky) {
+  pass.fill(pixel => crust.color_at(pixel.position_2d(), @fields, sky) * sky.light(pixel.position_2d()))
+  pass.draw_quads(@glints, :alpha, glint => glint.quad(), (pixel, glint) => glint.color_at(pixel, sky))
+}
 
-  // The hollows are drawn over the grass, so that they can be found once it has filled them.
+fn Scene.draw_tufts(self, edit pass: RenderPass, sky: Sky) {
+  pass.draw_quads(@tufts, :alpha, tuft => tuft.quad(sky), (pixel, tuft) => tuft.color_at(pixel, sky))
+}
+
+fn Scene.draw_earthworks(self, edit pass: RenderPass, sky: Sky) {
   pass.draw_quads(gpu.Buffer.of(@earthworks), :alpha, work => work.quad(), (pixel, work) => work.color_at(pixel, @fields, sky))
-  pass.draw_quads(
-    @shrubs,
-    :alpha,
-    shrub => shrub.shadow_quad(),
-    (pixel, shrub) => shrub.shadow_at(pixel),
-  )
-  pass.draw_quads(
-    @shrubs,
-    :alpha,
-    shrub => shrub.quad(),
-    (pixel, shrub) => shrub.color_at(pixel, sky),
-  )
+}
+
+fn Scene.draw_shrubs(self, edit pass: RenderPass, sky: Sky) {
+  pass.draw_quads(@shrubs, :alpha, shrub => shrub.shadow_quad(), (pixel, shrub) => shrub.shadow_at(pixel))
+  pass.draw_quads(@shrubs, :alpha, shrub => shrub.quad(), (pixel, shrub) => shrub.color_at(pixel, sky))
+}
+
+fn Scene.draw_soil_map(self, edit pass: RenderPass, sky: Sky) {
+  pass.fill_with_alpha(:alpha, pixel => soil_map.color_at(pixel.position_2d(), @fields, sky).with_alpha(@soil_shown * 0.96))
+}
+
+fn Scene.draw_goats(self, edit pass: RenderPass, sky: Sky) {
+  pass.draw_quads(gpu.Buffer.of(@goats), :alpha, goat => goats.quad(goat), (pixel, goat) => goats.color_at(goat, pixel, sky))
+}
+
+fn Scene.draw_rain(self, edit pass: RenderPass, sky: Sky, camera: Camera2d) {
+  pass.draw_quads(@drops, :alpha, drop => drop.quad(sky, camera), (pixel, drop) => drop.color_at(pixel, sky))
+}
+
+fn draw_marker(edit pass: RenderPass, marker: Marker, sky: Sky) {
+  pass.draw_quads(gpu.Buffer.of([marker]), :alpha, ring => ring.quad(), (pixel, ring) => ring.color_at(pixel, sky))
 }

@@ -3,6 +3,7 @@ import browser
 import extra/zoomable/buttons
 import ./clock_bar { ClockBar }
 import ./controls
+import ./map_switch { MapSwitch }
 import ./play
 import ./pointer
 import ./tool_bar { ToolBar }
@@ -27,6 +28,7 @@ pub view Stage() {
       <p class="notice" role="alert">"This page needs a browser that has WebGPU."</p>
     }
     if play.readings is some(readings) { <ClockBar year={readings.year}/> }
+    <MapSwitch/>
     <ToolBar/>
     <buttons.Buttons
       can_zoom_in={pointer.outlook.zoom.scale < viewport.closest}

@@ -87,6 +87,9 @@ input[type="range"] { width: 100%; }
 .ledger dl > div { display: flex; justify-content: space-between; }
 .ledger dt, .ledger dd { margin: 0; color: var(--dust); font: inherit; font-variant-numeric: tabular-nums; }
 .ledger i { display: inline-block; width: 8px; height: 8px; margin-right: 8px; border-radius: 50%; }
+.keys { align-self: start; margin-top: auto; color: var(--dust); }
+
+@media (hover: none) { .keys { display: none; } }
 
 @media (max-width: 720px) and (orientation: portrait) {
   main { grid-template: 58% minmax(0, 1fr) / minmax(0, 1fr); }

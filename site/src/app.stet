@@ -1,6 +1,7 @@
 // The page: the plain with its buttons over it, and the student's notebook beside it.
 import site
 import widgets/tooltips
+import ./keys { KeysButton }
 import ./ledger_panel { LedgerPanel }
 import ./play
 import ./stage { Stage }
@@ -10,7 +11,7 @@ import ./weather_panel { WeatherPanel }
 const config = site.Config { wasm: ["site/src/world"] }
 
 view Page() {
-  <main class="dark">
+  <main class="dark" on.keydown={keys.press(event)}>
     <Stage/>
     <aside class="notebook">
       <hgroup>
@@ -24,6 +25,7 @@ view Page() {
         <TracePanel chart={readings.chart} drought={readings.drought}/>
         <LedgerPanel ledger={readings.ledger}/>
       }
+      <KeysButton/>
     </aside>
     <tooltips.Tooltips/>
   </main>

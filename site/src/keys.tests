@@ -1,0 +1,17 @@
+import test_tabs { open_tab, role }
+
+test "the keys choose a tool, the map and the pace" with test_tabs {
+  set_time_limit(8m)
+  tab = open_tab("/")
+  for (key, button) in [
+    ("s", "Sow"), ("d", "Dig"), ("m", "Move"), ("g", "Graze"), ("w", "Soil water"), ("p", "Pause"),
+    ("p", "Play"), ("f", "Fast forward"),
+  ] {
+    expect tab.attribute(button, "aria-pressed") == "false"
+    tab.press(key)
+    expect tab.attribute(button, "aria-pressed") == "true"
+  }
+
+  tab.press("?")
+  expect tab.has_text(role(:dialog), "Pause or play")
+}

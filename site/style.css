@@ -25,7 +25,7 @@ main {
 
 /* The plain, and what floats over it. */
 
-.stage { position: relative; overflow: hidden; background: #c99566; }
+.stage { position: relative; overflow: hidden; container-type: inline-size; background: #c99566; }
 canvas { position: absolute; inset: 0; width: 100%; height: 100%; touch-action: none; cursor: crosshair; }
 canvas.movable { cursor: grab; }
 
@@ -38,9 +38,9 @@ canvas.movable { cursor: grab; }
 .bar { display: flex; align-items: center; gap: 2px; padding: 4px; }
 .bar button[aria-pressed="true"] { color: var(--earth); background: var(--sand); }
 .clock { position: absolute; top: 12px; right: 12px; }
-.map-switch { position: absolute; top: 12px; left: 12px; }
-.legend { display: flex; align-items: center; gap: 6px; padding-inline: 8px; }
-.legend i { width: 90px; height: 10px; border-radius: 5px; background: linear-gradient(90deg, #2a1712, #4b3a5c, #2596b0, #dcfaf4); }
+.map-switch { position: absolute; top: 12px; left: 12px; flex-direction: column; align-items: stretch; }
+.legend { display: flex; align-items: center; gap: 6px; padding: 2px 8px; font-size: 12px; }
+.legend i { flex: 1; height: 8px; border-radius: 5px; background: linear-gradient(90deg, #2a1712, #4b3a5c, #2596b0, #dcfaf4); }
 .year { min-width: 5.5em; padding-inline: 10px 4px; font-variant-numeric: tabular-nums; }
 .tools {
   position: absolute;
@@ -54,6 +54,13 @@ canvas.movable { cursor: grab; }
 .tools .bar { pointer-events: auto; }
 .hint { margin: 0; padding: 3px 12px; text-align: center; background: rgb(34 26 20 / 0.72); box-shadow: none; }
 .notice { position: absolute; top: 30%; left: 50%; width: max-content; max-width: 85%; padding: 12px 18px; translate: -50%; }
+
+.zoom { position: absolute; right: 4px; bottom: 8px; width: 130px; }
+
+@container (max-width: 620px) {
+  .zoom { top: 100px; bottom: auto; }
+  .hint { font-size: 12px; }
+}
 
 /* The notebook. */
 

@@ -2,7 +2,7 @@ import shading { vec2 }
 import test_tabs { css, open_tab, role, wait }
 import ./helpers {
   color_of, colors_along, every_place_where, is_earth, is_green, is_water, look, open_plain,
-  pass_days, places_where,
+  pass_days, places_where, use_tool,
 }
 
 with test_tabs
@@ -52,4 +52,27 @@ test "the wheel zooms in on the place under the pointer" {
   middle = vec2(84, 56)
   near = every_place_where(here => here.grass > 3).filter(at => (at - middle).length() < 7)
   expect near.count(at => is_green(color_of(tab, middle + (at - middle) * 6))) * 10 > near.size * 8
+}
+
+test "on a phone, the buttons fit over the plain without covering each other" {
+  set_time_limit(8m)
+  tab = open_tab("/")
+  tab.resize(360, 700)
+  tab.click("Soil water")
+  boxes = tab.bounding_boxes(css(".bar, .hint, .zoom button"))
+  for i, box in boxes {
+    expect box.x >= 0.0 and box.x + box.width <= 360.0
+    expect not boxes[..i].any(other => other.overlaps(box))
+  }
+}
+
+test "a hollow is still there after the GPU has been lost and found" {
+  set_time_limit(8m)
+  tab = open_plain()
+  use_tool(tab, "Dig", vec2(14, 33))
+  wait(300ms)
+  tab.lose_gpu(missing_for: 1s)
+  wait(2100ms)
+  look(tab)
+  expect is_water(color_of(tab, vec2(14, 34.2)))
 }

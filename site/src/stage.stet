@@ -30,10 +30,12 @@ pub view Stage() {
     if play.readings is some(readings) { <ClockBar year={readings.year}/> }
     <MapSwitch/>
     <ToolBar/>
-    <buttons.Buttons
-      can_zoom_in={pointer.outlook.zoom.scale < viewport.closest}
-      can_zoom_out={pointer.outlook.zoom.scale > 1.0}
-      on.zoom={pointer.zoom_by(value)}
-    />
+    <div class="zoom">
+      <buttons.Buttons
+        can_zoom_in={pointer.outlook.zoom.scale < viewport.closest}
+        can_zoom_out={pointer.outlook.zoom.scale > 1.0}
+        on.zoom={pointer.zoom_by(value)}
+      />
+    </div>
   </div>
 }

@@ -53,7 +53,7 @@ canvas.movable { cursor: grab; }
 
 .tools .bar { pointer-events: auto; }
 .hint { margin: 0; padding: 3px 12px; text-align: center; background: rgb(34 26 20 / 0.72); box-shadow: none; }
-.notice { position: absolute; top: 30%; left: 50%; width: max-content; max-width: 85%; padding: 12px 18px; translate: -50%; }
+.notice { position: absolute; top: 108px; left: 50%; width: max-content; max-width: min(85%, 26em); margin: 0; padding: 10px 16px; translate: -50%; text-align: center; pointer-events: none; }
 
 .zoom { position: absolute; right: 4px; bottom: 8px; width: 130px; }
 

@@ -1,5 +1,5 @@
 import shading { vec2 }
-import test_tabs { css, open_tab, role, wait }
+import test_tabs { TestColor, css, open_tab, role, wait }
 import ./helpers {
   color_of, colors_along, every_place_where, is_earth, is_green, is_water, look, open_plain,
   pass_days, places_where, use_tool,
@@ -7,12 +7,21 @@ import ./helpers {
 
 with test_tabs
 
+fn is_straw(color: TestColor) -> Bool {
+  color.r > color.g > color.r * 86 / 100 and color.g > color.b + 40
+}
+
 test "the picture is green where the world has grass, and earth where it has none" {
   set_time_limit(8m)
   tab = open_plain()
   look(tab)
-  expect places_where(here => here.grass > 3).count(at => is_green(color_of(tab, at))) >= 18
+  grassy = places_where(here => here.grass > 3).map(at => color_of(tab, at))
+  expect grassy.count(is_green) >= 18
+
+  // The tufts are brighter than the thatch under them.
+  expect grassy.count(color => color.g > 105) >= 10
   expect places_where(here => here.grass == 0).count(at => is_earth(color_of(tab, at))) >= 18
+  expect not tab.is_visible(css(".notice"))
 }
 
 test "a browser that has no GPU is told so" {
@@ -38,6 +47,8 @@ test "with no rain the grass turns to straw, and the runoff stops" {
   look(tab)
   expect places_where(here => here.grass > 3).count(at => is_green(color_of(tab, at))) == 0
   expect colors_along(tab, vec2(20, 32)).count(is_water) == 0
+  expect colors_along(tab, vec2(10, 68)).count(is_straw) >= 5
+  expect tab.has_text(css(".notice"), "The grass has gone")
 }
 
 test "the wheel zooms in on the place under the pointer" {

@@ -15,5 +15,6 @@ pub fn Marker.color_at(self, pixel: Fragment, sky: Sky) -> Rgba {
   from_ring = (offset.length() - @reach).abs()
   dash = smoothstep(-0.7, -0.3, sin(offset.y.atan2(offset.x) * 14))
   line = sky.coverage(from_ring - sky.pixel)
-  outline.mix(chalk, line).with_alpha(max(line, sky.coverage(from_ring - sky.pixel * 2) * 0.4) * dash)
+  outline.mix(chalk, line)
+    .with_alpha(max(line, sky.coverage(from_ring - sky.pixel * 2) * 0.4) * dash)
 }

@@ -72,8 +72,8 @@ pub fn Glint.color_at(self, pixel: Fragment, sky: Sky) -> Rgba {
   // The ground decides where it winds, so one glint follows another down the same channel.
   winding = (noise(pixel.position_2d() * 0.9) - 0.5) * quad_width * 1.3
   from_middle = ((pixel.uv.y * 2 - 1) * quad_width - winding).abs()
-  body =
-    sky.coverage(from_middle - max(0.02 + head * 0.05, sky.pixel * 0.6)) * max(head, 0).sqrt() * smoothstep(1, 0.88, head)
+  body = sky.coverage(from_middle - max(0.02 + head * 0.05, sky.pixel * 0.6)) * max(head, 0).sqrt()
+    * smoothstep(1, 0.88, head)
 
   // Fewer are drawn as the rain gets lighter, so that a drought looks dry.
   showing = smoothstep(0, 0.15, sky.rain * 1.45 - @luck)

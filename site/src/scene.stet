@@ -85,35 +85,80 @@ pub fn Scene.draw(self, canvas: HTMLCanvasElement, camera: Camera2d, marker: Mar
 }
 
 fn Scene.draw_ground(self, edit pass: RenderPass, sky: Sky) {
-  pass.fill(pixel => crust.color_at(pixel.position_2d(), @fields, sky) * sky.light(pixel.position_2d()))
-  pass.draw_quads(@glints, :alpha, glint => glint.quad(), (pixel, glint) => glint.color_at(pixel, sky))
+  pass.fill(
+    pixel => crust.color_at(pixel.position_2d(), @fields, sky) * sky.light(pixel.position_2d())
+  )
+  pass.draw_quads(
+    @glints,
+    :alpha,
+    glint => glint.quad(),
+    (pixel, glint) => glint.color_at(pixel, sky),
+  )
 }
 
 fn Scene.draw_tufts(self, edit pass: RenderPass, sky: Sky) {
-  pass.draw_quads(@tufts, :alpha, tuft => tuft.quad(sky), (pixel, tuft) => tuft.color_at(pixel, sky))
+  pass.draw_quads(
+    @tufts,
+    :alpha,
+    tuft => tuft.quad(sky),
+    (pixel, tuft) => tuft.color_at(pixel, sky),
+  )
 }
 
 fn Scene.draw_earthworks(self, edit pass: RenderPass, sky: Sky) {
-  pass.draw_quads(gpu.Buffer.of(@earthworks), :alpha, work => work.quad(), (pixel, work) => work.color_at(pixel, @fields, sky))
+  pass.draw_quads(
+    gpu.Buffer.of(@earthworks),
+    :alpha,
+    work => work.quad(),
+    (pixel, work) => work.color_at(pixel, @fields, sky),
+  )
 }
 
 fn Scene.draw_shrubs(self, edit pass: RenderPass, sky: Sky) {
-  pass.draw_quads(@shrubs, :alpha, shrub => shrub.shadow_quad(), (pixel, shrub) => shrub.shadow_at(pixel))
-  pass.draw_quads(@shrubs, :alpha, shrub => shrub.quad(), (pixel, shrub) => shrub.color_at(pixel, sky))
+  pass.draw_quads(
+    @shrubs,
+    :alpha,
+    shrub => shrub.shadow_quad(),
+    (pixel, shrub) => shrub.shadow_at(pixel),
+  )
+  pass.draw_quads(
+    @shrubs,
+    :alpha,
+    shrub => shrub.quad(),
+    (pixel, shrub) => shrub.color_at(pixel, sky),
+  )
 }
 
 fn Scene.draw_soil_map(self, edit pass: RenderPass, sky: Sky) {
-  pass.fill_with_alpha(:alpha, pixel => soil_map.color_at(pixel.position_2d(), @fields, sky).with_alpha(@soil_shown * 0.96))
+  pass.fill_with_alpha(
+    :alpha,
+    pixel => soil_map.color_at(pixel.position_2d(), @fields, sky).with_alpha(@soil_shown * 0.96),
+  )
 }
 
 fn Scene.draw_goats(self, edit pass: RenderPass, sky: Sky) {
-  pass.draw_quads(gpu.Buffer.of(@goats), :alpha, goat => goats.quad(goat), (pixel, goat) => goats.color_at(goat, pixel, sky))
+  pass.draw_quads(
+    gpu.Buffer.of(@goats),
+    :alpha,
+    goat => goats.quad(goat),
+    (pixel, goat) => goats.color_at(goat, pixel, sky),
+  )
 }
 
 fn Scene.draw_rain(self, edit pass: RenderPass, sky: Sky, camera: Camera2d) {
-  pass.draw_quads(@drops, :alpha, drop => drop.quad(sky, camera), (pixel, drop) => drop.color_at(pixel, sky))
+  pass.draw_quads(
+    @drops,
+    :alpha,
+    drop => drop.quad(sky, camera),
+    (pixel, drop) => drop.color_at(pixel, sky),
+  )
 }
 
 fn draw_marker(edit pass: RenderPass, marker: Marker, sky: Sky) {
-  pass.draw_quads(gpu.Buffer.of([marker]), :alpha, ring => ring.quad(), (pixel, ring) => ring.color_at(pixel, sky))
+  pass.draw_quads(
+    gpu.Buffer.of([marker]),
+    :alpha,
+    ring => ring.quad(),
+    (pixel, ring) => ring.color_at(pixel, sky),
+  )
 }

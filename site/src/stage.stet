@@ -8,6 +8,7 @@ import ./play
 import ./pointer
 import ./tool_bar { ToolBar }
 import ./viewport
+import ./world { Life }
 
 pub view Stage() {
   <div class="stage">
@@ -27,7 +28,10 @@ pub view Stage() {
     if play.graphics_card == :missing {
       <p class="notice" role="alert">"This page needs a browser that has WebGPU."</p>
     }
-    if play.readings is some(readings) { <ClockBar year={readings.year}/> }
+    if play.readings is some(readings) {
+      <ClockBar year={readings.year}/>
+      if advice(readings.life) is some(words) { <p class="notice" role="status">{words}</p> }
+    }
     <MapSwitch/>
     <ToolBar/>
     <div class="zoom">
@@ -38,4 +42,10 @@ pub view Stage() {
       />
     </div>
   </div>
+}
+
+table advice(life: Life) -> Str? {
+  :green   => none
+  :dormant => "The grass has gone, and its seed is waiting for heavy rain. Sow in a hollow to wake it sooner."
+  :dead    => "There's no grass and no seed left, so rain alone can't bring it back. Sow some."
 }

@@ -8,7 +8,11 @@ pub view ToolBar() {
     <p class="hint">{controls.tool.hint}</p>
     <div class="bar" role="group" aria-label="Tools">
       for tool in Tool.all {
-        <button class="ghost" aria-pressed={controls.tool == tool} on.click={controls.pick_up(tool)}>
+        <button
+          class="ghost"
+          aria-pressed={controls.tool == tool}
+          on.click={controls.pick_up(tool)}
+        >
           match tool {
             :graze => <Icon name={icons.scissors}/>
             :sow => <Icon name={icons.sprout}/>

@@ -32,7 +32,9 @@ pub fn follow(edit tufts: gpu.Buffer<Tuft>, fields: Fields, days: F32) {
     // Some ground is kinder than the rest, which frays the edges of a band.
     needed = (0.06 + tuft.luck * 2) * mix(0.1, 1.7, noise(tuft.at / 1.9))
     thriving = smoothstep(needed, needed * 1.4 + 0.6, here.grass)
-    lingering = 14 + fract(tuft.luck * 71).powi(3) * 380
+
+    // Straw rots slowly in dry ground, so a drought leaves the ghost of the pattern.
+    lingering = (14 + fract(tuft.luck * 71).powi(3) * 380) * mix(6, 1, smoothstep(3, 9, here.soil))
     tuft.size = ease(tuft.size, thriving, days / if thriving > tuft.size { 7 } else { lingering })
     tuft.life = ease(tuft.life, saturate(thriving / (tuft.size + 0.01)), days / 10)
 

@@ -38,8 +38,18 @@ pub type Order =
   | sow(Vec2)
   | dig(Vec2)
 
+// A dormant plain has no cover, but still has seed or a few blades.
+pub type Life = green | dormant | dead
+
 // What the page shows in words and figures.
-pub data Readings { year: Size, aim: Conditions, drought: Stage?, ledger: Ledger, chart: Chart }
+pub data Readings {
+  year: Size,
+  aim: Conditions,
+  drought: Stage?,
+  life: Life,
+  ledger: Ledger,
+  chart: Chart,
+}
 
 // Bands take years to line up by themselves, so the first seed is sown along the contours. The
 // grass then grows from it by the usual rules, before anyone is watching.
@@ -93,9 +103,14 @@ export fn World.readings(self) -> Readings {
     year: @plain.day / runoff.days_in_year,
     aim: @climate.aim,
     drought: @climate.stage(),
+    life: @life(),
     ledger: ledger.of(@plain.water),
     chart: @trace.chart(),
   }
+}
+
+fn World.life(self) -> Life {
+  if @plain.is_dead() { :dead } else if @plain.sward.cover() == 0 { :dormant } else { :green }
 }
 
 export fn World.samples(self) -> List<u32> { samples.pack_all(@plain) }

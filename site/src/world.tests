@@ -1,3 +1,7 @@
+fn bare_world() -> World {
+  World { plain: Plain(whole_plain), trace: Trace(Mark { rainfall: 0, cover: 0 }) }
+}
+
 test "the grass comes back from a drought, but needs more rain than it did to hold on" {
   set_time_limit(8m)
   var world = World()
@@ -14,11 +18,18 @@ test "the grass comes back from a drought, but needs more rain than it did to ho
 
 test "seed falls within the sower's reach, even at the edge of the plain" {
   for place in [Vec2 { x: 150, y: 4 }, Vec2 { x: -2, y: 111 }] {
-    var world = World { plain: Plain(whole_plain), trace: Trace(Mark { rainfall: 0, cover: 0 }) }
+    var world = bare_world()
     world.obey(:sow(place))
     expect world.plain.sward.seeds.sum() > 0
     for plot, seeds in world.plain.sward.seeds {
       expect seeds == 0 or (land.center_of(whole_plain, plot) - place).length() <= sowing_reach
     }
   }
+}
+
+test "a plain with no seed is dead, and sowing it makes it dormant" {
+  var world = bare_world()
+  expect world.readings().life == :dead
+  world.obey(:sow(vec2(80, 50)))
+  expect world.readings().life == :dormant
 }

@@ -31,6 +31,8 @@ pub type Plain {
 
 // A new plain is bare and dry, and has no seed.
 pub fn Plain.new(grid: Grid) -> Plain {
+  claim result.is_dead() and result.water.rained == 0
+
   Plain {
     grid,
     ground: land.survey(grid),
@@ -88,6 +90,9 @@ pub fn Plain.is_dead(self) -> Bool {
 
 pub fn Plain.sow(edit self, plot: Size, seeds: Seeds) {
   claim identical(@water, old @water) and @sward.grass == old @sward.grass
+  claim every other in 0..@grid.size() {
+    other == plot or @sward.seeds[other] == (old @sward.seeds)[other]
+  }
 
   @sward.sow(plot, seeds)
 }

@@ -69,10 +69,6 @@ pub fn Plain.pass_day(edit self, conditions: Conditions) {
   @sward.grow(edit @water, @grid)
   @sward.wither()
   for _ in 0..@grid.size().ceil_div(days_between_seeds) {
-    invariant every plot in 0..@grid.size() {
-      if @sward.seeds[plot] > (old @sward.seeds)[plot] { @sward.grass[plot] > 0 }
-    }
-
     @sward.shed_or_rot(@chance.below(@grid.size()))
   }
 

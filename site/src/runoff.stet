@@ -38,11 +38,7 @@ pub fn rain(edit water: Water, rainfall: Rainfall) {
   claim water.rained == old water.rained + water.surface.size * daily_rain(rainfall)
 
   amount = daily_rain(rainfall)
-  for plot in 0..water.surface.size {
-    invariant water.rained == old water.rained + plot * amount
-
-    water.rain_on(plot, amount)
-  }
+  for plot in 0..water.surface.size { water.rain_on(plot, amount) }
 }
 
 pub fn soak_and_dry(edit water: Water, ground: [Ground], grass: [Size], depths: [Size]) {

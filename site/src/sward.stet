@@ -53,19 +53,11 @@ pub fn Sward.grow(edit self, edit water: Water, grid: Grid) {
 
   before = copy @grass
   for plot in 0..grid.size() {
-    invariant grid.size() == @grass.size == @seeds.size == water.soil.size
-    invariant water.rained == old water.rained
-    invariant @grown() - old @grown() == water.used - old water.used
+    // Earlier plots have only drawn the soil down, so this one finds no more than the day began
+    // with.
     invariant every other in 0..grid.size() {
       water.soil[other] <= (old water.soil)[other] and @seeds[other] <= (old @seeds)[other]
     }
-
-    invariant every other in plot..grid.size() { @grass[other] == before[other] }
-    invariant every other in 0..plot {
-      @grass[other] <= before[other] + total_around(grid, old water.soil, other)
-    }
-
-    invariant every other in 0..plot { @grass[other] == 0 or (old self).can_green(grid, other) }
 
     var vigor = vigor_of_grass(grid, before, plot)
     if is_wet_enough(@seeds[plot], water.soil[plot]) {

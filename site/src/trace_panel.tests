@@ -1,9 +1,12 @@
 import test_tabs { css, wait }
 import ./helpers { open_plain, pass_days }
 
-test "a drought lowers the rain and draws the decline, until it's stopped" with test_tabs {
+test "a drought lowers the rain and draws the decline, and more rain draws the recovery"
+    with test_tabs {
   set_time_limit(8m)
   tab = open_plain()
+  expect tab.texts(css(".trace h2 span")) == ["41%"]
+
   tab.click("Run a drought")
   pass_days(tab, 150)
   tab.click("The rain is failing · Stop")
@@ -13,6 +16,10 @@ test "a drought lowers the rain and draws the decline, until it's stopped" with 
   // There's a mark for each 10 mm from 590 to 640.
   expect (tab.attribute(css("polyline.decline"), "points") else "").words().list().size == 6
   expect tab.attribute(css("polyline.recovery"), "points") == ""
+
+  tab.type("Rainfall", "620")
+  pass_days(tab, 30)
+  expect (tab.attribute(css("polyline.recovery"), "points") else "").words().list().size == 4
 }
 
 test "the finding compares the two lines where they're furthest apart" {

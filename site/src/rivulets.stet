@@ -34,7 +34,8 @@ pub fn follow(edit glints: gpu.Buffer<Glint>, fields: Fields, slope: F32, today:
   step = min(days, 12)
   glints.each((k, edit glint) => {
     here = fields.at(glint.at)
-    glint.velocity = glint.velocity.mix(current(fields, glint.at, slope), saturate(step * 0.25))
+    flow = current(glint.at, slope, deepening_at(glint.at, fields))
+    glint.velocity = glint.velocity.mix(flow, saturate(step * 0.25))
     glint.at += glint.velocity * step
     glint.wetness = ease(glint.wetness, smoothstep(4, 48, here.surface), days / 4)
 
@@ -52,14 +53,18 @@ pub fn follow(edit glints: gpu.Buffer<Glint>, fields: Fields, slope: F32, today:
 }
 
 // Water slides down the slope and spreads toward where it's shallower. Small bumps make it wander.
-fn current(fields: Fields, at: Vec2, slope: F32) -> Vec2 {
+fn current(at: Vec2, slope: F32, deepening: Vec2) -> Vec2 {
+  flow = land.downhill(at) * (slope * 0.5) - deepening * 2
+  (flow + flow.perpendicular() * ((noise(at * vec2(0.55, 0.3)) - 0.5) * 1.5)) * pace
+}
+
+// The share by which the surface water deepens with each plot to the east, and to the south.
+fn deepening_at(at: Vec2, fields: Fields) -> Vec2 {
   (east, south) = (vec2(1.5, 0), vec2(0, 1.5))
-  deepening = vec2(
+  vec2(
     fields.at(at + east).surface - fields.at(at - east).surface,
     fields.at(at + south).surface - fields.at(at - south).surface,
-  ) / 3
-  flow = land.downhill(at) * (slope * 0.5) - deepening * 2 / (fields.at(at).surface + 5)
-  (flow + flow.perpendicular() * ((noise(at * vec2(0.55, 0.3)) - 0.5) * 1.5)) * pace
+  ) / (3 * (fields.at(at).surface + 5))
 }
 
 pub fn Glint.quad(self) -> Quad {

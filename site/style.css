@@ -70,7 +70,7 @@ canvas.movable { cursor: grab; }
 h1 { margin: 0 0 6px; font-size: 23px; font-weight: 500; }
 
 .reading { display: flex; justify-content: space-between; align-items: baseline; font-weight: 600; }
-.reading > * { color: var(--dust); font-weight: 400; font-variant-numeric: tabular-nums; margin: 0; }
+.reading > * { color: var(--dust); font-weight: 400; font-variant-numeric: tabular-nums; margin: 0; padding: 0; }
 input[type="range"] { width: 100%; }
 .segmented { display: flex; width: 100%; background: var(--rule); }
 .segmented button { flex: 1; }

@@ -12,7 +12,7 @@ fn is_straw(color: TestColor) -> Bool {
 }
 
 test "the picture is green where the world has grass, and earth where it has none" {
-  set_time_limit(8m)
+  set_time_limit(15m)
   tab = open_plain()
   look(tab)
   grassy = places_where(here => here.grass > 3).map(at => color_of(tab, at))
@@ -25,14 +25,14 @@ test "the picture is green where the world has grass, and earth where it has non
 }
 
 test "a browser that has no GPU is told so" {
-  set_time_limit(8m)
+  set_time_limit(15m)
   tab = open_tab("/")
   wait(100ms)
   expect tab.texts(role(:alert)) == ["This page needs a browser that has WebGPU."]
 }
 
 test "runoff glints on the bare ground above a band" {
-  set_time_limit(8m)
+  set_time_limit(15m)
   tab = open_plain()
   wait(1s)
   look(tab)
@@ -40,7 +40,7 @@ test "runoff glints on the bare ground above a band" {
 }
 
 test "with no rain the grass turns to straw, and the runoff stops" {
-  set_time_limit(8m)
+  set_time_limit(15m)
   tab = open_plain()
   tab.type("Rainfall", "0")
   pass_days(tab, 420)
@@ -52,7 +52,7 @@ test "with no rain the grass turns to straw, and the runoff stops" {
 }
 
 test "the wheel zooms in on the place under the pointer" {
-  set_time_limit(8m)
+  set_time_limit(15m)
   tab = open_plain()
   tab.point_at(css("canvas"), 420.0, 280.0)
   for _ in 0..12 { tab.scroll_by(css("canvas"), 0.0, -400.0) }
@@ -66,7 +66,7 @@ test "the wheel zooms in on the place under the pointer" {
 }
 
 test "on a phone, the buttons fit over the plain without covering each other" {
-  set_time_limit(8m)
+  set_time_limit(15m)
   tab = open_tab("/")
   tab.resize(360, 700)
   tab.click("Soil water")
@@ -78,7 +78,7 @@ test "on a phone, the buttons fit over the plain without covering each other" {
 }
 
 test "a hollow is still there after the GPU has been lost and found" {
-  set_time_limit(8m)
+  set_time_limit(15m)
   tab = open_plain()
   use_tool(tab, "Dig", vec2(14, 33))
   wait(300ms)

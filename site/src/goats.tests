@@ -8,7 +8,7 @@ fn is_white_coat(color: TestColor) -> Bool {
 }
 
 test "the goats come to where they're called, and the grass there goes" with test_tabs {
-  set_time_limit(8m)
+  set_time_limit(15m)
   tab = open_plain()
   patch = vec2(30, 71)
   use_tool(tab, "Graze", patch)

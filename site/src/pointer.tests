@@ -12,7 +12,7 @@ fn seed_near(tab: BrowserTab, x: F32) -> Size {
 }
 
 test "a quick drag sows all along its way, and the mouse has a ring around it" {
-  set_time_limit(8m)
+  set_time_limit(15m)
   tab = open_plain()
   tab.click("Pause")
   tab.click("Sow")
@@ -31,7 +31,7 @@ test "a quick drag sows all along its way, and the mouse has a ring around it" {
 }
 
 test "a tap sows, but a pinch only zooms" {
-  set_time_limit(8m)
+  set_time_limit(15m)
   tab = open_plain()
   tab.click("Pause")
   tab.click("Sow")

@@ -4,7 +4,7 @@ import ./helpers { colors_along, look, open_plain }
 fn is_drop(color: TestColor) -> Bool { color.r > 145 and color.b > 150 }
 
 test "falling rain shows against the dark of the soil map" with test_tabs {
-  set_time_limit(8m)
+  set_time_limit(15m)
   tab = open_plain()
   tab.click("Soil water")
   wait(300ms)

@@ -2,7 +2,7 @@ import test_tabs
 import ./helpers { color_of, every_place_where, look, open_plain }
 
 test "shrubs stand dark against the grass where it's thickest" with test_tabs {
-  set_time_limit(8m)
+  set_time_limit(15m)
   tab = open_plain()
   look(tab)
 

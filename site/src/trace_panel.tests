@@ -1,5 +1,25 @@
 import test_tabs { css, wait }
 import ./helpers { open_plain, pass_days }
+import ./world { Order, World }
+
+const opening_question =
+  "Lower the rain and then raise it. Does the grass come back the way that it went?"
+
+// Gives the orders, waits, and returns the chart as it then is.
+fn follow(edit world: World, orders: [Order], days: Size) -> Chart {
+  for order in orders { world.obey(order) }
+  for _ in 0..days { world.pass_day() }
+  world.readings().chart
+}
+
+// Whether a line has a mark for each 10 mm in this range, and no others.
+fn spans(line: [Mark], least: Int, most: Int) -> Bool {
+  line.map(mark => Int(mark.rainfall))
+    == List.filled_by((most - least) / 10 + 1, k => least + 10 * k)
+}
+
+// A mark's millimeters, and its cover as the page rounds it.
+fn figures(mark: Mark) -> (Int, Int) { (mark.rainfall, percent(mark.cover)) }
 
 test "a drought lowers the rain and draws the decline, and more rain draws the recovery"
     with test_tabs {
@@ -25,4 +45,21 @@ test "a drought lowers the rain and draws the decline, and more rain draws the r
 test "the finding compares the two lines where they're furthest apart" {
   expect finding(Gap { rainfall: 490, in_decline: 316, in_recovery: 24 })
     == "At 490 mm, grass covered 32% in decline, but only 2% in recovery."
+}
+
+test "a rise that came before the decline is no recovery from it" {
+  set_time_limit(8m)
+  var world = World()
+  _ = follow(edit world, [:set_rainfall(670), :set_slope(0)], 730)
+  chart = follow(edit world, [:set_rainfall(380), :set_slope(0)], 730)
+  expect finding(chart.widest_gap) == opening_question
+  expect spans(chart.decline, 380, 670) and chart.recovery == []
+}
+
+test "a rise with no decline before it moves only the dot" {
+  set_time_limit(8m)
+  var world = World()
+  chart = follow(edit world, [:set_rainfall(800)], 365)
+  expect chart.decline == [] and chart.recovery == []
+  expect figures(chart.now) == (800, 54)
 }

@@ -12,12 +12,27 @@ type Trend = decline | recovery
 // `cover` is in tenths of a percent.
 pub data Mark { rainfall: Rainfall, cover: Size }
 
+// When a cover was measured. Only the claims read this.
+spec data Occasion { day: Int }
+
+data Measurement { cover: Size, taken: ProofOnly<Occasion> }
+
 pub type Trace {
   now: Mark,
   trend: Trend? = none,
-  decline: List<Size?> = List.filled(1000 / spacing + 1, none),
-  recovery: List<Size?> = List.filled(1000 / spacing + 1, none),
+  decline: List<Measurement?> = List.filled(1000 / spacing + 1, none),
+  recovery: List<Measurement?> = List.filled(1000 / spacing + 1, none),
+  latest: ProofOnly<Occasion> = proof_only(Occasion { day: 0 }),
 }
+  // Every mark of recovery was measured after every mark of decline.
+  claim every earlier in @decline {
+    every later in @recovery {
+      if earlier is some(fall) and later is some(rise) { fall.taken.day < rise.taken.day }
+    }
+  }
+  claim every recorded in @decline {
+    if recorded is some(fall) { fall.taken.day <= @latest.day }
+  }
 
 pub fn Trace.new(now: Mark) -> Trace { Trace { now } }
 
@@ -26,10 +41,12 @@ pub fn Trace.record(edit self, now: Mark) {
   if now.rainfall < @now.rainfall { @trend = :decline }
   if now.rainfall > @now.rainfall { @trend = :recovery }
   @now = now
+  @latest = proof_only(Occasion { day: @latest.day + 1 })
 
+  measurement = Measurement { cover: now.cover, taken: @latest }
   slot = (now.rainfall + spacing / 2) / spacing
-  if @trend == :decline { @decline[slot] = now.cover }
-  if @trend == :recovery { @recovery[slot] = now.cover }
+  if @trend == :decline { @decline[slot] = measurement }
+  if @trend == :recovery { @recovery[slot] = measurement }
 }
 
 // All that the page shows of a trace.
@@ -48,7 +65,8 @@ pub fn Trace.chart(self) -> Chart {
 fn Trace.line(self, trend: Trend) -> List<Mark> {
   var marks = List<Mark>()
   for slot, recorded in (if trend == :decline { @decline } else { @recovery }) {
-    if recorded is some(cover) { marks.push(Mark { rainfall: slot * spacing, cover }) }
+    cover = recorded?.cover else continue
+    marks.push(Mark { rainfall: slot * spacing, cover })
   }
 
   marks
@@ -61,8 +79,8 @@ pub data Gap { rainfall: Rainfall, in_decline: Size, in_recovery: Size }
 fn Trace.widest_gap(self) -> Gap? {
   var gaps = List<Gap>()
   for slot, recorded in @decline {
-    in_decline = recorded else continue
-    in_recovery = @recovery[slot] else continue
+    in_decline = recorded?.cover else continue
+    in_recovery = @recovery[slot]?.cover else continue
     if in_decline - in_recovery >= least_gap {
       gaps.push(Gap { rainfall: slot * spacing, in_decline, in_recovery })
     }

@@ -14,6 +14,12 @@ A dry plain, seen from the air. Rain slides off its bare crust and sinks in besi
 - **Dig** crescent-shaped hollows. They catch runoff, so seed takes there in very little rain. They silt up in eight years.
 - **Look closer.** Scroll or pinch to zoom, lay a map of the soil's water over the plain, or pause and fast forward. `?` lists the keys.
 
+## When a trace begins and ends
+A trace is one fall of the rain and the rise that follows it. "The rain" is what's falling on the plain that day, which may still be on its way to where the slider is.
+
+- **It begins** when the rain falls and no decline is being drawn. Both lines are emptied, and the sentence goes back to its opening question. A decline that pauses and then goes on, by hand or by a drought, is still one decline.
+- **It draws the recovery** when the rain rises after that decline. Any other rise draws nothing.
+
 ## Its rules
 Water and grass are counted in whole units, on 168 by 112 plots. The rules are stated in site/src/plain.stet, water.stet, roots.stet and ledger.stet. These are **proved**, for any rain and slope, and whatever is grazed, sown or dug:
 

@@ -1,5 +1,5 @@
-// The student's trace of cover against rainfall. It has one line for when the rain was last falling
-// through each amount, and another for when it was last rising.
+// The student's trace of cover against rainfall. It has one line for a fall of the rain, and
+// another for the rise that follows it.
 import ./runoff { Rainfall }
 
 // The trace has a mark for each multiple of this many millimeters a year.
@@ -33,13 +33,14 @@ pub type Trace {
   claim every recorded in @decline {
     if recorded is some(fall) { fall.taken.day <= @latest.day }
   }
+  claim if @trend == :decline { @recovery.all(recorded => recorded is none) }
 
 pub fn Trace.new(now: Mark) -> Trace { Trace { now } }
 
 // While the rain holds steady its mark goes on following the grass, which may take years to settle.
 pub fn Trace.record(edit self, now: Mark) {
-  if now.rainfall < @now.rainfall { @trend = :decline }
-  if now.rainfall > @now.rainfall { @trend = :recovery }
+  if now.rainfall < @now.rainfall and @trend != :decline { self = Trace { now, trend: :decline } }
+  if now.rainfall > @now.rainfall and @trend == :decline { @trend = :recovery }
   @now = now
   @latest = proof_only(Occasion { day: @latest.day + 1 })
 

@@ -21,6 +21,15 @@ test "falling rain and rising rain make separate lines" {
   expect trace.widest_gap() == Gap { rainfall: 480, in_decline: 300, in_recovery: 30 }
 }
 
+test "a fall after a recovery empties both lines" {
+  trace = trace_of([(490, 390), (480, 300), (490, 200), (500, 250), (490, 240)])
+  expect trace.pairs(:decline) == [(490, 240)] and trace.pairs(:recovery) == []
+}
+
+test "a decline that pauses is still one decline" {
+  expect trace_of([(490, 390), (490, 350), (480, 300)]).pairs(:decline) == [(480, 300), (490, 350)]
+}
+
 test "the last mark follows the grass while the rain holds steady" {
   expect trace_of([(490, 390), (490, 350)]).pairs(:decline) == [(490, 350)]
 }

@@ -63,3 +63,27 @@ test "a rise with no decline before it moves only the dot" {
   expect chart.decline == [] and chart.recovery == []
   expect figures(chart.now) == (800, 54)
 }
+
+test "what a change of slope does to the grass isn't drawn as a decline" {
+  set_time_limit(8m)
+  var world = World()
+  for rainfall in [630, 640, 630] { _ = follow(edit world, [:set_rainfall(rainfall)], 60) }
+  chart = follow(edit world, [:set_slope(0)], 730)
+  expect spans(chart.decline, 630, 640) and chart.decline.all(mark => 400 <= mark.cover <= 410)
+  expect chart.recovery == [] and finding(chart.widest_gap) == opening_question
+  expect figures(chart.now) == (630, 51)
+}
+
+test "a trace made by hand keeps its lines and its sentence when the slope changes" {
+  set_time_limit(8m)
+  var world = World()
+  _ = follow(edit world, [:set_rainfall(300)], 1000)
+  sloping = follow(edit world, [:set_rainfall(640)], 1000)
+  expect spans(sloping.decline, 300, 640) and spans(sloping.recovery, 300, 640)
+  expect finding(sloping.widest_gap)
+    == "At 530 mm, grass covered 40% in decline, but only 12% in recovery."
+
+  level = follow(edit world, [:set_slope(0)], 730)
+  expect figures(level.recovery[34]) == (640, 33) and figures(level.now) == (640, 52)
+  expect level == Chart { ..sloping, now: level.now }
+}

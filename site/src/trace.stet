@@ -1,6 +1,6 @@
 // The student's trace of cover against rainfall. It has one line for a fall of the rain, and
 // another for the rise that follows it.
-import ./runoff { Rainfall }
+import ./runoff { Rainfall, Slope }
 
 // The trace has a mark for each multiple of this many millimeters a year.
 const spacing = 10
@@ -12,17 +12,18 @@ type Trend = decline | recovery
 // `cover` is in tenths of a percent.
 pub data Mark { rainfall: Rainfall, cover: Size }
 
-// When a cover was measured. Only the claims read this.
-spec data Occasion { day: Int }
+// When a cover was measured, and on what slope. Only the claims read this.
+spec data Occasion { day: Int = 0, slope: Int = 0 }
 
 data Measurement { cover: Size, taken: ProofOnly<Occasion> }
 
 pub type Trace {
   now: Mark,
+  slope: Slope? = none,
   trend: Trend? = none,
   decline: List<Measurement?> = List.filled(1000 / spacing + 1, none),
   recovery: List<Measurement?> = List.filled(1000 / spacing + 1, none),
-  latest: ProofOnly<Occasion> = proof_only(Occasion { day: 0 }),
+  latest: ProofOnly<Occasion> = proof_only(Occasion {}),
 }
   // Every mark of recovery was measured after every mark of decline.
   claim every earlier in @decline {
@@ -34,15 +35,26 @@ pub type Trace {
     if recorded is some(fall) { fall.taken.day <= @latest.day }
   }
   claim if @trend == :decline { @recovery.all(recorded => recorded is none) }
+  // They were all measured on the same slope.
+  claim are_all_on(@slope, @decline) and are_all_on(@slope, @recovery)
+
+spec fn are_all_on(slope: Slope?, line: [Measurement?]) -> Bool {
+  every recorded in line {
+    if recorded is some(measurement) { slope == some(measurement.taken.slope) }
+  }
+}
 
 pub fn Trace.new(now: Mark) -> Trace { Trace { now } }
 
 // While the rain holds steady its mark goes on following the grass, which may take years to settle.
-pub fn Trace.record(edit self, now: Mark) {
-  if now.rainfall < @now.rainfall and @trend != :decline { self = Trace { now, trend: :decline } }
+pub fn Trace.record(edit self, now: Mark, slope: Slope) {
+  if now.rainfall < @now.rainfall and @trend != :decline {
+    self = Trace { now, slope, trend: :decline }
+  }
+
   if now.rainfall > @now.rainfall and @trend == :decline { @trend = :recovery }
   @now = now
-  @latest = proof_only(Occasion { day: @latest.day + 1 })
+  @latest = proof_only(Occasion { day: @latest.day + 1, slope })
 
   measurement = Measurement { cover: now.cover, taken: @latest }
   slot = (now.rainfall + spacing / 2) / spacing

@@ -1,6 +1,6 @@
 fn trace_of(marks: [(Rainfall, Size)]) -> Trace {
   var trace = Trace(Mark { rainfall: 500, cover: 400 })
-  for (rainfall, cover) in marks { trace.record(Mark { rainfall, cover }) }
+  for (rainfall, cover) in marks { trace.record(Mark { rainfall, cover }, 50) }
   trace
 }
 

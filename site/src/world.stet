@@ -75,7 +75,7 @@ export fn World.pass_day(edit self) {
   @climate.pass_day()
   @plain.pass_day(@climate.now)
   @herd.pass_day(edit @plain)
-  @trace.record(Mark { rainfall: @climate.now.rainfall, cover: @plain.sward.cover() })
+  @trace.record(Mark { rainfall: @climate.now.rainfall, cover: @plain.sward.cover() }, @climate.now.slope)
 }
 
 export fn World.obey(edit self, order: Order) {

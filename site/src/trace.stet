@@ -1,5 +1,5 @@
 // The student's trace of cover against rainfall. It has one line for a fall of the rain, and
-// another for the rise that follows it.
+// another for the rise that follows it, on one slope.
 import ./runoff { Rainfall, Slope }
 
 // The trace has a mark for each multiple of this many millimeters a year.
@@ -20,6 +20,7 @@ data Measurement { cover: Size, taken: ProofOnly<Occasion> }
 pub type Trace {
   now: Mark,
   slope: Slope? = none,
+  // The line that's being drawn. There's none before a trace begins, or after it ends.
   trend: Trend? = none,
   decline: List<Measurement?> = List.filled(1000 / spacing + 1, none),
   recovery: List<Measurement?> = List.filled(1000 / spacing + 1, none),
@@ -48,6 +49,7 @@ pub fn Trace.new(now: Mark) -> Trace { Trace { now } }
 
 // While the rain holds steady its mark goes on following the grass, which may take years to settle.
 pub fn Trace.record(edit self, now: Mark, slope: Slope) {
+  if slope != @slope { @trend = none }
   if now.rainfall < @now.rainfall and @trend != :decline {
     self = Trace { now, slope, trend: :decline }
   }

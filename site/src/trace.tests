@@ -30,6 +30,19 @@ test "a decline that pauses is still one decline" {
   expect trace_of([(490, 390), (490, 350), (480, 300)]).pairs(:decline) == [(480, 300), (490, 350)]
 }
 
+test "a fall that's under way when the slope changes begins a new trace that day" {
+  var trace = trace_of([(490, 390), (480, 300)])
+  trace.record(Mark { rainfall: 470, cover: 250 }, 0)
+  expect trace.pairs(:decline) == [(470, 250)]
+}
+
+test "going back to the slope doesn't reopen its trace" {
+  var trace = trace_of([(490, 390)])
+  trace.record(Mark { rainfall: 490, cover: 380 }, 0)
+  trace.record(Mark { rainfall: 500, cover: 370 }, 50)
+  expect trace.pairs(:decline) == [(490, 390)] and trace.pairs(:recovery) == []
+}
+
 test "the last mark follows the grass while the rain holds steady" {
   expect trace_of([(490, 390), (490, 350)]).pairs(:decline) == [(490, 350)]
 }

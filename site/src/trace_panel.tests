@@ -87,3 +87,45 @@ test "a trace made by hand keeps its lines and its sentence when the slope chang
   expect figures(level.recovery[34]) == (640, 33) and figures(level.now) == (640, 52)
   expect level == Chart { ..sloping, now: level.now }
 }
+
+// After this many days, a drought from the opening is about halfway through its settling.
+const days_to_mid_settling = 4300
+
+test "a drought's trace outlasts its settling, until the next drought" {
+  set_time_limit(8m)
+  var world = World()
+  settling = follow(edit world, [:start_drought], days_to_mid_settling)
+  settled = follow(edit world, [], 5900 - days_to_mid_settling)
+  expect finding(settled.widest_gap)
+    == "At 510 mm, grass covered 32% in decline, but only 13% in recovery."
+  expect spans(settled.decline, 100, 640) and spans(settled.recovery, 100, 900)
+  expect figures(settled.now) == (640, 40)
+  expect settled == Chart { ..settling, now: settled.now }
+
+  next = follow(edit world, [:start_drought], 30)
+  expect spans(next.decline, 630, 640) and next.recovery == []
+  expect finding(next.widest_gap) == opening_question
+}
+
+test "more rain doesn't reopen the trace of a drought that was stopped while settling" {
+  set_time_limit(8m)
+  var world = World()
+  settling = follow(edit world, [:start_drought], days_to_mid_settling)
+  expect world.readings().drought == :settling
+
+  wet = follow(edit world, [:stop_drought, :set_rainfall(1000)], 365)
+  expect finding(wet.widest_gap)
+    == "At 510 mm, grass covered 32% in decline, but only 13% in recovery."
+  expect wet == Chart { ..settling, now: wet.now }
+  expect figures(wet.now) == (1000, 76)
+}
+
+test "a drought carries on a decline that was begun by hand" {
+  set_time_limit(8m)
+  var world = World()
+  _ = follow(edit world, [:set_rainfall(400)], 365)
+  chart = follow(edit world, [:start_drought], 5000)
+  expect finding(chart.widest_gap)
+    == "At 460 mm, grass covered 37% in decline, but only 8% in recovery."
+  expect spans(chart.decline, 100, 640)
+}

@@ -45,6 +45,13 @@ spec fn are_all_on(slope: Slope?, line: [Measurement?]) -> Bool {
   }
 }
 
+pub spec fn Trace.is_being_drawn(self) -> Bool { @trend is not none }
+
+// Whether no line is being drawn, and both are as they were earlier. The sentence comes from them.
+pub spec fn Trace.is_at_rest_since(self, earlier: Trace) -> Bool {
+  not @is_being_drawn() and @decline == earlier.decline and @recovery == earlier.recovery
+}
+
 pub fn Trace.new(now: Mark) -> Trace { Trace { now } }
 
 // While the rain holds steady its mark goes on following the grass, which may take years to settle.

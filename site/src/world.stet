@@ -27,6 +27,8 @@ pub unique type World {
   herd: Herd = Herd(vec2(78, 56)),
   chance: random.Rng = random.new(2),
 }
+  // A trace has ended by the time that a drought is settling.
+  claim if @climate.stage() == :settling { not @trace.is_being_drawn() }
 
 // What the student can ask of the world.
 pub type Order =
@@ -72,13 +74,27 @@ fn is_sown_first(at: Vec2) -> Bool {
 }
 
 export fn World.pass_day(edit self) {
+  // A drought's settling never changes the lines.
+  claim if old @climate.stage() == :settling { @trace.is_at_rest_since(old @trace) }
+
+  // Nor do the steady years after it, since only a fall of the rain changes a trace that has ended.
+  claim if not (old @trace).is_being_drawn()
+      and @climate.now.rainfall >= old @climate.now.rainfall {
+    @trace.is_at_rest_since(old @trace)
+  }
+
   @climate.pass_day()
   @plain.pass_day(@climate.now)
   @herd.pass_day(edit @plain)
-  @trace.record(Mark { rainfall: @climate.now.rainfall, cover: @plain.sward.cover() }, @climate.now.slope)
+  @trace.record(
+    Mark { rainfall: @climate.now.rainfall, cover: @plain.sward.cover() },
+    @climate.now.slope,
+  )
 }
 
 export fn World.obey(edit self, order: Order) {
+  claim identical(@trace, old @trace)
+
   match order {
     :set_rainfall(rainfall) => @climate.set_rainfall(rainfall)
     :set_slope(slope) => @climate.set_slope(slope)

@@ -19,7 +19,8 @@ A trace is one fall of the rain and the rise that follows it, on one slope. "The
 
 - **It begins** when the rain falls and no decline is being drawn. Both lines are emptied, and the sentence goes back to its opening question. A decline that pauses and then goes on, by hand or by a drought, is still one decline.
 - **It draws the recovery** when the rain rises after that decline. Any other rise draws nothing.
-- **It ends** when the slope changes, and keeps its lines and its sentence until a new one begins. A fall that's under way begins one at once. Choosing the slope that's already set is no change, and nor is moving it and putting it back while paused. Grazing, sowing and digging don't end a trace.
+- **It ends** when a drought starts settling, or when the slope changes, and keeps its lines and its sentence until a new one begins. The fall of a drought's settling doesn't begin one. Any other fall does, including one that's under way when the slope changes.
+- **It goes on** through grazing, sowing and digging. Choosing the slope that's already set is no change, and nor is moving it and putting it back while paused.
 
 ## Its rules
 Water and grass are counted in whole units, on 168 by 112 plots. The rules are stated in site/src/plain.stet, water.stet, roots.stet and ledger.stet. These are **proved**, for any rain and slope, and whatever is grazed, sown or dug:

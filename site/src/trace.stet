@@ -1,5 +1,6 @@
 // The student's trace of cover against rainfall. It has one line for a fall of the rain, and
 // another for the rise that follows it, on one slope.
+import ./climate { Climate }
 import ./runoff { Rainfall, Slope }
 
 // The trace has a mark for each multiple of this many millimeters a year.
@@ -54,21 +55,30 @@ pub spec fn Trace.is_at_rest_since(self, earlier: Trace) -> Bool {
 
 pub fn Trace.new(now: Mark) -> Trace { Trace { now } }
 
-// While the rain holds steady its mark goes on following the grass, which may take years to settle.
-pub fn Trace.record(edit self, now: Mark, slope: Slope) {
+// Records a day, from the climate as that began and as it ended. While the rain holds steady its
+// mark goes on following the grass, which may take years to settle.
+pub fn Trace.record(edit self, dawn: Climate, dusk: Climate, cover: Size) {
+  (rainfall, slope) = (dusk.now.rainfall, dusk.now.slope)
+  @now = Mark { rainfall, cover }
+
+  // A drought is over by dusk on the day of its last fall, so this has to go by dawn.
+  if dawn.stage() == :settling { return }
+
   if slope != @slope { @trend = none }
-  if now.rainfall < @now.rainfall and @trend != :decline {
-    self = Trace { now, slope, trend: :decline }
+  if rainfall < dawn.now.rainfall and @trend != :decline {
+    self = Trace { now: @now, slope, trend: :decline }
   }
 
-  if now.rainfall > @now.rainfall and @trend == :decline { @trend = :recovery }
-  @now = now
-  @latest = proof_only(Occasion { day: @latest.day + 1, slope })
+  if rainfall > dawn.now.rainfall and @trend == :decline { @trend = :recovery }
 
-  measurement = Measurement { cover: now.cover, taken: @latest }
-  slot = (now.rainfall + spacing / 2) / spacing
+  @latest = proof_only(Occasion { day: @latest.day + 1, slope })
+  measurement = Measurement { cover, taken: @latest }
+  slot = (rainfall + spacing / 2) / spacing
   if @trend == :decline { @decline[slot] = measurement }
   if @trend == :recovery { @recovery[slot] = measurement }
+
+  // The day that the rain reaches its height is the last of the recovery.
+  if dusk.stage() == :settling { @trend = none }
 }
 
 // All that the page shows of a trace.

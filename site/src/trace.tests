@@ -1,6 +1,16 @@
+import ./plain { Conditions }
+
+fn steady(rainfall: Rainfall, slope: Slope = 50) -> Climate {
+  Climate(Conditions { rainfall, slope })
+}
+
 fn trace_of(marks: [(Rainfall, Size)]) -> Trace {
-  var trace = Trace(Mark { rainfall: 500, cover: 400 })
-  for (rainfall, cover) in marks { trace.record(Mark { rainfall, cover }, 50) }
+  var trace = Trace(Mark { rainfall: 500, cover: 400 }), climate = steady(500)
+  for (rainfall, cover) in marks {
+    trace.record(climate, steady(rainfall), cover)
+    climate = steady(rainfall)
+  }
+
   trace
 }
 
@@ -32,14 +42,14 @@ test "a decline that pauses is still one decline" {
 
 test "a fall that's under way when the slope changes begins a new trace that day" {
   var trace = trace_of([(490, 390), (480, 300)])
-  trace.record(Mark { rainfall: 470, cover: 250 }, 0)
+  trace.record(steady(480), steady(470, slope: 0), 250)
   expect trace.pairs(:decline) == [(470, 250)]
 }
 
 test "going back to the slope doesn't reopen its trace" {
   var trace = trace_of([(490, 390)])
-  trace.record(Mark { rainfall: 490, cover: 380 }, 0)
-  trace.record(Mark { rainfall: 500, cover: 370 }, 50)
+  trace.record(steady(490), steady(490, slope: 0), 380)
+  trace.record(steady(490, slope: 0), steady(500), 370)
   expect trace.pairs(:decline) == [(490, 390)] and trace.pairs(:recovery) == []
 }
 

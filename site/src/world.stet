@@ -83,13 +83,11 @@ export fn World.pass_day(edit self) {
     @trace.is_at_rest_since(old @trace)
   }
 
+  dawn = @climate
   @climate.pass_day()
   @plain.pass_day(@climate.now)
   @herd.pass_day(edit @plain)
-  @trace.record(
-    Mark { rainfall: @climate.now.rainfall, cover: @plain.sward.cover() },
-    @climate.now.slope,
-  )
+  @trace.record(dawn, @climate, @plain.sward.cover())
 }
 
 export fn World.obey(edit self, order: Order) {

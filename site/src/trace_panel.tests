@@ -1,5 +1,6 @@
+import shading { vec2 }
 import test_tabs { css, wait }
-import ./helpers { open_plain, pass_days }
+import ./helpers { open_plain, pass_days, use_tool }
 import ./world { Order, World }
 
 const opening_question =
@@ -128,4 +129,22 @@ test "a drought carries on a decline that was begun by hand" {
   expect finding(chart.widest_gap)
     == "At 460 mm, grass covered 37% in decline, but only 8% in recovery."
   expect spans(chart.decline, 100, 640)
+}
+
+test "grass that's dug up during a pause leaves the dot and the figure at once" with test_tabs {
+  set_time_limit(8m)
+  tab = open_plain()
+  tab.click("Pause")
+  expect tab.texts(css(".trace h2 span")) == ["41%"]
+
+  for row in 0..3 {
+    for column in 0..8 {
+      use_tool(tab, "Dig", vec2(F32(20 + 15 * column), F32(35 + 15 * row)))
+    }
+  }
+
+  wait(200ms)
+  expect tab.texts(css(".trace h2 span")) == ["40%"]
+  height = tab.attribute(css(".trace circle"), "cy")?.to_float() else panic("there's a dot")
+  expect y_of(405) < height <= y_of(395)
 }

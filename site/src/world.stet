@@ -113,6 +113,10 @@ fn World.scatter_seed(edit self, place: Vec2) {
 }
 
 export fn World.readings(self) -> Readings {
+  // The dot and the figure for cover show the plain as it is now, even between one day and the
+  // next.
+  claim result.chart.now == Mark { rainfall: @climate.now.rainfall, cover: @plain.sward.cover() }
+
   Readings {
     year: @plain.day / runoff.days_in_year,
     aim: @climate.aim,

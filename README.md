@@ -22,6 +22,8 @@ A trace is one fall of the rain and the rise that follows it, on one slope. "The
 - **It ends** when a drought starts settling, or when the slope changes, and keeps its lines and its sentence until a new one begins. The fall of a drought's settling doesn't begin one. Any other fall does, including one that's under way when the slope changes.
 - **It goes on** through grazing, sowing and digging. Choosing the slope that's already set is no change, and nor is moving it and putting it back while paused.
 
+The dot and the "Grass cover" figure always show the plain as it is now, even during a pause.
+
 ## Its rules
 Water and grass are counted in whole units, on 168 by 112 plots. The rules are stated in site/src/plain.stet, water.stet, roots.stet and ledger.stet. These are **proved**, for any rain and slope, and whatever is grazed, sown or dug:
 

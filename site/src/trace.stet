@@ -19,7 +19,6 @@ spec data Occasion { day: Int = 0, slope: Int = 0 }
 data Measurement { cover: Size, taken: ProofOnly<Occasion> }
 
 pub type Trace {
-  now: Mark,
   slope: Slope? = none,
   // The line that's being drawn. There's none before a trace begins, or after it ends.
   trend: Trend? = none,
@@ -53,21 +52,17 @@ pub spec fn Trace.is_at_rest_since(self, earlier: Trace) -> Bool {
   not @is_being_drawn() and @decline == earlier.decline and @recovery == earlier.recovery
 }
 
-pub fn Trace.new(now: Mark) -> Trace { Trace { now } }
+pub fn Trace.new() -> Trace { Trace {} }
 
 // Records a day, from the climate as that began and as it ended. While the rain holds steady its
 // mark goes on following the grass, which may take years to settle.
 pub fn Trace.record(edit self, dawn: Climate, dusk: Climate, cover: Size) {
-  (rainfall, slope) = (dusk.now.rainfall, dusk.now.slope)
-  @now = Mark { rainfall, cover }
-
   // A drought is over by dusk on the day of its last fall, so this has to go by dawn.
   if dawn.stage() == :settling { return }
 
+  (rainfall, slope) = (dusk.now.rainfall, dusk.now.slope)
   if slope != @slope { @trend = none }
-  if rainfall < dawn.now.rainfall and @trend != :decline {
-    self = Trace { now: @now, slope, trend: :decline }
-  }
+  if rainfall < dawn.now.rainfall and @trend != :decline { self = Trace { slope, trend: :decline } }
 
   if rainfall > dawn.now.rainfall and @trend == :decline { @trend = :recovery }
 
@@ -84,13 +79,8 @@ pub fn Trace.record(edit self, dawn: Climate, dusk: Climate, cover: Size) {
 // All that the page shows of a trace.
 pub data Chart { now: Mark, decline: List<Mark>, recovery: List<Mark>, widest_gap: Gap? }
 
-pub fn Trace.chart(self) -> Chart {
-  Chart {
-    now: @now,
-    decline: @line(:decline),
-    recovery: @line(:recovery),
-    widest_gap: @widest_gap(),
-  }
+pub fn Trace.chart(self, now: Mark) -> Chart {
+  Chart { now, decline: @line(:decline), recovery: @line(:recovery), widest_gap: @widest_gap() }
 }
 
 // The marks of one line, from the least rain to the most.

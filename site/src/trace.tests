@@ -5,7 +5,7 @@ fn steady(rainfall: Rainfall, slope: Slope = 50) -> Climate {
 }
 
 fn trace_of(marks: [(Rainfall, Size)]) -> Trace {
-  var trace = Trace(Mark { rainfall: 500, cover: 400 }), climate = steady(500)
+  var trace = Trace(), climate = steady(500)
   for (rainfall, cover) in marks {
     trace.record(climate, steady(rainfall), cover)
     climate = steady(rainfall)

@@ -22,7 +22,7 @@ pub const sowing_reach: F32 = 5
 
 pub unique type World {
   plain: Plain,
-  trace: Trace,
+  trace: Trace = Trace(),
   climate: Climate = Climate(opening),
   herd: Herd = Herd(vec2(78, 56)),
   chance: random.Rng = random.new(2),
@@ -63,7 +63,7 @@ export fn World.new() -> World {
   }
 
   for _ in 0..250 { plain.pass_day(opening) }
-  World { plain, trace: Trace(Mark { rainfall: opening.rainfall, cover: plain.sward.cover() }) }
+  World { plain }
 }
 
 // The level shelf is sown in clumps. Some of the bands are half a step out, so that they fork.
@@ -113,8 +113,7 @@ fn World.scatter_seed(edit self, place: Vec2) {
 }
 
 export fn World.readings(self) -> Readings {
-  // The dot and the figure for cover show the plain as it is now, even between one day and the
-  // next.
+  // The dot and "Grass cover" show the plain as it is now, even between one day and the next.
   claim result.chart.now == Mark { rainfall: @climate.now.rainfall, cover: @plain.sward.cover() }
 
   Readings {
@@ -123,7 +122,7 @@ export fn World.readings(self) -> Readings {
     drought: @climate.stage(),
     life: @life(),
     ledger: ledger.of(@plain.water),
-    chart: @trace.chart(),
+    chart: @trace.chart(Mark { rainfall: @climate.now.rainfall, cover: @plain.sward.cover() }),
   }
 }
 

@@ -25,19 +25,23 @@ A trace is one fall of the rain and the rise that follows it, on one slope. "The
 The dot and the "Grass cover" figure always show the plain as it is now, even during a pause.
 
 ## Its rules
-Water and grass are counted in whole units, on 168 by 112 plots. The rules are stated in site/src/plain.stet, water.stet, roots.stet and ledger.stet. These are **proved**, for any rain and slope, and whatever is grazed, sown or dug:
+Water and grass are counted in whole units, on 168 by 112 plots. The rules are stated in site/src/plain.stet, water.stet, roots.stet, ledger.stet, trace.stet and world.stet. These are **proved**, for any rain and slope, and whatever is grazed, sown or dug:
 
 1. **Every unit of rain is on the surface, in the soil, used by plants, evaporated or gone downhill.** A day adds exactly that day's rain. The five figures that are worked out for the page add up to their total, and each is within a millimeter of the truth.
 2. **Plants grow only by spending water within reach of their roots.** A plant drinks only from the soil of its own plot and the four beside it. No plot gains more grass in a day than there was water within that reach. All the grass that has ever grown equals the water that plants have used.
 3. **Bare ground greens only from seed or a neighbor.** A plot has grass at the end of a day only if it began the day with seed, with grass, or with grass beside it. Seed appears only under grass, or in a plot that's sown. So a plain with no grass and no seed stays bare in any rain.
 4. Grazing, sowing and digging move no water and add no grass.
+5. **Every mark of recovery that the trace holds was measured after every mark of decline, and all on the same slope.**
+6. **A drought's settling, and the steady years after it, never change the marks that the trace holds.** The trace has ended once the settling starts, and only a later fall of the rain can change a trace that has ended.
+7. The rain and the cover that are worked out for the dot and for "Grass cover" are those of the plain as it is now.
 
-The opening pattern keeps these rules too. It's grown from a bare plain, from seed that was sown along the contours a few months before you arrive.
+The opening pattern keeps the plain's rules too. It's grown from a bare plain, from seed that was sown along the contours a few months before you arrive.
 
-The proofs say what can't happen, and a plain where nothing grew would satisfy them. The rest is **only tested**:
+The proofs say what can't happen, and a plain where nothing grew, or a trace that drew nothing, would satisfy them. The rest is **only tested**:
 - Water runs downhill, soaks in under grass, stays in a hollow, and is counted under the right heading.
 - Spots, mazes and climbing bands form from an even meadow, and recovery lags behind decline.
-- The goats, the shape and life of a hollow, where a handful of seed falls, the drought's course and the trace.
+- The goats, the shape and life of a hollow, where a handful of seed falls, and the drought's course.
+- That the trace begins and draws when it should, which is compared with a slow model. Turning its marks into the lines and the sentence, and counting the cover.
 - The picture and the page. Tests look in the picture for grass, straw, shrubs, earth, runoff, rain, seed, hollows, goats and the soil map, and read the figures back.
 
 It has only been seen on Chromium's software GPU, so its frame rate on a real one hasn't been measured. The rates are chosen to be good to watch, after Rietkerk's and Klausmeier's models of such plains, and aren't field data.

@@ -1,5 +1,5 @@
 import shading { vec2 }
-import test_tabs { css, wait }
+import test_tabs { BrowserTab, css, wait }
 import ./helpers { open_plain, pass_days, use_tool }
 import ./world { Order, World }
 
@@ -21,6 +21,12 @@ fn spans(line: [Mark], least: Int, most: Int) -> Bool {
 
 // A mark's millimeters, and its cover as the page rounds it.
 fn figures(mark: Mark) -> (Int, Int) { (mark.rainfall, percent(mark.cover)) }
+
+// The points of one of the lines on the page.
+fn drawn(tab: BrowserTab, line: Str) -> List<Text> {
+  drawing = tab.attribute(css("polyline.{line}"), "points") else panic("the line is on the page")
+  drawing.words().list().map(point => "{point}")
+}
 
 test "a drought lowers the rain and draws the decline, and more rain draws the recovery"
     with test_tabs {
@@ -147,4 +153,29 @@ test "grass that's dug up during a pause leaves the dot and the figure at once" 
   expect tab.texts(css(".trace h2 span")) == ["40%"]
   height = tab.attribute(css(".trace circle"), "cy")?.to_float() else panic("there's a dot")
   expect y_of(405) < height <= y_of(395)
+}
+
+test "the page keeps the lines when the slope changes, and empties them at the next fall"
+    with test_tabs {
+  set_time_limit(8m)
+  tab = open_plain()
+  for rainfall in ["600", "620"] {
+    tab.type("Rainfall", rainfall)
+    pass_days(tab, 30)
+  }
+
+  tab.type("Slope", "0")
+  wait(50ms)
+  (decline, recovery) = (drawn(tab, "decline"), drawn(tab, "recovery"))
+  expect decline.size == 5 and recovery.size == 3
+
+  tab.type("Rainfall", "660")
+  pass_days(tab, 30)
+  expect drawn(tab, "decline") == decline and drawn(tab, "recovery") == recovery
+  expect tab.attribute(css(".trace circle"), "cx")?.to_float() == x_of(660)
+
+  tab.type("Rainfall", "650")
+  pass_days(tab, 30)
+  expect drawn(tab, "decline").size == 2 and drawn(tab, "recovery") == []
+  expect tab.texts(css(".finding")) == [opening_question]
 }

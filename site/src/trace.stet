@@ -19,6 +19,7 @@ spec data Occasion { day: Int = 0, slope: Int = 0 }
 data Measurement { cover: Size, taken: ProofOnly<Occasion> }
 
 pub type Trace {
+  // The slope that this trace began on.
   slope: Slope? = none,
   // The line that's being drawn. There's none before a trace begins, or after it ends.
   trend: Trend? = none,
@@ -32,12 +33,13 @@ pub type Trace {
       if earlier is some(fall) and later is some(rise) { fall.taken.day < rise.taken.day }
     }
   }
+  // They were all measured on the same slope.
+  claim are_all_on(@slope, @decline) and are_all_on(@slope, @recovery)
+  // The next two show that a new mark keeps the lines in order.
   claim every recorded in @decline {
     if recorded is some(fall) { fall.taken.day <= @latest.day }
   }
   claim if @trend == :decline { @recovery.all(recorded => recorded is none) }
-  // They were all measured on the same slope.
-  claim are_all_on(@slope, @decline) and are_all_on(@slope, @recovery)
 
 spec fn are_all_on(slope: Slope?, line: [Measurement?]) -> Bool {
   every recorded in line {
@@ -63,7 +65,6 @@ pub fn Trace.record(edit self, dawn: Climate, dusk: Climate, cover: Size) {
   (rainfall, slope) = (dusk.now.rainfall, dusk.now.slope)
   if slope != @slope { @trend = none }
   if rainfall < dawn.now.rainfall and @trend != :decline { self = Trace { slope, trend: :decline } }
-
   if rainfall > dawn.now.rainfall and @trend == :decline { @trend = :recovery }
 
   @latest = proof_only(Occasion { day: @latest.day + 1, slope })

@@ -1,5 +1,7 @@
+import ./grid { Grid }
+
 test "figures that would each round down still add up to the rain" {
-  var water = Water(2)
+  var water = Water(Grid { columns: 2, rows: 1 })
   water.rain_on(0, 38_000)
   water.soak_in(0, 3200 + 5200)
   _ = water.draw(0, 5200)

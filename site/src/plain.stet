@@ -25,7 +25,7 @@ pub type Plain {
   pub readonly day: Size = 0,
   chance: random.Rng,
 }
-  claim @grid.size() == @ground.size == @water.soil.size == @sward.grass.size
+  claim @water.grid == @grid and @grid.size() == @ground.size == @sward.grass.size
   // All the grass that has ever grown was paid for with water.
   claim @sward.grown() == @water.used
 
@@ -36,7 +36,7 @@ pub fn Plain.new(grid: Grid) -> Plain {
   Plain {
     grid,
     ground: land.survey(grid),
-    water: Water(grid.size()),
+    water: Water(grid),
     sward: Sward(grid.size()),
     hollows: Hollows(grid.size()),
     chance: random.new(1),
@@ -48,6 +48,9 @@ pub fn Plain.pass_day(edit self, conditions: Conditions) {
 
   // The rain that's accounted for is the rain that the student chose.
   claim @water.rained == old @water.rained + @grid.size() * (conditions.rainfall * 1000 / 365)
+
+  // It falls evenly, which `rain` claims.
+  claim never uses Water.rain_on except [runoff.rain]
 
   // No plot grows by more than the water that was in reach of its roots.
   claim every plot in 0..@grid.size() {
@@ -74,7 +77,7 @@ pub fn Plain.pass_day(edit self, conditions: Conditions) {
 
   runoff.rain(edit @water, conditions.rainfall)
   runoff.soak_and_dry(edit @water, @ground, @sward.grass, @hollows.depths)
-  runoff.flow(edit @water, @grid, @ground, @hollows.depths, conditions.slope)
+  runoff.flow(edit @water, @ground, @hollows.depths, conditions.slope)
   @hollows.silt_up()
   @day += 1
 }

@@ -1,6 +1,5 @@
 // What a day does to the water: rain falls, slides over the crust, soaks in and dries up.
 // Shares are in parts of `whole`.
-import ./grid { Grid }
 import ./land { Fall, Ground }
 import ./water { Reading, Water, gauge, millimeter }
 
@@ -36,6 +35,9 @@ pub fn daily_rain(rainfall: Rainfall) -> Size { rainfall * millimeter / days_in_
 
 pub fn rain(edit water: Water, rainfall: Rainfall) {
   claim water.rained == old water.rained + water.surface.size * daily_rain(rainfall)
+  claim every plot in 0..water.surface.size {
+    water.surface[plot] == (old water.surface)[plot] + daily_rain(rainfall)
+  }
 
   amount = daily_rain(rainfall)
   for plot in 0..water.surface.size { water.rain_on(plot, amount) }
@@ -62,12 +64,13 @@ fn opened_by(grass: Reading) -> Share {
 
 // Water moves along the rows and then along the columns. Each pass works from the amounts that it
 // began with, so that the order of the plots doesn't favor any direction.
-pub fn flow(edit water: Water, grid: Grid, ground: [Ground], depths: [Size], slope: Slope) {
-  flow_across(edit water, grid, ground, depths, slope)
-  flow_down(edit water, grid, ground, depths, slope)
+pub fn flow(edit water: Water, ground: [Ground], depths: [Size], slope: Slope) {
+  flow_across(edit water, ground, depths, slope)
+  flow_down(edit water, ground, depths, slope)
 }
 
-fn flow_across(edit water: Water, grid: Grid, ground: [Ground], depths: [Size], slope: Slope) {
+fn flow_across(edit water: Water, ground: [Ground], depths: [Size], slope: Slope) {
+  grid = water.grid
   (surface, soil) = (free_to_flow(water, depths), copy water.soil)
   for row in 0..grid.rows {
     for column in 1..grid.columns {
@@ -80,7 +83,8 @@ fn flow_across(edit water: Water, grid: Grid, ground: [Ground], depths: [Size], 
   }
 }
 
-fn flow_down(edit water: Water, grid: Grid, ground: [Ground], depths: [Size], slope: Slope) {
+fn flow_down(edit water: Water, ground: [Ground], depths: [Size], slope: Slope) {
+  grid = water.grid
   (surface, soil) = (free_to_flow(water, depths), copy water.soil)
   for plot in 0..grid.size() {
     south = grid.beside(plot, :south)
@@ -113,10 +117,14 @@ fn net_flow(here: Size, there: Size, sliding: Sliding) -> Int {
 
 // A negative amount flows the other way.
 fn exchange(edit water: Water, from: Size, to: Size, amount: Int) {
+  proved require water.grid.are_near(from, to)
+
   if amount > 0 { water.run_off(from, to, amount) } else { water.run_off(to, from, -amount) }
 }
 
 fn even_out(edit water: Water, from: Size, to: Size, excess: Int) {
+  proved require water.grid.are_near(from, to)
+
   amount = gauge(excess.abs()) * seeps_through_soil / whole
   if excess > 0 { water.seep(from, to, amount) } else { water.seep(to, from, amount) }
 }

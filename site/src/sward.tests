@@ -7,7 +7,7 @@ fn moisten(edit water: Water, plot: Size, millimeters: Size) {
 }
 
 fn moist_soil(millimeters: Size) -> Water {
-  var water = Water(field.size())
+  var water = Water(field)
   for plot in 0..field.size() { moisten(edit water, plot, millimeters) }
   water
 }
@@ -29,7 +29,7 @@ test "a clump spreads to the four plots beside it, and no further in a day" {
 }
 
 test "a clump drinks from the plot beside it, but not from one at its corner" {
-  var sward = one_clump(), water = Water(field.size())
+  var sward = one_clump(), water = Water(field)
   moisten(edit water, 6, 20)
   sward.grow(edit water, field)
   expect sward.grass[middle] == 100 * millimeter

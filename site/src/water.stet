@@ -1,5 +1,7 @@
 // Where every unit of rain is. Other modules decide how much water moves, but they can only move it
-// through these methods, so none is made or lost whatever they ask for.
+// through these methods, so none is made or lost whatever they ask for. Each caller has to prove
+// that what it moves goes no further than the next plot.
+import ./grid { Grid }
 
 // A unit is enough water to cover one plot a thousandth of a millimeter deep.
 pub const millimeter = 1000
@@ -14,6 +16,7 @@ pub fn gauge(amount: Size) -> Reading { min(amount, top_of_gauge) }
 
 // `surface` and `soil` hold each plot's water. The other fields are totals since the first day.
 pub type Water {
+  pub readonly grid: Grid,
   pub readonly surface: List<Size>,
   pub readonly soil: List<Size>,
   pub readonly rained: Size = 0,
@@ -21,16 +24,43 @@ pub type Water {
   pub readonly evaporated: Size = 0,
   pub readonly gone_downhill: Size = 0,
 }
-  claim @surface.size == @soil.size
+  claim @grid.size() == @surface.size == @soil.size
   claim @rained == @surface.sum() + @soil.sum() + @used + @evaporated + @gone_downhill
+  claim every method { @grid == old @grid }
+  // Water reaches a plot only as rain, runoff or seepage.
+  claim every method except [rain_on, run_off, seep] {
+    every plot in 0..@grid.size() { @held_by(plot) <= (old self).held_by(plot) }
+  }
+  // There's one way into each total.
+  claim every method except [rain_on] { @rained == old @rained }
+  claim every method except [draw] { @used == old @used }
+  claim every method except [evaporate] { @evaporated == old @evaporated }
+  claim every method except [leave_downhill] { @gone_downhill == old @gone_downhill }
 
-pub fn Water.new(plots: Size) -> Water {
-  claim result.soil.size == plots and result.rained == 0
+spec fn Water.held_by(self, plot: Size) -> Int {
+  require plot < @grid.size()
 
-  Water { surface: List.filled(plots, 0), soil: List.filled(plots, 0) }
+  @surface[plot] + @soil[plot]
+}
+
+// Whether every plot but these two has the water that it had earlier.
+spec fn Water.differs_only_at(self, earlier: Water, one: Size, other: Size) -> Bool {
+  @grid == earlier.grid and every plot in 0..@grid.size() {
+    plot == one
+      or plot == other
+      or (@surface[plot] == earlier.surface[plot] and @soil[plot] == earlier.soil[plot])
+  }
+}
+
+pub fn Water.new(grid: Grid) -> Water {
+  claim result.grid == grid and result.rained == 0
+
+  Water { grid, surface: List.filled(grid.size(), 0), soil: List.filled(grid.size(), 0) }
 }
 
 pub fn Water.rain_on(edit self, plot: Size, amount: Size) {
+  claim @differs_only_at(old self, plot, plot) and @soil == old @soil
+
   @surface[plot] += amount
   @rained += amount
 }
@@ -38,12 +68,19 @@ pub fn Water.rain_on(edit self, plot: Size, amount: Size) {
 // Each of the other methods moves the amount that's asked for, or all there is if that's less.
 
 pub fn Water.run_off(edit self, from: Size, to: Size, amount: Size) {
+  proved require @grid.are_near(from, to)
+  claim @differs_only_at(old self, from, to) and @soil == old @soil
+
   moved = min(amount, @surface[from])
   @surface[from] -= moved
   @surface[to] += moved
 }
 
 pub fn Water.leave_downhill(edit self, plot: Size, amount: Size) {
+  // Water leaves the plain only over the surface, at the foot of the slope.
+  proved require @grid.row_of(plot) == @grid.rows - 1
+  claim @differs_only_at(old self, plot, plot) and @soil == old @soil
+
   moved = min(amount, @surface[plot])
   @surface[plot] -= moved
   @gone_downhill += moved
@@ -56,6 +93,9 @@ pub fn Water.soak_in(edit self, plot: Size, amount: Size) {
 }
 
 pub fn Water.seep(edit self, from: Size, to: Size, amount: Size) {
+  proved require @grid.are_near(from, to)
+  claim @differs_only_at(old self, from, to) and @surface == old @surface
+
   moved = min(amount, @soil[from])
   @soil[from] -= moved
   @soil[to] += moved

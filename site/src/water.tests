@@ -1,5 +1,7 @@
+const two_plots = Grid { columns: 2, rows: 1 }
+
 test "a shower ends up in all five places" {
-  var water = Water(2)
+  var water = Water(two_plots)
   water.rain_on(0, 100)
   water.run_off(0, 1, 60)
   water.soak_in(1, 30)
@@ -13,7 +15,7 @@ test "a shower ends up in all five places" {
 }
 
 test "asking for more than there is takes only what's there" {
-  var water = Water(2)
+  var water = Water(two_plots)
   water.rain_on(0, 10)
   water.run_off(0, 1, 99)
   water.soak_in(1, 99)

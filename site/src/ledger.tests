@@ -4,7 +4,7 @@ test "figures that would each round down still add up to the rain" {
   var water = Water(Grid { columns: 2, rows: 1 })
   water.rain_on(0, 38_000)
   water.soak_in(0, 3200 + 5200)
-  _ = water.draw(0, 5200)
+  _ = water.draw(0, 0, 5200)
   water.evaporate(0, 9200, 0)
   water.leave_downhill(0, 19_200)
 

@@ -52,7 +52,14 @@ pub fn Plain.pass_day(edit self, conditions: Conditions) {
   // It falls evenly, which `rain` claims.
   claim never uses Water.rain_on except [runoff.rain]
 
-  // No plot grows by more than the water that was in reach of its roots.
+  // No plot grows by more than its own plants drew, which `Water.draw` takes from within their
+  // reach.
+  claim every plot in 0..@grid.size() {
+    @sward.grass[plot] - (old @sward.grass)[plot]
+      <= @water.drawn_by(plot) - (old @water).drawn_by(plot)
+  }
+
+  // Nor by more than the water that was in that reach when the day began.
   claim every plot in 0..@grid.size() {
     @sward.grass[plot] <= (old @sward.grass)[plot] + total_around(@grid, old @water.soil, plot)
   }

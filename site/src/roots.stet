@@ -21,9 +21,10 @@ pub spec fn total_around(grid: Grid, amounts: [Size], plot: Size) -> Int {
 // Returns how much the plant got.
 pub fn drink(edit water: Water, grid: Grid, plot: Size, vigor: Size) -> Size {
   require plot < grid.size() == water.soil.size
+  proved require grid == water.grid
 
   // All that it gets comes out of the soil within its reach, and is counted as used.
-  claim water.soil.size == grid.size() and water.rained == old water.rained
+  claim water.grid == grid and water.rained == old water.rained
   claim result == total_around(grid, old water.soil, plot) - total_around(grid, water.soil, plot)
   claim water.used == old water.used + result
   claim every other in 0..grid.size() {
@@ -31,13 +32,19 @@ pub fn drink(edit water: Water, grid: Grid, plot: Size, vigor: Size) -> Size {
       and (grid.are_near(plot, other) or water.soil[other] == (old water.soil)[other])
   }
 
-  sip(edit water, plot, vigor, parts_of_own_plot)
-    + sip(edit water, grid.beside(plot, :west), vigor, parts_of_next_plot)
-    + sip(edit water, grid.beside(plot, :east), vigor, parts_of_next_plot)
-    + sip(edit water, grid.beside(plot, :north), vigor, parts_of_next_plot)
-    + sip(edit water, grid.beside(plot, :south), vigor, parts_of_next_plot)
+  claim every other in 0..grid.size() {
+    water.drawn_by(other) == (old water).drawn_by(other) + (if other == plot { result } else { 0 })
+  }
+
+  sip(edit water, plot, plot, vigor, parts_of_own_plot)
+    + sip(edit water, plot, grid.beside(plot, :west), vigor, parts_of_next_plot)
+    + sip(edit water, plot, grid.beside(plot, :east), vigor, parts_of_next_plot)
+    + sip(edit water, plot, grid.beside(plot, :north), vigor, parts_of_next_plot)
+    + sip(edit water, plot, grid.beside(plot, :south), vigor, parts_of_next_plot)
 }
 
-fn sip(edit water: Water, plot: Size, vigor: Size, parts: Size) -> Size {
-  water.draw(plot, gauge(water.soil[plot]) * gauge(vigor) / parts)
+fn sip(edit water: Water, plant: Size, plot: Size, vigor: Size, parts: Size) -> Size {
+  proved require plant < water.grid.size() and water.grid.are_near(plant, plot)
+
+  water.draw(plant, plot, gauge(water.soil[plot]) * gauge(vigor) / parts)
 }

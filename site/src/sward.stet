@@ -43,8 +43,15 @@ pub spec fn Sward.can_green(self, grid: Grid, plot: Size) -> Bool {
 // A day's growth. Nothing else adds grass.
 pub fn Sward.grow(edit self, edit water: Water, grid: Grid) {
   require grid.size() == @grass.size == water.soil.size
-  claim grid.size() == @grass.size == water.soil.size and water.rained == old water.rained
+  proved require grid == water.grid
+  claim grid == water.grid and grid.size() == @grass.size and water.rained == old water.rained
   claim @grown() - old @grown() == water.used - old water.used
+
+  // Each plot gains just what its own plants drew.
+  claim every plot in 0..grid.size() {
+    @grass[plot] - (old @grass)[plot] == water.drawn_by(plot) - (old water).drawn_by(plot)
+  }
+
   claim every plot in 0..grid.size() {
     @grass[plot] <= (old @grass)[plot] + total_around(grid, old water.soil, plot)
       and (@grass[plot] == 0 or (old self).can_green(grid, plot))

@@ -14,6 +14,19 @@ pub type Reading = Int where 0 <= it <= top_of_gauge
 
 pub fn gauge(amount: Size) -> Reading { min(amount, top_of_gauge) }
 
+// All the water that each plot's plants have drawn. Only the claims read this.
+pub spec data Draws { by_plant: List<Int> }
+
+spec fn Draws.none_yet(plots: Size) -> Draws {
+  Draws { by_plant: range_list(0, plots).map(_ => 0) }
+}
+
+spec fn Draws.plus(self, plant: Size, amount: Size) -> Draws {
+  var by_plant = @by_plant
+  if plant < by_plant.size { by_plant[plant] += amount }
+  Draws { by_plant }
+}
+
 // `surface` and `soil` hold each plot's water. The other fields are totals since the first day.
 pub type Water {
   pub readonly grid: Grid,
@@ -23,8 +36,9 @@ pub type Water {
   pub readonly used: Size = 0,
   pub readonly evaporated: Size = 0,
   pub readonly gone_downhill: Size = 0,
+  draws: ProofOnly<Draws>,
 }
-  claim @grid.size() == @surface.size == @soil.size
+  claim @grid.size() == @surface.size == @soil.size == @draws.by_plant.size
   claim @rained == @surface.sum() + @soil.sum() + @used + @evaporated + @gone_downhill
   claim every method { @grid == old @grid }
   // Water reaches a plot only as rain, runoff or seepage.
@@ -33,9 +47,16 @@ pub type Water {
   }
   // There's one way into each total.
   claim every method except [rain_on] { @rained == old @rained }
-  claim every method except [draw] { @used == old @used }
+  claim every method except [draw] { @used == old @used and @draws == old @draws }
   claim every method except [evaporate] { @evaporated == old @evaporated }
   claim every method except [leave_downhill] { @gone_downhill == old @gone_downhill }
+
+// All the water that this plot's plants have drawn. `draw` says where that came from.
+pub spec fn Water.drawn_by(self, plant: Size) -> Int {
+  require plant < @grid.size()
+
+  @draws.by_plant[plant]
+}
 
 spec fn Water.held_by(self, plot: Size) -> Int {
   require plot < @grid.size()
@@ -55,7 +76,12 @@ spec fn Water.differs_only_at(self, earlier: Water, one: Size, other: Size) -> B
 pub fn Water.new(grid: Grid) -> Water {
   claim result.grid == grid and result.rained == 0
 
-  Water { grid, surface: List.filled(grid.size(), 0), soil: List.filled(grid.size(), 0) }
+  Water {
+    grid,
+    surface: List.filled(grid.size(), 0),
+    soil: List.filled(grid.size(), 0),
+    draws: proof_only(Draws.none_yet(grid.size())),
+  }
 }
 
 pub fn Water.rain_on(edit self, plot: Size, amount: Size) {
@@ -108,10 +134,19 @@ pub fn Water.evaporate(edit self, plot: Size, from_surface: Size, from_soil: Siz
   @evaporated += off_surface + off_soil
 }
 
-// Gives water from the soil to a plant, and returns how much it got.
-pub fn Water.draw(edit self, plot: Size, amount: Size) -> Size {
+// Gives water from a plot's soil to the plant whose own plot is `plant`, and returns how much it
+// got.
+pub fn Water.draw(edit self, plant: Size, plot: Size, amount: Size) -> Size {
+  proved require plant < @grid.size() and @grid.are_near(plant, plot)
+  claim @differs_only_at(old self, plot, plot) and @soil[plot] == (old @soil)[plot] - result
+  claim @used == old @used + result
+  claim every other in 0..@grid.size() {
+    @drawn_by(other) == (old self).drawn_by(other) + (if other == plant { result } else { 0 })
+  }
+
   drawn = min(amount, @soil[plot])
   @soil[plot] -= drawn
   @used += drawn
+  @draws = proof_only(@draws.plus(plant, drawn))
   drawn
 }

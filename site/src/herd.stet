@@ -47,6 +47,8 @@ pub fn Herd.call_to(edit self, place: Vec2) {
 }
 
 pub fn Herd.pass_day(edit self, edit plain: Plain) {
+  claim plain.has_only_been_cut_since(old plain)
+
   @goal = kept_on(plain, @goal)
   for k, edit goat in @goats {
     goat.walk_toward(kept_on(plain, @goal + station(k, plain.day)), @mood.speed)

@@ -33,6 +33,10 @@ pub fn center_of(grid: Grid, plot: Size) -> Vec2 {
 
 // The plots whose centers are within this distance of a place, which may be off the plain.
 pub fn plots_within(grid: Grid, place: Vec2, distance: F32) -> List<Size> {
+  claim every plot in result {
+    plot < grid.size() and (center_of(grid, plot) - place).length() <= distance
+  }
+
   var plots = List<Size>()
   (first, last) = (place - distance, place + distance)
   for row in first.y.to_int_clamped(0, grid.rows)..=last.y.to_int_clamped(0, grid.rows) {

@@ -28,10 +28,14 @@ pub type Plain {
   claim @water.grid == @grid and @grid.size() == @ground.size == @sward.grass.size
   // All the grass that has ever grown was paid for with water.
   claim @sward.grown() == @water.used
+  claim every method { @grid == old @grid }
+  // Only the passing of a day moves water or adds grass, and only that or sowing adds seed.
+  claim every method except [pass_day] { @has_stood_still_since(old self) }
+  claim every method except [pass_day, sow] { @has_only_been_cut_since(old self) }
 
 // A new plain is bare and dry, and has no seed.
 pub fn Plain.new(grid: Grid) -> Plain {
-  claim result.is_dead() and result.water.rained == 0
+  claim result.grid == grid and result.is_dead() and result.water.rained == 0
 
   Plain {
     grid,
@@ -43,26 +47,55 @@ pub fn Plain.new(grid: Grid) -> Plain {
   }
 }
 
+// Whether one day has passed, and added exactly a day's share of this rainfall.
+pub spec fn Plain.is_a_day_of_rain_after(self, dawn: Plain, rainfall: Rainfall) -> Bool {
+  @day == dawn.day + 1
+    and @water.rained == dawn.water.rained + @grid.size() * (rainfall * 1000 / 365)
+}
+
+// Whether no plot has grown by more than its own plants drew, which `Water.draw` takes from within
+// their reach, or by more than the water that was in that reach at dawn.
+pub spec fn Plain.has_paid_for_growth_since(self, dawn: Plain) -> Bool {
+  @grid == dawn.grid and every plot in 0..@grid.size() {
+    growth = @sward.grass[plot] - dawn.sward.grass[plot]
+    growth <= @water.drawn_by(plot) - dawn.water.drawn_by(plot)
+      and growth <= total_around(@grid, dawn.water.soil, plot)
+  }
+}
+
+// Whether each plot that has grass, or has gained seed, had seed in it at dawn, or grass in it or
+// beside it.
+pub spec fn Plain.has_spread_only_from(self, dawn: Plain) -> Bool {
+  @grid == dawn.grid and every plot in 0..@grid.size() {
+    if @sward.grass[plot] > 0 or @sward.seeds[plot] > dawn.sward.seeds[plot] {
+      dawn.sward.can_green(@grid, plot)
+    }
+  }
+}
+
+// Whether no time has passed, no water has moved and no plot has gained grass.
+pub spec fn Plain.has_stood_still_since(self, earlier: Plain) -> Bool {
+  @grid == earlier.grid
+    and @day == earlier.day
+    and identical(@water, earlier.water)
+    and every plot in 0..@grid.size() { @sward.grass[plot] <= earlier.sward.grass[plot] }
+}
+
+// The same, and nothing has been sown.
+pub spec fn Plain.has_only_been_cut_since(self, earlier: Plain) -> Bool {
+  @has_stood_still_since(earlier) and @sward.seeds == earlier.sward.seeds
+}
+
 pub fn Plain.pass_day(edit self, conditions: Conditions) {
-  claim @grid == old @grid
-
-  // The rain that's accounted for is the rain that the student chose.
-  claim @water.rained == old @water.rained + @grid.size() * (conditions.rainfall * 1000 / 365)
-
-  // It falls evenly, which `rain` claims.
+  // The rain that's accounted for is the rain that the student chose, and it falls evenly.
+  claim @is_a_day_of_rain_after(old self, conditions.rainfall)
   claim never uses Water.rain_on except [runoff.rain]
 
-  // No plot grows by more than its own plants drew, which `Water.draw` takes from within their
-  // reach.
-  claim every plot in 0..@grid.size() {
-    @sward.grass[plot] - (old @sward.grass)[plot]
-      <= @water.drawn_by(plot) - (old @water).drawn_by(plot)
-  }
+  // The runoff follows the slope that the student chose.
+  claim before runoff.flow(slope: slope) { slope == conditions.slope }
 
-  // Nor by more than the water that was in that reach when the day began.
-  claim every plot in 0..@grid.size() {
-    @sward.grass[plot] <= (old @sward.grass)[plot] + total_around(@grid, old @water.soil, plot)
-  }
+  // Plants grow only by spending water within reach of their roots.
+  claim @has_paid_for_growth_since(old self)
 
   // Bare ground greens only from seed or a neighbor, and seed only falls from grass.
   claim every plot in 0..@grid.size() {
@@ -95,7 +128,7 @@ pub fn Plain.is_dead(self) -> Bool {
 }
 
 pub fn Plain.sow(edit self, plot: Size, seeds: Seeds) {
-  claim identical(@water, old @water) and @sward.grass == old @sward.grass
+  claim @sward.grass == old @sward.grass
   claim every other in 0..@grid.size() {
     other == plot or @sward.seeds[other] == (old @sward.seeds)[other]
   }
@@ -104,7 +137,6 @@ pub fn Plain.sow(edit self, plot: Size, seeds: Seeds) {
 }
 
 pub fn Plain.graze(edit self, plot: Size, bite: Size) {
-  claim identical(@water, old @water) and @sward.seeds == old @sward.seeds
   claim every other in 0..@grid.size() {
     @sward.grass[other]
       == max((old @sward.grass)[other] - (if other == plot { bite } else { 0 }), 0)
@@ -115,8 +147,5 @@ pub fn Plain.graze(edit self, plot: Size, bite: Size) {
 
 // Digging uproots the grass in its way, but it moves no water and brings no seed.
 pub fn Plain.dig(edit self, center: Vec2) {
-  claim identical(@water, old @water) and @sward.seeds == old @sward.seeds
-  claim every plot in 0..@grid.size() { @sward.grass[plot] <= (old @sward.grass)[plot] }
-
   for plot in @hollows.dig(@grid, center) { @sward.cut(plot, @sward.grass[plot]) }
 }

@@ -20,6 +20,9 @@ const soaking = Conditions { rainfall: 1000, slope: 0 }
 
 pub const sowing_reach: F32 = 5
 
+// Nothing is sown but the opening pattern, and what the student orders.
+claim never uses Plain.sow except [World.new, World.obey]
+
 pub unique type World {
   plain: Plain,
   trace: Trace = Trace(),
@@ -27,6 +30,9 @@ pub unique type World {
   herd: Herd = Herd(vec2(78, 56)),
   chance: random.Rng = random.new(2),
 }
+  claim @plain.grid == whole_plain
+  // Only the passing of a day moves water or adds grass.
+  claim every method except [pass_day] { @plain.has_stood_still_since(old @plain) }
   // A trace has ended by the time that a drought is settling.
   claim if @climate.stage() == :settling { not @trace.is_being_drawn() }
 
@@ -74,6 +80,18 @@ fn is_sown_first(at: Vec2) -> Bool {
 }
 
 export fn World.pass_day(edit self) {
+  // The plain passes one day, in the conditions that the page shows, and is then only grazed.
+  claim before Plain.pass_day(plain, _) { identical(plain, old @plain) }
+  claim any Plain.pass_day(passed, conditions) returned _ {
+    conditions == @climate.now and @plain.has_only_been_cut_since(passed)
+  }
+
+  // So the day as a whole keeps the plain's rules.
+  claim @plain.is_a_day_of_rain_after(old @plain, @climate.now.rainfall)
+  claim @plain.has_paid_for_growth_since(old @plain)
+  claim @plain.has_spread_only_from(old @plain)
+  claim if old @plain.is_dead() { @plain.is_dead() }
+
   // A drought's settling never changes the lines.
   claim if old @climate.stage() == :settling { @trace.is_at_rest_since(old @trace) }
 
@@ -93,6 +111,12 @@ export fn World.pass_day(edit self) {
 export fn World.obey(edit self, order: Order) {
   claim identical(@trace, old @trace)
 
+  // Seed comes only with an order to sow, and only within the sower's reach.
+  claim match order {
+    :sow(place) => @is_sown_only_around(place, old self)
+    else => @plain.has_only_been_cut_since(old @plain)
+  }
+
   match order {
     :set_rainfall(rainfall) => @climate.set_rainfall(rainfall)
     :set_slope(slope) => @climate.set_slope(slope)
@@ -104,8 +128,17 @@ export fn World.obey(edit self, order: Order) {
   }
 }
 
+spec fn World.is_sown_only_around(self, place: Vec2, earlier: World) -> Bool {
+  every plot in 0..whole_plain.size() {
+    @plain.sward.seeds[plot] == earlier.plain.sward.seeds[plot]
+      or (land.center_of(whole_plain, plot) - place).length() <= sowing_reach
+  }
+}
+
 // A handful falls unevenly, and thins out toward its edge.
 fn World.scatter_seed(edit self, place: Vec2) {
+  claim @is_sown_only_around(place, old self)
+
   for plot in land.plots_within(whole_plain, place, sowing_reach) {
     distance = (land.center_of(whole_plain, plot) - place).length() / sowing_reach
     if F32(@chance.float()) > distance * distance { @plain.sow(plot, 4 + @chance.below(7)) }

@@ -124,5 +124,10 @@ pub fn Sward.shed_or_rot(edit self, plot: Size) {
 
 // The share of the plots that are covered by grass, in tenths of a percent.
 pub fn Sward.cover(self) -> Size {
+  spec covered = @grass.count(grass => grass >= thick)
+  claim if @grass.size > 0 {
+    result * @grass.size <= covered * 1000 < (result + 1) * @grass.size
+  }
+
   @grass.count(grass => grass >= thick) * 1000 / max(@grass.size, 1)
 }

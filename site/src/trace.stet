@@ -1,10 +1,12 @@
 // The student's trace of cover against rainfall. It has one line for a fall of the rain, and
 // another for the rise that follows it, on one slope.
 import ./climate { Climate }
+import ./plain { Conditions }
 import ./runoff { Rainfall, Slope }
 
 // The trace has a mark for each multiple of this many millimeters a year.
 const spacing = 10
+const slots = 1000 / spacing + 1
 
 const least_gap = 20
 
@@ -13,7 +15,7 @@ type Trend = decline | recovery
 // `cover` is in tenths of a percent.
 pub data Mark { rainfall: Rainfall, cover: Size }
 
-// When a cover was measured, and on what slope. Only the claims read this.
+// The plain's day when a cover was measured, and on what slope. Only the claims read this.
 spec data Occasion { day: Int = 0, slope: Int = 0 }
 
 data Measurement { cover: Size, taken: ProofOnly<Occasion> }
@@ -23,8 +25,8 @@ pub type Trace {
   slope: Slope? = none,
   // The line that's being drawn. There's none before a trace begins, or after it ends.
   trend: Trend? = none,
-  decline: List<Measurement?> = List.filled(1000 / spacing + 1, none),
-  recovery: List<Measurement?> = List.filled(1000 / spacing + 1, none),
+  decline: List<Measurement?> = List.filled(slots, none),
+  recovery: List<Measurement?> = List.filled(slots, none),
   latest: ProofOnly<Occasion> = proof_only(Occasion {}),
 }
   // Every mark of recovery was measured after every mark of decline.
@@ -40,6 +42,7 @@ pub type Trace {
     if recorded is some(fall) { fall.taken.day <= @latest.day }
   }
   claim if @trend == :decline { @recovery.all(recorded => recorded is none) }
+  claim @decline.size == @recovery.size == slots
 
 spec fn are_all_on(slope: Slope?, line: [Measurement?]) -> Bool {
   every recorded in line {
@@ -54,11 +57,40 @@ pub spec fn Trace.is_at_rest_since(self, earlier: Trace) -> Bool {
   not @is_being_drawn() and @decline == earlier.decline and @recovery == earlier.recovery
 }
 
+pub spec fn Trace.is_blank(self) -> Bool {
+  not @is_being_drawn() and (@decline + @recovery).all(recorded => recorded is none)
+}
+
+pub spec fn Trace.latest_day(self) -> Int { @latest.day }
+
+// What was true of the plain at the end of a day.
+pub spec data Facts { day: Int, conditions: Conditions, cover: Int }
+
+// Whether each mark either is where it was earlier, or shows these facts.
+pub spec fn Trace.has_gained_only(self, today: Facts, earlier: Trace) -> Bool {
+  is_old_or_shows(today, @decline, earlier.decline)
+    and is_old_or_shows(today, @recovery, earlier.recovery)
+}
+
+spec fn is_old_or_shows(today: Facts, line: [Measurement?], earlier: [Measurement?]) -> Bool {
+  line.size == earlier.size and every slot in 0..line.size {
+    if line[slot] is some(measurement) and line[slot] != earlier[slot] {
+      measurement.cover == today.cover
+        and measurement.taken == Occasion { day: today.day, slope: today.conditions.slope }
+        and (slot * spacing - today.conditions.rainfall).abs() <= 5
+    }
+  }
+}
+
 pub fn Trace.new() -> Trace { Trace {} }
 
 // Records a day, from the climate as that began and as it ended. While the rain holds steady its
 // mark goes on following the grass, which may take years to settle.
-pub fn Trace.record(edit self, dawn: Climate, dusk: Climate, cover: Size) {
+pub fn Trace.record(edit self, day: Size, dawn: Climate, dusk: Climate, cover: Size) {
+  proved require day > @latest_day()
+  claim @latest_day() <= day
+  claim @has_gained_only(Facts { day, conditions: dusk.now, cover }, old self)
+
   // A drought is over by dusk on the day of its last fall, so this has to go by dawn.
   if dawn.stage() == :settling { return }
 
@@ -67,7 +99,7 @@ pub fn Trace.record(edit self, dawn: Climate, dusk: Climate, cover: Size) {
   if rainfall < dawn.now.rainfall and @trend != :decline { self = Trace { slope, trend: :decline } }
   if rainfall > dawn.now.rainfall and @trend == :decline { @trend = :recovery }
 
-  @latest = proof_only(Occasion { day: @latest.day + 1, slope })
+  @latest = proof_only(Occasion { day, slope })
   measurement = Measurement { cover, taken: @latest }
   slot = (rainfall + spacing / 2) / spacing
   if @trend == :decline { @decline[slot] = measurement }

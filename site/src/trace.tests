@@ -6,8 +6,8 @@ fn steady(rainfall: Rainfall, slope: Slope = 50) -> Climate {
 
 fn trace_of(marks: [(Rainfall, Size)]) -> Trace {
   var trace = Trace(), climate = steady(500)
-  for (rainfall, cover) in marks {
-    trace.record(climate, steady(rainfall), cover)
+  for day, (rainfall, cover) in marks {
+    trace.record(day + 1, climate, steady(rainfall), cover)
     climate = steady(rainfall)
   }
 
@@ -42,14 +42,14 @@ test "a decline that pauses is still one decline" {
 
 test "a fall that's under way when the slope changes begins a new trace that day" {
   var trace = trace_of([(490, 390), (480, 300)])
-  trace.record(steady(480), steady(470, slope: 0), 250)
+  trace.record(3, steady(480), steady(470, slope: 0), 250)
   expect trace.pairs(:decline) == [(470, 250)]
 }
 
 test "going back to the slope doesn't reopen its trace" {
   var trace = trace_of([(490, 390)])
-  trace.record(steady(490), steady(490, slope: 0), 380)
-  trace.record(steady(490, slope: 0), steady(500), 370)
+  trace.record(2, steady(490), steady(490, slope: 0), 380)
+  trace.record(3, steady(490, slope: 0), steady(500), 370)
   expect trace.pairs(:decline) == [(490, 390)] and trace.pairs(:recovery) == []
 }
 
@@ -89,7 +89,7 @@ data Study { climate: Climate = steady(640), trace: Trace = Trace(), days: List<
 fn Study.pass_day(edit self) {
   dawn = @climate
   @climate.pass_day()
-  @trace.record(dawn, @climate, @days.size)
+  @trace.record(@days.size + 1, dawn, @climate, @days.size)
   @days.push(Day {
     rainfall: @climate.now.rainfall,
     change: @climate.now.rainfall - dawn.now.rainfall,

@@ -11,7 +11,7 @@ import ./plain { Conditions, Plain }
 import ./runoff { Rainfall, Slope }
 import ./samples
 import ./sward
-import ./trace { Chart, Mark, Trace }
+import ./trace { Chart, Facts, Mark, Trace }
 
 const opening = Conditions { rainfall: 640, slope: 75 }
 
@@ -33,6 +33,9 @@ pub unique type World {
   claim @plain.grid == whole_plain
   // Only the passing of a day moves water or adds grass.
   claim every method except [pass_day] { @plain.has_stood_still_since(old @plain) }
+  // Only the passing of a day changes the trace.
+  claim every method except [pass_day] { identical(@trace, old @trace) }
+  claim @trace.latest_day() <= @plain.day
   // A trace has ended by the time that a drought is settling.
   claim if @climate.stage() == :settling { not @trace.is_being_drawn() }
 
@@ -62,6 +65,8 @@ pub data Readings {
 // Bands take years to line up by themselves, so the first seed is sown along the contours. The
 // grass then grows from it by the usual rules, before anyone is watching.
 export fn World.new() -> World {
+  claim result.trace.is_blank()
+
   var plain = Plain(whole_plain)
   for _ in 0..115 { plain.pass_day(soaking) }
   for plot in 0..whole_plain.size() {
@@ -92,6 +97,9 @@ export fn World.pass_day(edit self) {
   claim @plain.has_spread_only_from(old @plain)
   claim if old @plain.is_dead() { @plain.is_dead() }
 
+  // A new mark holds the plain's cover at the end of this day, at this day's rain.
+  claim @trace.has_gained_only(Facts { day: @plain.day, conditions: @climate.now, cover: @plain.sward.cover() }, old @trace)
+
   // A drought's settling never changes the lines.
   claim if old @climate.stage() == :settling { @trace.is_at_rest_since(old @trace) }
 
@@ -105,12 +113,10 @@ export fn World.pass_day(edit self) {
   @climate.pass_day()
   @plain.pass_day(@climate.now)
   @herd.pass_day(edit @plain)
-  @trace.record(dawn, @climate, @plain.sward.cover())
+  @trace.record(@plain.day, dawn, @climate, @plain.sward.cover())
 }
 
 export fn World.obey(edit self, order: Order) {
-  claim identical(@trace, old @trace)
-
   // Seed comes only with an order to sow, and only within the sower's reach.
   claim match order {
     :sow(place) => @is_sown_only_around(place, old self)

@@ -112,12 +112,60 @@ pub fn Trace.record(edit self, day: Size, dawn: Climate, dusk: Climate, cover: S
 // All that the page shows of a trace.
 pub data Chart { now: Mark, decline: List<Mark>, recovery: List<Mark>, widest_gap: Gap? }
 
+// Whether a chart has just this trace's marks, each in its own line, and the widest gap between
+// them.
+pub spec fn Trace.is_shown_by(self, chart: Chart) -> Bool {
+  lists(chart.decline, @decline)
+    and lists(chart.recovery, @recovery)
+    and @is_widest_gap(chart.widest_gap)
+}
+
+spec fn lists(marks: [Mark], line: [Measurement?]) -> Bool {
+  marks.all(
+    mark => mark.rainfall % spacing == 0
+      and mark.rainfall / spacing < line.size
+      and line[mark.rainfall / spacing]?.cover == mark.cover
+  )
+    and marks.size == line.count(recorded => recorded is not none)
+    and every k in 1..marks.size { marks[k - 1].rainfall < marks[k].rainfall }
+}
+
+// How far the recovery fell short of the decline at one rainfall. It's 0 unless both have a mark
+// there.
+spec fn Trace.shortfall(self, slot: Int) -> Int {
+  require 0 <= slot < slots
+
+  if @decline[slot] is some(fall) and @recovery[slot] is some(rise) {
+    fall.cover - rise.cover
+  } else {
+    0
+  }
+}
+
+// Whether a gap has the two lines' covers at one rainfall, and is wide enough to notice.
+spec fn Trace.has_gap(self, gap: Gap) -> Bool {
+  slot = gap.rainfall / spacing
+  gap.rainfall % spacing == 0
+    and @decline[slot]?.cover == gap.in_decline
+    and @recovery[slot]?.cover == gap.in_recovery
+    and gap.in_decline - gap.in_recovery >= least_gap
+}
+
+spec fn Trace.is_widest_gap(self, widest: Gap?) -> Bool {
+  gap = widest else return every slot in 0..slots { @shortfall(slot) < least_gap }
+  @has_gap(gap) and every slot in 0..slots { @shortfall(slot) <= gap.in_decline - gap.in_recovery }
+}
+
 pub fn Trace.chart(self, now: Mark) -> Chart {
+  claim result.now == now and @is_shown_by(result)
+
   Chart { now, decline: @line(:decline), recovery: @line(:recovery), widest_gap: @widest_gap() }
 }
 
 // The marks of one line, from the least rain to the most.
 fn Trace.line(self, trend: Trend) -> List<Mark> {
+  claim lists(result, if trend == :decline { @decline } else { @recovery })
+
   var marks = List<Mark>()
   for slot, recorded in (if trend == :decline { @decline } else { @recovery }) {
     cover = recorded?.cover else continue
@@ -132,8 +180,16 @@ pub data Gap { rainfall: Rainfall, in_decline: Size, in_recovery: Size }
 
 // Where the recovery has fallen furthest short of the decline, if that's by enough to notice.
 fn Trace.widest_gap(self) -> Gap? {
+  claim @is_widest_gap(result)
+
   var gaps = List<Gap>()
   for slot, recorded in @decline {
+    invariant every gap in gaps { @has_gap(gap) }
+    invariant every done in 0..slot {
+      @shortfall(done) < least_gap
+        or any gap in gaps { gap.in_decline - gap.in_recovery == @shortfall(done) }
+    }
+
     in_decline = recorded?.cover else continue
     in_recovery = @recovery[slot]?.cover else continue
     if in_decline - in_recovery >= least_gap {

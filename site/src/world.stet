@@ -98,7 +98,10 @@ export fn World.pass_day(edit self) {
   claim if old @plain.is_dead() { @plain.is_dead() }
 
   // A new mark holds the plain's cover at the end of this day, at this day's rain.
-  claim @trace.has_gained_only(Facts { day: @plain.day, conditions: @climate.now, cover: @plain.sward.cover() }, old @trace)
+  claim @trace.has_gained_only(
+    Facts { day: @plain.day, conditions: @climate.now, cover: @plain.sward.cover() },
+    old @trace,
+  )
 
   // A drought's settling never changes the lines.
   claim if old @climate.stage() == :settling { @trace.is_at_rest_since(old @trace) }
@@ -154,6 +157,14 @@ fn World.scatter_seed(edit self, place: Vec2) {
 export fn World.readings(self) -> Readings {
   // The dot and "Grass cover" show the plain as it is now, even between one day and the next.
   claim result.chart.now == Mark { rainfall: @climate.now.rainfall, cover: @plain.sward.cover() }
+  claim @trace.is_shown_by(result.chart)
+
+  // The account, the sliders and the drought's button are this world's too.
+  claim result.ledger == ledger.of(@plain.water)
+  claim result.aim == @climate.aim and result.drought == @climate.stage()
+
+  // The student is told that rain alone can't help only if that's so.
+  claim (result.life == :dead) == @plain.is_dead()
 
   Readings {
     year: @plain.day / runoff.days_in_year,

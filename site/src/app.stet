@@ -7,10 +7,14 @@ import ./play
 import ./stage { Stage }
 import ./trace_panel { TracePanel }
 import ./weather_panel { WeatherPanel }
+import ./world
 
 const config = site.Config { wasm: ["site/src/world"] }
 
 view Page() {
+  // Every order reaches the world by way of `play.run`, which has its own claim.
+  claim never uses world.World.obey except [play.run]
+
   <main class="dark" on.keydown={keys.press(event)}>
     <Stage/>
     <aside class="notebook">

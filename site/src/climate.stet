@@ -41,7 +41,17 @@ pub fn Climate.start_drought(edit self) {
 
 pub fn Climate.stop_drought(edit self) { @drought = none }
 
+// Whether the conditions have followed the sliders for one day. The slope is there at once, and the
+// rain comes 2 mm closer without overshooting. Only a drought moves a slider by itself.
+pub spec fn Climate.is_a_day_after(self, dawn: Climate) -> Bool {
+  @now.slope == @aim.slope == dawn.aim.slope
+    and @now.rainfall - dawn.now.rainfall == (@aim.rainfall - dawn.now.rainfall).clamp(-2, 2)
+    and (dawn.stage() is not none or (@aim == dawn.aim and @stage() is none))
+}
+
 pub fn Climate.pass_day(edit self) {
+  claim @is_a_day_after(old self)
+
   @continue_drought()
   @now = Conditions {
     rainfall: toward(@now.rainfall, @aim.rainfall, most_change_in_a_day),

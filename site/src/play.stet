@@ -43,6 +43,11 @@ task find_gpu {
 
 // The world outlasts any one GPU, so a student's work isn't lost with it.
 pub fn run(canvas: HTMLCanvasElement) {
+  // The world gets no orders but those that the controls had waiting.
+  claim before World.obey(_, order) {
+    last controls.take_orders returned waiting and any given in waiting { identical(given, order) }
+  }
+
   var world = World()
   @readings = world.readings()
   loop {

@@ -85,6 +85,8 @@ fn is_sown_first(at: Vec2) -> Bool {
 }
 
 export fn World.pass_day(edit self) {
+  claim @climate.is_a_day_after(old @climate)
+
   // The plain passes one day, in the conditions that the page shows, and is then only grazed.
   claim before Plain.pass_day(plain, _) { identical(plain, old @plain) }
   claim any Plain.pass_day(passed, conditions) returned _ {
@@ -120,6 +122,14 @@ export fn World.pass_day(edit self) {
 }
 
 export fn World.obey(edit self, order: Order) {
+  // An order moves only its own slider, and the weather waits for the next day.
+  claim @climate.now == old @climate.now
+  claim @climate.aim == match order {
+    :set_rainfall(rainfall) => Conditions { ..old @climate.aim, rainfall }
+    :set_slope(slope) => Conditions { ..old @climate.aim, slope }
+    else => old @climate.aim
+  }
+
   // Seed comes only with an order to sow, and only within the sower's reach.
   claim match order {
     :sow(place) => @is_sown_only_around(place, old self)

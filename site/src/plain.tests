@@ -1,3 +1,4 @@
+import ./aerial { Aerial }
 import ./water { millimeter }
 
 const field = Grid { columns: 56, rows: 72 }
@@ -45,47 +46,23 @@ fn Plain.is_green(self, plot: Size) -> Bool { @sward.grass[plot] >= sward.thick 
 
 fn all_plots() -> List<Size> { List.filled_by(field.size(), plot => plot) }
 
-// The number of plots in the largest connected patch of grass.
-fn Plain.largest_patch(self) -> Size {
-  var seen = Set<Size>(), largest = 0
-  for first in all_plots() {
-    var waiting: List<Size> = [first], size = 0
-    while waiting.pop() is some(plot) {
-      if seen.has(plot) or not @is_green(plot) { continue }
-      seen.add(plot)
-      size += 1
-      for side in grid.Side.all { waiting.push(field.beside(plot, side)) }
-    }
-
-    largest = max(largest, size)
-  }
-
-  largest
-}
-
-// How many green plots have bare ground on this side.
-fn Plain.edges_facing(self, side: grid.Side) -> Size {
-  all_plots().count(plot => @is_green(plot) and not @is_green(field.beside(plot, side)))
-}
-
 test "on level ground, little rain makes spots and more makes a maze" {
   set_time_limit(120s)
-  (spots, maze) = (dried_to(350), dried_to(650))
-  expect 100 < spots.sward.cover() < 300 and spots.largest_patch() < 50
-  expect 400 < maze.sward.cover() < 600 and maze.largest_patch() > 300
+  (spots, maze) = (Aerial.of_plain(dried_to(350)), Aerial.of_plain(dried_to(650)))
+  expect 100 < spots.cover() < 300 and spots.patches()[0] < 50
+  expect 400 < maze.cover() < 600 and maze.patches()[0] > 300
 }
 
 test "on a slope the grass forms bands across it, which climb" {
   set_time_limit(120s)
-  var before = dried_to(600, slope: 80)
-  before.pass_days(1500, 600, slope: 80)
+  var plain = dried_to(600, slope: 80)
+  plain.pass_days(1500, 600, slope: 80)
+  before = Aerial.of_plain(plain)
   expect before.edges_facing(:north) > 2 * before.edges_facing(:east)
 
-  var after = copy before
-  after.pass_days(60, 600, slope: 80)
-  gained = all_plots().filter(plot => after.is_green(plot) and not before.is_green(plot))
-  uphill = gained.count(plot => before.is_green(field.beside(plot, :south)))
-  downhill = gained.count(plot => before.is_green(field.beside(plot, :north)))
+  plain.pass_days(60, 600, slope: 80)
+  after = Aerial.of_plain(plain)
+  (uphill, downhill) = (after.greened_from(:south, before), after.greened_from(:north, before))
   expect uphill > 40 and uphill > 5 * downhill
 }
 

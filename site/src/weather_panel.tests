@@ -1,5 +1,7 @@
 import test_tabs { css, wait }
+import ./aerial { Aerial }
 import ./helpers { open_plain }
+import ./world { World }
 
 test "the sliders and the patterns set the rain and the slope" with test_tabs {
   set_time_limit(8m)
@@ -15,4 +17,73 @@ test "the sliders and the patterns set the rain and the slope" with test_tabs {
   wait(50ms)
   expect tab.texts(css("output")) == ["380 mm a year", "2.0%"]
   expect tab.attribute("Spots", "aria-pressed") == "false"
+
+  for (label, rain, slope) in [
+    ("Maze", 670, "level"), ("Gaps", 810, "level"), ("Bands", 640, "1.5%"),
+  ] {
+    tab.click(label)
+    wait(50ms)
+    expect tab.texts(css("output")) == ["{rain} mm a year", slope]
+  }
+}
+
+// Chooses a pattern as its button does, and looks at the real plain five years later.
+fn grow(edit world: World, pattern: Pattern) -> Aerial {
+  world.obey(:set_rainfall(pattern.rainfall))
+  world.obey(:set_slope(pattern.slope))
+  for _ in 0..5 * 365 { world.pass_day() }
+
+  aerial = Aerial.of_world(world)
+  expect aerial.cover() == world.readings().chart.now.cover
+  aerial
+}
+
+// Bands run across the slope, so most of their edges face up or down it.
+fn is_banded(aerial: Aerial) -> Bool {
+  aerial.edges_facing(:north) > 2 * aerial.edges_facing(:east)
+}
+
+fn median(sizes: [Size]) -> Size { sizes[sizes.size / 2] }
+
+test "Spots breaks the opening bands into small, round clumps on open ground" {
+  set_time_limit(8m)
+  var world = World()
+  spots = grow(edit world, :spots)
+  expect 150 < spots.cover() < 250 and spots.gaps().size == 1
+  expect spots.patches().size > 100 and spots.patches()[0] < 150 and median(spots.patches()) > 15
+  expect spots.edges_facing(:north) * 4 < spots.edges_facing(:east) * 5
+}
+
+test "Maze winds long, narrow walls of grass between long lanes of bare ground" {
+  set_time_limit(8m)
+  var world = World()
+  maze = grow(edit world, :maze)
+  expect 450 < maze.cover() < 600 and not is_banded(maze)
+  expect 1000 < maze.patches()[0] < 4000 and 1000 < maze.gaps()[0] < 4000
+
+  // From north to south, the grass runs for fewer than eight plots on average.
+  expect maze.patches().sum() < 8 * maze.edges_facing(:north)
+}
+
+test "Gaps joins the grass into one meadow that's full of small holes" {
+  set_time_limit(8m)
+  var world = World()
+  meadow = grow(edit world, :gaps)
+  expect 650 < meadow.cover() < 800 and meadow.patches().size == 1
+  expect meadow.gaps().size > 80 and meadow.gaps()[0] < 500 and 15 < median(meadow.gaps()) < 50
+}
+
+// The opening's bands were sown, so this starts from spots, where they have to form by themselves.
+test "Bands lines spots up across the real slope, and they climb it" {
+  set_time_limit(8m)
+  var world = World()
+  expect not is_banded(grow(edit world, :spots))
+
+  bands = grow(edit world, :bands)
+  expect 350 < bands.cover() < 450 and is_banded(bands) and bands.patches()[2] > 500
+
+  for _ in 0..60 { world.pass_day() }
+  later = Aerial.of_world(world)
+  (uphill, downhill) = (later.greened_from(:south, bands), later.greened_from(:north, bands))
+  expect uphill > 300 and uphill > 20 * downhill
 }

@@ -31,3 +31,45 @@ test "a plain with no seed is dead, and sowing it makes it dormant" {
   world.obey(:sow(vec2(80, 50)))
   expect world.readings().life == :dormant
 }
+
+fn World.pass_days(edit self, days: Size) {
+  for _ in 0..days { @pass_day() }
+}
+
+fn plot_at(column: Int, row: Int) -> Size {
+  whole_plain.plot_at(column, row) else panic("it's on the plain")
+}
+
+fn World.is_green(self, column: Int, row: Int) -> Bool {
+  @plain.sward.grass[plot_at(column, row)] >= sward.thick
+}
+
+// The row of the upper edge of the next band, going down the slope from this plot.
+fn World.next_band(self, column: Int, from_row: Int) -> Int {
+  var row = from_row
+  while @is_green(column, row) { row += 1 }
+  while not @is_green(column, row) { row += 1 }
+  row
+}
+
+// Bands climb anyway, so this compares the plain with a twin whose goats weren't called.
+test "runoff pours through a gap that's grazed in a band, and the band below bulges to meet it" {
+  set_time_limit(8m)
+  (column, row) = each((36, 67), (80, 53), (20, 77))
+  var grazed = World(), twin = World()
+  grazed.obey(:graze(vec2(F32(column), F32(row))))
+  grazed.pass_days(200)
+  twin.pass_days(200)
+  expect twin.is_green(column, row) and not grazed.is_green(column, row)
+
+  below = plot_at(column, row + 5)
+  expect grazed.plain.water.surface[below] * 3 > twin.plain.water.surface[below] * 4
+
+  // It gains on its twin under the gap, and not further along.
+  grazed.pass_days(200)
+  twin.pass_days(200)
+  expect grazed.next_band(column, row + 3) <= twin.next_band(column, row + 3) - 2
+  for aside in [column - 16, column + 16] {
+    expect grazed.next_band(aside, row + 3) == twin.next_band(aside, row + 3)
+  }
+}

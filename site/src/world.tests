@@ -73,3 +73,44 @@ test "runoff pours through a gap that's grazed in a band, and the band below bul
     expect grazed.next_band(aside, row + 3) == twin.next_band(aside, row + 3)
   }
 }
+
+// The claims say nothing of a call that panics, which would stop the page's frames. These places
+// are on the plain, on its edges and off it, and near enough for one hollow to crowd another.
+type Across = Int where 0 <= it < 8
+const columns: [F32; 8] = [-900, -3, 0, 4.5, 9, 80, 168, 171]
+const rows: [F32; 8] = [-900, -3, 0, 4.5, 9, 50, 112, 115]
+
+type Step =
+  | set_weather(Conditions)
+  | start_drought
+  | stop_drought
+  | graze(Across, Across)
+  | sow(Across, Across)
+  | dig(Across, Across)
+
+type Steps = List<Step> where it.size <= 12
+
+fn Step.orders(self) -> List<Order> {
+  match self {
+    :set_weather(weather) => [:set_rainfall(weather.rainfall), :set_slope(weather.slope)]
+    :start_drought => [:start_drought]
+    :stop_drought => [:stop_drought]
+    :graze(x, y) => [:graze(vec2(columns[x], rows[y]))]
+    :sow(x, y) => [:sow(vec2(columns[x], rows[y]))]
+    :dig(x, y) => [:dig(vec2(columns[x], rows[y]))]
+  }
+}
+
+test "the world goes on, and accounts for the rain on its dot, whatever is ordered" (steps: Steps) {
+  set_time_limit(8m)
+  var world = bare_world(), fallen = 0
+  for step in steps {
+    for order in step.orders() { world.obey(order) }
+    world.pass_day()
+    readings = world.readings()
+    fallen += readings.chart.now.rainfall * 1000 / 365
+    expect readings.ledger.rained == fallen / 1000
+  }
+
+  expect world.day() == steps.size
+}

@@ -33,7 +33,8 @@ pub unique type World {
   claim @plain.grid == whole_plain
   // Only the passing of a day moves water or adds grass.
   claim every method except [pass_day] { @plain.has_stood_still_since(old @plain) }
-  // Only the passing of a day changes the trace.
+  // Only the passing of a day changes the weather or the trace.
+  claim every method except [pass_day] { @climate.now == old @climate.now }
   claim every method except [pass_day] { identical(@trace, old @trace) }
   claim @trace.latest_day() <= @plain.day
   // A trace has ended by the time that a drought is settling.
@@ -122,8 +123,7 @@ export fn World.pass_day(edit self) {
 }
 
 export fn World.obey(edit self, order: Order) {
-  // An order moves only its own slider, and the weather waits for the next day.
-  claim @climate.now == old @climate.now
+  // An order moves only its own slider.
   claim @climate.aim == match order {
     :set_rainfall(rainfall) => Conditions { ..old @climate.aim, rainfall }
     :set_slope(slope) => Conditions { ..old @climate.aim, slope }

@@ -25,23 +25,34 @@ A trace is one fall of the rain and the rise that follows it, on one slope. "The
 The dot and the "Grass cover" figure always show the plain as it is now, even during a pause.
 
 ## Its rules
-Water and grass are counted in whole units, on 168 by 112 plots. The rules are stated in site/src/plain.stet, water.stet, roots.stet, ledger.stet, trace.stet and world.stet. These are **proved**, for any rain and slope, and whatever is grazed, sown or dug:
+Water and grass are counted in whole units, on 168 by 112 plots. These are **proved** of the world that the page runs, for any rain and slope, and whatever is grazed, sown or dug. Start reading the claims in site/src/world.stet, which leads to plain.stet, water.stet, climate.stet, ledger.stet and trace.stet.
 
-1. **Every unit of rain is on the surface, in the soil, used by plants, evaporated or gone downhill.** A day adds exactly that day's rain. The five figures that are worked out for the page add up to their total, and each is within a millimeter of the truth.
-2. **Plants grow only by spending water within reach of their roots.** A plant drinks only from the soil of its own plot and the four beside it. No plot gains more grass in a day than there was water within that reach. All the grass that has ever grown equals the water that plants have used.
-3. **Bare ground greens only from seed or a neighbor.** A plot has grass at the end of a day only if it began the day with seed, with grass, or with grass beside it. Seed appears only under grass, or in a plot that's sown. So a plain with no grass and no seed stays bare in any rain.
-4. Grazing, sowing and digging move no water and add no grass.
-5. **Every mark of recovery that the trace holds was measured after every mark of decline, and all on the same slope.**
-6. **A drought's settling, and the steady years after it, never change the marks that the trace holds.** The trace has ended once the settling starts, and only a later fall of the rain can change a trace that has ended.
-7. The rain and the cover that are worked out for the dot and for "Grass cover" are those of the plain as it is now.
+1. **Every unit of rain is on the surface, in the soil, used by plants, evaporated or gone downhill.** A day of the world is one day on the plain, and adds exactly a day's share of the rain that the dot is given, the same on each plot. The five figures that are worked out for the page add up to their total, and each is within a millimeter of the truth.
+2. **Water runs off or seeps only between plots that share a side,** though it may take several such steps in a day. It goes downhill off the plain only from the surface of the last row.
+3. **Plants grow only by spending water within reach of their roots.** No plot gains more grass in a day than its own plants drank, and they drink only from the soil of that plot and the four beside it. Nor does it gain more than the water that was in that soil when the day began. All the grass that has ever grown equals the water that plants have used.
+4. **Bare ground greens only from seed or a neighbor.** A plot has grass at the end of a day only if it began the day with seed, with grass, or with grass beside it. After the opening, seed appears only under grass, or within five plots of an order to sow. So a plain with no grass and no seed stays bare in any rain.
+5. The goats and the orders move no water and add no grass, and only an order to sow adds seed.
+6. Each day has the slope that was last ordered, and its rain comes 2 mm closer to the slider's, or reaches it. Only an order to set the rain, or a drought, moves that slider.
+7. **Each mark of the trace holds the cover that the plain had at the end of the day when it was made,** within 5 mm of that day's rain. The trace starts with no marks.
+8. **Every mark of recovery that the trace holds was measured after every mark of decline, and all on the same slope.**
+9. **A drought's settling, and the steady years after it, never change the marks that the trace holds.** The trace has ended once the settling starts, and only a later fall of the rain can change a trace that has ended.
+10. The lines that are worked out for the chart are exactly those marks, and the figures for its sentence are where the recovery falls furthest short, if that's by 2% of the plain or more. The rain and the cover for the dot and for "Grass cover" are those of the plain as it is now.
 
 The opening pattern keeps the plain's rules too. It's grown from a bare plain, from seed that was sown along the contours a few months before you arrive.
 
-The proofs say what can't happen, and a plain where nothing grew, or a trace that drew nothing, would satisfy them. The rest is **only tested**:
+### Where the proofs stop
+- **They run from the orders to the readings.** The page is proved to give the world only the orders that its controls had waiting. No claim says which order a click or a key makes, how many days pass in a frame, or what the panels and the GPU draw.
+- **They mostly say what can't happen.** A plain where no water moved and nothing grew, or a trace that made no marks, would satisfy them.
+- **They're about calls that return.** Some indexes and sums are checked at run time, and one that failed would stop the world. That none does is only tested, under generated orders on the plain and off it.
+- **They cover a new method** of Water, Plain or World. A plain function in one of those types' own files could still change the fields, and only the totals in rules 1 and 3 would be sure to hold it.
+
+### What's only tested
 - Water runs downhill, soaks in under grass, stays in a hollow, and is counted under the right heading.
-- Spots, mazes and climbing bands form from an even meadow, and recovery lags behind decline.
-- The goats, the shape and life of a hollow, where a handful of seed falls, and the drought's course.
-- That the trace begins and draws when it should, which is compared with a slow model. Turning its marks into the lines and the sentence, and counting the cover.
+- On the real plain, Spots, Maze and Gaps each make their pattern from the opening within five years. Bands makes its own from spots, and they climb. A maze that's made from bands keeps some of their grain.
+- On an even test slope, spots, mazes and climbing bands form from an even meadow. Recovery lags behind decline, there and on the real plain.
+- Runoff pours through a gap that's grazed in a band, and the band below bulges to meet it. That's tried at three places, against a plain that isn't grazed.
+- Where the goats go and how much they eat, the shape and life of a hollow, that sowing leaves seed, and the drought's course.
+- That the trace begins, draws and empties when it should, which is compared with a slow model. Drawing its lines, and wording its sentence.
 - The picture and the page. Tests look in the picture for grass, straw, shrubs, earth, runoff, rain, seed, hollows, goats and the soil map, and read the figures back.
 
 It has only been seen on Chromium's software GPU, so its frame rate on a real one hasn't been measured. The rates are chosen to be good to watch, after Rietkerk's and Klausmeier's models of such plains, and aren't field data.

@@ -36,6 +36,8 @@ pub unique type World {
   // Only the passing of a day changes the weather or the trace.
   claim every method except [pass_day] { @climate.now == old @climate.now }
   claim every method except [pass_day] { identical(@trace, old @trace) }
+  // Only an order, or a day of a drought, moves a slider.
+  claim every method except [pass_day, obey] { @climate.aim == old @climate.aim }
   claim @trace.latest_day() <= @plain.day
   // A trace has ended by the time that a drought is settling.
   claim if @climate.stage() == :settling { not @trace.is_being_drawn() }

@@ -36,6 +36,31 @@ fn World.pass_days(edit self, days: Size) {
   for _ in 0..days { @pass_day() }
 }
 
+test "grass that takes in a hollow isn't said to have gone" {
+  set_time_limit(8m)
+  var world = bare_world()
+  world.obey(:set_rainfall(50))
+  world.pass_days(900)
+  world.obey(:dig(vec2(60, 70)))
+  world.obey(:sow(vec2(60, 70)))
+  world.pass_days(365)
+  expect world.plain.sward.grass.count(grass => grass >= sward.thick) >= 5
+  expect world.readings().chart.now.cover == 0
+  expect world.readings().life == :green
+}
+
+test "seed that has all sprouted, and been grazed, isn't said to be waiting for rain" {
+  set_time_limit(8m)
+  var world = bare_world()
+  world.obey(:set_slope(0))
+  world.pass_days(400)
+  world.obey(:graze(vec2(78, 56)))
+  world.obey(:sow(vec2(78, 56)))
+  world.pass_days(45)
+  expect world.plain.sward.seeds.sum() == 0 and world.plain.sward.grass.sum() > 0
+  expect world.readings().life != :dormant
+}
+
 fn plot_at(column: Int, row: Int) -> Size {
   whole_plain.plot_at(column, row) else panic("it's on the plain")
 }

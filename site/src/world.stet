@@ -178,6 +178,12 @@ export fn World.readings(self) -> Readings {
   // The student is told that rain alone can't help only if that's so.
   claim (result.life == :dead) == @plain.is_dead()
 
+  // Nor that the grass has gone while a plot is covered, or that seed is waiting if there's none.
+  claim (result.life == :green) == (any grass in @plain.sward.grass { grass >= sward.thick })
+  claim if result.life != :green {
+    (result.life == :dormant) == (any seeds in @plain.sward.seeds { seeds > 0 })
+  }
+
   Readings {
     year: @plain.day / runoff.days_in_year,
     aim: @climate.aim,

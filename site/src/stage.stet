@@ -47,5 +47,6 @@ pub view Stage() {
 table advice(life: Life) -> Str? {
   :green   => none
   :dormant => "The grass has gone, and its seed is waiting for heavy rain. Sow in a hollow to wake it sooner."
+  :sparse  => "Only a few blades of grass are left, and there's no seed. Sow some."
   :dead    => "There's no grass and no seed left, so rain alone can't bring it back. Sow some."
 }

@@ -52,8 +52,9 @@ pub type Order =
   | sow(Vec2)
   | dig(Vec2)
 
-// A dormant plain has no cover, but still has seed or a few blades.
-pub type Life = green | dormant | dead
+// A plain is green if grass covers even one plot. Otherwise it's dormant if it has seed, and sparse
+// if it has only a few blades.
+pub type Life = green | dormant | sparse | dead
 
 // What the page shows in words and figures.
 pub data Readings {
@@ -175,10 +176,9 @@ export fn World.readings(self) -> Readings {
   claim result.ledger == ledger.of(@plain.water)
   claim result.aim == @climate.aim and result.drought == @climate.stage()
 
-  // The student is told that rain alone can't help only if that's so.
+  // The student is told that rain alone can't help, that the grass has gone, or that seed is
+  // waiting, only if that's so.
   claim (result.life == :dead) == @plain.is_dead()
-
-  // Nor that the grass has gone while a plot is covered, or that seed is waiting if there's none.
   claim (result.life == :green) == (any grass in @plain.sward.grass { grass >= sward.thick })
   claim if result.life != :green {
     (result.life == :dormant) == (any seeds in @plain.sward.seeds { seeds > 0 })
@@ -195,7 +195,9 @@ export fn World.readings(self) -> Readings {
 }
 
 fn World.life(self) -> Life {
-  if @plain.is_dead() { :dead } else if @plain.sward.cover() == 0 { :dormant } else { :green }
+  if @plain.sward.grass.any(grass => grass >= sward.thick) { return :green }
+  if @plain.sward.seeds.any(seeds => seeds > 0) { return :dormant }
+  if @plain.is_dead() { :dead } else { :sparse }
 }
 
 export fn World.samples(self) -> List<u32> { samples.pack_all(@plain) }

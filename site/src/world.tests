@@ -58,7 +58,7 @@ test "seed that has all sprouted, and been grazed, isn't said to be waiting for 
   world.obey(:sow(vec2(78, 56)))
   world.pass_days(45)
   expect world.plain.sward.seeds.sum() == 0 and world.plain.sward.grass.sum() > 0
-  expect world.readings().life != :dormant
+  expect world.readings().life == :sparse
 }
 
 fn plot_at(column: Int, row: Int) -> Size {

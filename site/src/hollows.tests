@@ -38,3 +38,15 @@ test "nothing is dug off the plain" {
   var hollows = Hollows(field.size())
   expect hollows.dig(field, vec2(-40, 900)) == [] and hollows.all == []
 }
+
+// Where the land curves, two hollows that are side by side may share a plot at their horns.
+test "replacing a hollow leaves all of the one beside it" {
+  var hollows = Hollows(field.size())
+  first = hollows.dig(field, vec2(26, 13))
+  for _ in 0..1500 { hollows.silt_up() }
+  beside = hollows.dig(field, vec2(37.6, 13))
+  expect beside.any(plot => first.has(plot))
+
+  expect hollows.dig(field, vec2(24, 13)) != []
+  expect beside.all(plot => hollows.depths[plot] == depth_when_dug)
+}

@@ -50,3 +50,27 @@ test "replacing a hollow leaves all of the one beside it" {
   expect hollows.dig(field, vec2(24, 13)) != []
   expect beside.all(plot => hollows.depths[plot] == depth_when_dug)
 }
+
+// These places are on the curve of the shelf, where hollows crowd, touch or just miss each other.
+type Site = Int where 0 <= it < 4
+const sites: [F32; 4] = [24, 26, 37.6, 40]
+
+type Step = dig(Site) | wait_four_years
+type Steps = List<Step> where it.size <= 12
+
+test "each plot is as deep as the deepest hollow that's drawn over it" (steps: Steps) {
+  corner = Grid { columns: 48, rows: 20 }
+  var hollows = Hollows(corner.size())
+  for step in steps {
+    match step {
+      :dig(site) => _ = hollows.dig(corner, vec2(sites[site], 13))
+      :wait_four_years => for _ in 0..1500 { hollows.silt_up() }
+    }
+
+    drawn = hollows.all.map(hollow => (hollow.plots(corner), hollow.depth))
+    for plot, depth in hollows.depths {
+      over = drawn.filter(((plots, _)) => plots.has(plot)).map(((_, deep)) => deep)
+      expect depth == (over.max() else 0)
+    }
+  }
+}

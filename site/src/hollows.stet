@@ -37,18 +37,21 @@ pub fn Hollows.new(plots: Size) -> Hollows { Hollows { depths: List.filled(plots
 pub fn Hollows.dig(edit self, grid: Grid, center: Vec2) -> List<Size> {
   if land.plots_within(grid, center, 1).is_empty() { return [] }
   if @all.any(other => other.crowds(center) and other.depth > depth_when_dug / 2) { return [] }
-  for other in @all.filter(other => other.crowds(center)) {
-    for plot in other.plots(grid) { @depths[plot] = 0 }
-  }
-
   @all.retain(other => not other.crowds(center))
 
   // On the level shelf there's hardly any downhill, so a hollow there faces south.
   hollow = Hollow { center, facing: (land.downhill(center) + vec2(0, 0.3)).normalize_or_zero() }
-  plots = hollow.plots(grid)
-  for plot in plots { @depths[plot] = depth_when_dug }
   @all.push(hollow)
-  plots
+  @lay_out(grid)
+  hollow.plots(grid)
+}
+
+// Two hollows may share a plot at their horns. It gets the depth of the later one, which is deeper.
+fn Hollows.lay_out(edit self, grid: Grid) {
+  @depths.fill(0)
+  for hollow in @all {
+    for plot in hollow.plots(grid) { @depths[plot] = hollow.depth }
+  }
 }
 
 fn Hollow.crowds(self, place: Vec2) -> Bool { (@center - place).length() < radius * 2.1 }

@@ -50,3 +50,24 @@ test "a tap sows, but a pinch only zooms" {
   look(tab)
   expect seed_near(tab, 124) >= 3 and seed_near(tab, 109) == 0
 }
+
+test "a drag that runs off the canvas digs nothing out of sight" {
+  set_time_limit(15m)
+  tab = open_plain()
+  tab.click("Pause")
+  look(tab)
+  (in_view, out_of_view) = (vec2(118, 60), vec2(135, 60))
+  (seen, unseen) = (colors_along(tab, in_view, 40), colors_along(tab, out_of_view))
+
+  // The canvas now ends 126 plots from the west, and the notebook is over the rest.
+  tab.click("Zoom in")
+  tab.click("Dig")
+  tab.point_at(css("canvas"), 800.0, 300.0)
+  tab.pointer_down()
+  tab.point_at(css(".notebook"), 320.0, 300.0)
+  tab.pointer_up()
+  tab.click("Show all")
+  look(tab)
+  expect colors_along(tab, in_view, 40) != seen
+  expect colors_along(tab, out_of_view) == unseen
+}

@@ -12,7 +12,7 @@ pub var outlook = Viewport()
 
 // The pixel that a mouse is over. A finger has none, since it can't hover.
 var hovered: (F64, F64)? = none
-pub live place: Vec2? = @hovered.map(((x, y)) => @outlook.place_at(x, y))
+pub live place: Vec2? = if @hovered is some((x, y)) { @outlook.place_at(x, y) } else { none }
 
 var pointers = gestures.Pointers()
 var is_using_tool = false
@@ -56,5 +56,6 @@ fn drag_tool(motion: Motion) {
 }
 
 fn use_tool(x: F64, y: F64) {
-  if controls.tool.order_at(@outlook.place_at(x, y)) is some(order) { controls.give(order) }
+  target = @outlook.place_at(x, y) else return
+  if controls.tool.order_at(target) is some(order) { controls.give(order) }
 }

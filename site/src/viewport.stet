@@ -28,8 +28,14 @@ pub fn Viewport.zoom_by(edit self, scale: F64) {
   @follow(Motion { x: @width / 2.0, y: @height / 2.0, scale })
 }
 
-// The place on the plain that's under a pixel.
-pub fn Viewport.place_at(self, x: F64, y: F64) -> Vec2 {
+// The place on the plain that's shown at a pixel. There's none off the canvas, where a drag may go.
+pub fn Viewport.place_at(self, x: F64, y: F64) -> Vec2? {
+  claim (result is not none) == (0.0 <= x <= @width and 0.0 <= y <= @height)
+
+  @to_plots(x, y)
+}
+
+fn Viewport.to_plots(self, x: F64, y: F64) -> Vec2 {
   (across, down) = @extents()
   plain_size * vec2(
     F32(zoom.point_at(x, @zoom.x, @zoom.scale, across)),
@@ -38,8 +44,8 @@ pub fn Viewport.place_at(self, x: F64, y: F64) -> Vec2 {
 }
 
 pub fn Viewport.camera(self) -> Camera2d {
-  top_left = @place_at(0.0, 0.0)
-  Camera2d { top_left, size: @place_at(max(@width, 1.0), max(@height, 1.0)) - top_left }
+  top_left = @to_plots(0.0, 0.0)
+  Camera2d { top_left, size: @to_plots(max(@width, 1.0), max(@height, 1.0)) - top_left }
 }
 
 fn Viewport.extents(self) -> (Extent, Extent) {

@@ -14,7 +14,7 @@ test "a square canvas shows the middle of the plain, from top to bottom" {
 test "zooming keeps the same place under the pointer" {
   var viewport = sized(840.0, 560.0)
   viewport.follow(Motion { x: 100.0, y: 400.0, scale: 4.0 })
-  expect is_near(viewport.place_at(100.0, 400.0), vec2(20, 80))
+  expect viewport.place_at(100.0, 400.0) is some(place) and is_near(place, vec2(20, 80))
   expect is_near(viewport.camera().size, vec2(42, 28))
 }
 

@@ -32,7 +32,7 @@ pub fn Viewport.zoom_by(edit self, scale: F64) {
 pub fn Viewport.place_at(self, x: F64, y: F64) -> Vec2? {
   claim (result is not none) == (0.0 <= x <= @width and 0.0 <= y <= @height)
 
-  @to_plots(x, y)
+  if 0.0 <= x <= @width and 0.0 <= y <= @height { @to_plots(x, y) } else { none }
 }
 
 fn Viewport.to_plots(self, x: F64, y: F64) -> Vec2 {

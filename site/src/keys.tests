@@ -15,3 +15,12 @@ test "the keys choose a tool, the map and the pace" with test_tabs {
   tab.press("?")
   expect tab.has_text(role(:dialog), "Pause or play")
 }
+
+test "holding P down pauses once" with test_tabs {
+  set_time_limit(8m)
+  tab = open_tab("/")
+  tab.key_down("p")
+  tab.key_repeat("p")
+  tab.key_up("p")
+  expect tab.attribute("Pause", "aria-pressed") == "true"
+}

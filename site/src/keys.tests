@@ -24,3 +24,15 @@ test "holding P down pauses once" with test_tabs {
   tab.key_up("p")
   expect tab.attribute("Pause", "aria-pressed") == "true"
 }
+
+test "a shortcut that's held down does no more than one that's tapped" with test_tabs {
+  set_time_limit(8m)
+  tab = open_tab("/")
+  for command in commands {
+    tab.key_down(command.keys)
+    tapped = tab.screen()
+    tab.key_repeat(command.keys)
+    expect tab.screen() == tapped
+    tab.key_up(command.keys)
+  }
+}

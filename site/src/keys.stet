@@ -21,6 +21,7 @@ var listener = shortcuts.Listener()
 var shows_sheet = false
 
 pub fn press(event: KeyEvent) {
+  if event.repeat { return }
   chosen = @listener.press(event, commands) else return
   match chosen {
     :pick_up(tool) => controls.pick_up(tool)

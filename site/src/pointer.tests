@@ -71,3 +71,17 @@ test "a drag that runs off the canvas digs nothing out of sight" {
   expect colors_along(tab, in_view, 40) != seen
   expect colors_along(tab, out_of_view) == unseen
 }
+
+test "a student who has only a keyboard can sow" {
+  set_time_limit(15m)
+  tab = open_plain()
+  for key in ["p", "s", "tab"] { tab.press(key) }
+  expect tab.is_focused(css("canvas"))
+
+  // The ring starts in the middle, and stops at the edge of the canvas.
+  for _ in 0..25 { tab.press("up") }
+  for _ in 0..6 { tab.press("right") }
+  for key in ["down", "enter", "tab"] { tab.press(key) }
+  look(tab)
+  expect seed_near(tab, 109) >= 3 and seed_near(tab, 124) == 0
+}

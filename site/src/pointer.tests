@@ -1,6 +1,7 @@
 import shading { vec2 }
-import test_tabs { BrowserTab, TestColor, css }
-import ./helpers { colors_along, look, on_canvas, open_plain, point_at }
+import test_tabs { BrowserTab, TestColor, css, wait }
+import ./helpers { colors_along, look, on_canvas, open_plain, pass_days, point_at }
+import ./tools { Tool }
 
 with test_tabs
 
@@ -84,4 +85,48 @@ test "a student who has only a keyboard can sow" {
   for key in ["down", "enter", "tab"] { tab.press(key) }
   look(tab)
   expect seed_near(tab, 109) >= 3 and seed_near(tab, 124) == 0
+}
+
+// Takes these steps with a tool during a pause, gives the goats time to come, and returns the row
+// of the picture that runs through the pixel at (504, 224).
+fn picture_after(tool: Tool, steps: fn(BrowserTab)) -> List<TestColor> {
+  // Frames come at fixed times, so two tabs get the same ones only if they open on the same beat.
+  wait(Duration.from_ms(2000 - Clock.now().ms() % 2000))
+  tab = open_plain()
+  tab.click("Pause")
+  tab.click(tool.label)
+  steps(tab)
+  pass_days(tab, 30)
+  tab.click("Pause")
+  look(tab)
+  row = colors_along(tab, vec2(94, 44.8), 70)
+  tab.close()
+  row
+}
+
+test "the keys do just what the mouse does, with every tool" {
+  set_time_limit(15m)
+  untouched = picture_after(:look, tab => tab.click("Zoom in"))
+  for tool in Tool.all {
+    by_mouse = picture_after(tool, tab => {
+      tab.click("Zoom in")
+      tab.point_at(css("canvas"), 504.0, 224.0)
+      tab.pointer_down()
+      if tool == :look { tab.point_at(css("canvas"), 420.0, 280.0) }
+      tab.pointer_up()
+    })
+
+    by_keys = picture_after(tool, tab => {
+      tab.focus("Pause")
+      for key in ["shift+tab", "+"] { tab.press(key) }
+      for _ in 0..(if tool == :look { 1 } else { 4 }) {
+        for key in ["right", "up"] { tab.press(key) }
+      }
+
+      tab.press("enter")
+    })
+
+    expect by_mouse != untouched
+    expect by_keys == by_mouse
+  }
 }

@@ -12,7 +12,8 @@ A dry plain, seen from the air. Rain slides off its bare crust and sinks in besi
 - **Graze** a patch, by calling the goats to it. Runoff pours through the gap, and the band below bulges to meet it.
 - **Sow** seed, which lies dormant until the soil is wet enough. Thickly sown seed sprouts sooner.
 - **Dig** crescent-shaped hollows. They catch runoff, so seed takes there in very little rain. They silt up in eight years.
-- **Look closer.** Scroll or pinch to zoom, lay a map of the soil's water over the plain, or pause and fast forward. `?` lists the keys.
+- **Look closer.** Scroll or pinch to zoom, lay a map of the soil's water over the plain, or pause and fast forward.
+- **Do it all by keyboard.** Tab to the plain, move the tool's ring with the arrows, and press Enter. With Move, the arrows move the view. `?` lists the keys.
 
 ## When a trace begins and ends
 A trace is one fall of the rain and the rise that follows it, on one slope. "The rain" is what's falling on the plain that day, which may still be on its way to where the slider is.

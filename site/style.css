@@ -28,6 +28,7 @@ main {
 .stage { position: relative; overflow: hidden; container-type: inline-size; background: #c99566; }
 canvas { position: absolute; inset: 0; width: 100%; height: 100%; touch-action: none; cursor: crosshair; }
 canvas.movable { cursor: grab; }
+canvas:focus-visible { outline: 3px solid var(--sand); outline-offset: -3px; }
 
 .bar, .hint, .notice {
   border-radius: 12px;

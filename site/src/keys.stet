@@ -37,6 +37,10 @@ pub view KeysButton() {
   if @shows_sheet {
     <dialog.Dialog aria-label="Keyboard shortcuts" on.close={@shows_sheet = false}>
       <shortcuts.Sheet commands={commands}/>
+      <p>
+        "Tab to the plain, move the ring with the arrows, and press Enter to use the tool there. "
+        "With Move, the arrows move the view. To zoom, press +, - or 0."
+      </p>
       <footer><button on.click={@shows_sheet = false}>"Close"</button></footer>
     </dialog.Dialog>
   }

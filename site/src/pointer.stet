@@ -1,5 +1,5 @@
-// What a mouse or fingers do on the canvas. One uses the chosen tool. Two fingers, the wheel or
-// another mouse button move the view instead.
+// What a mouse, fingers or the keys do on the canvas. One pointer uses the chosen tool. Two
+// fingers, the wheel or another mouse button move the view instead.
 import shading { Vec2 }
 import extra/gestures { Motion }
 import ./controls
@@ -8,9 +8,12 @@ import ./viewport { Viewport }
 // A drag uses its tool at least this often, in pixels, so that a quick one leaves no gaps.
 const stride = 12.0
 
+// An arrow moves the ring by this share of what it would move the view.
+const share_of_a_pan = 0.25
+
 pub var outlook = Viewport()
 
-// The pixel that a mouse is over. A finger has none, since it can't hover.
+// The pixel where a mouse or the arrows have put the tool's ring. A finger can't hover.
 var hovered: (F64, F64)? = none
 pub live place: Vec2? = if @hovered is some((x, y)) { @outlook.place_at(x, y) } else { none }
 
@@ -45,6 +48,32 @@ pub fn leave() { @hovered = none }
 
 pub fn turn_wheel(event: PointerEvent) {
   @outlook.follow(gestures.wheel(event, always_zooms: true))
+}
+
+// The arrows move the ring, and Enter uses the tool there. Move has no ring, so its arrows move the
+// view.
+pub fn press_key(event: KeyEvent) {
+  if event.key == "Enter" and @hovered is some((x, y)) { use_tool(x, y) }
+
+  motion = gestures.key(event, @outlook.width, @outlook.height) else return
+  event.prevent_default()
+  if controls.tool == :look or motion.scale != 1.0 {
+    @outlook.follow(motion)
+  } else {
+    move_ring(-motion.dx * share_of_a_pan, -motion.dy * share_of_a_pan)
+  }
+}
+
+// The ring appears when Tab brings the focus to the canvas, but not when a finger does.
+pub fn lift_key(event: KeyEvent) {
+  if event.key == "Tab" { move_ring(0.0, 0.0) }
+}
+
+// It starts in the middle, and stops at the edge.
+fn move_ring(dx: F64, dy: F64) {
+  (width, height) = (@outlook.width, @outlook.height)
+  (x, y) = @hovered else (width / 2.0, height / 2.0)
+  @hovered = ((x + dx).clamp(0.0, width), (y + dy).clamp(0.0, height))
 }
 
 fn drag_tool(motion: Motion) {

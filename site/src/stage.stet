@@ -13,7 +13,8 @@ import ./world { Life }
 pub view Stage() {
   <div class="stage">
     <canvas
-      role="img"
+      role="application"
+      tabindex="0"
       class.movable={controls.tool == :look}
       aria-label="A dry plain from the air, with grass in bands that climb the slope"
       on.mount={await play.run(element)}
@@ -24,6 +25,9 @@ pub view Stage() {
       on.pointerleave={pointer.leave()}
       on.contextmenu={event.prevent_default()}
       on.wheel.prevent={pointer.turn_wheel(event)}
+      on.keydown={pointer.press_key(event)}
+      on.keyup={pointer.lift_key(event)}
+      on.blur={pointer.leave()}
     ></canvas>
     if play.graphics_card == :missing {
       <p class="notice" role="alert">"This page needs a browser that has WebGPU."</p>

@@ -87,3 +87,11 @@ test "a hollow is still there after the GPU has been lost and found" {
   look(tab)
   expect is_water(color_of(tab, vec2(14, 34.2)))
 }
+
+test "on a small phone that's held sideways, Move is on the screen" {
+  set_time_limit(15m)
+  tab = open_tab("/")
+  tab.resize(568, 320)
+  button = tab.bounding_box("Move")
+  expect button.x + button.width <= tab.bounding_box(css(".stage")).width
+}

@@ -65,15 +65,23 @@ test "the wheel zooms in on the place under the pointer" {
   expect near.count(at => is_green(color_of(tab, middle + (at - middle) * 6))) * 10 > near.size * 8
 }
 
-test "on a phone, the buttons fit over the plain without covering each other" {
+test "in any window, the buttons fit over the plain without covering each other" {
   set_time_limit(15m)
   tab = open_tab("/")
-  tab.resize(360, 700)
   tab.click("Soil water")
-  boxes = tab.bounding_boxes(css(".bar, .hint, .zoom button"))
-  for i, box in boxes {
-    expect box.x >= 0.0 and box.x + box.width <= 360.0
-    expect not boxes[..i].any(other => other.overlaps(box))
+  for height in [320, 480, 700, 1000] {
+    for width in 360..=1080 by 20 {
+      tab.resize(width, height)
+      expect not tab.overflows_horizontally(css(".notebook"))
+
+      stage = tab.bounding_box(css(".stage"))
+      boxes = tab.bounding_boxes(css(".bar, .hint, .zoom button"))
+      for i, box in boxes {
+        expect box.x >= 0.0 and box.x + box.width <= stage.width <= F64(width)
+        expect box.y >= 0.0 and box.y + box.height <= stage.height
+        expect not boxes[..i].any(other => other.overlaps(box))
+      }
+    }
   }
 }
 

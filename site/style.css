@@ -17,7 +17,7 @@ html, body { height: 100%; margin: 0; overflow: hidden; background: var(--earth)
 
 main {
   display: grid;
-  grid-template: minmax(0, 1fr) / minmax(0, 1fr) 330px;
+  grid-template: minmax(0, 1fr) / minmax(336px, 1fr) minmax(0, 330px);
   height: 100dvh;
   color: var(--sand);
   background: var(--earth);
@@ -74,7 +74,7 @@ h1 { margin: 0 0 6px; font-size: 23px; font-weight: 500; }
 .reading > * { color: var(--dust); font-weight: 400; font-variant-numeric: tabular-nums; margin: 0; padding: 0; }
 input[type="range"] { width: 100%; }
 .segmented { display: flex; width: 100%; background: var(--rule); }
-.segmented button { flex: 1; }
+.segmented button { flex: 1; padding-inline: 0; }
 .notebook h2 { margin: 0; font-family: inherit; font-size: inherit; letter-spacing: 0; }
 
 .trace svg { width: 100%; max-width: 420px; font-size: 10.5px; }
@@ -99,6 +99,6 @@ input[type="range"] { width: 100%; }
 
 @media (hover: none) { .keys { display: none; } }
 
-@media (max-width: 720px) and (orientation: portrait) {
-  main { grid-template: 58% minmax(0, 1fr) / minmax(0, 1fr); }
+@media (max-width: 720px) and (orientation: portrait), (max-width: 560px) {
+  main { grid-template: max(58%, 200px) minmax(0, 1fr) / minmax(0, 1fr); }
 }

@@ -96,6 +96,14 @@ test "a hollow is still there after the GPU has been lost and found" {
   expect is_water(color_of(tab, vec2(14, 34.2)))
 }
 
+test "a browser that has lost its GPU for a while isn't told that it has no WebGPU" {
+  set_time_limit(15m)
+  tab = open_plain()
+  tab.lose_gpu(missing_for: 5s)
+  wait(3s)
+  expect tab.texts(role(:alert)) != ["This page needs a browser that has WebGPU."]
+}
+
 test "on a small phone that's held sideways, Move is on the screen" {
   set_time_limit(15m)
   tab = open_tab("/")

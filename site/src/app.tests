@@ -104,6 +104,24 @@ test "a browser that has lost its GPU for a while isn't told that it has no WebG
   expect tab.texts(role(:alert)) != ["This page needs a browser that has WebGPU."]
 }
 
+test "the student is told to wait for just as long as the GPU is away, each time that it goes" {
+  set_time_limit(15m)
+  tab = open_plain()
+  tab.click("Pause")
+  tab.set_frame_rate(4)
+  for seconds in [1, 7, 3] {
+    tab.lose_gpu(missing_for: 1s * seconds)
+    for _ in 0..seconds * 2 {
+      wait(500ms)
+      expect tab.texts(role(:alert))
+        == ["The browser has taken its GPU away. Your plain will carry on when that's back."]
+    }
+
+    wait(2s)
+    expect tab.texts(role(:alert)) == []
+  }
+}
+
 test "on a small phone that's held sideways, Move is on the screen" {
   set_time_limit(15m)
   tab = open_tab("/")

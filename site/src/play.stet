@@ -18,8 +18,9 @@ const most_pixels = 2_600_000
 // Figures that changed at every frame would be hard to read.
 const seconds_between_readings = 0.1
 
-// A GPU that's found has a number, which tells it from one that was lost before.
-pub type Graphics = searching | missing | found(Size)
+// A GPU is missing only if there has never been one. One that's found has a number, which tells it
+// from one that was lost before.
+pub type Graphics = searching | missing | found(Size) | lost
 
 pub var graphics_card = Graphics.searching
 pub var readings: Readings? = none
@@ -32,8 +33,8 @@ task find_gpu {
     if await gpu.start() {
       @graphics_card = :found(tries)
       await gpu.lost()
-      @graphics_card = :searching
-    } else {
+      @graphics_card = :lost
+    } else if @graphics_card == :searching {
       @graphics_card = :missing
     }
 

@@ -4,7 +4,7 @@ import extra/zoomable/buttons
 import ./clock_bar { ClockBar }
 import ./controls
 import ./map_switch { MapSwitch }
-import ./play
+import ./play { Graphics }
 import ./pointer
 import ./tool_bar { ToolBar }
 import ./viewport
@@ -29,13 +29,12 @@ pub view Stage() {
       on.keyup={pointer.lift_key(event)}
       on.blur={pointer.leave()}
     ></canvas>
-    if play.graphics_card == :missing {
-      <p class="notice" role="alert">"This page needs a browser that has WebGPU."</p>
+    if trouble(play.graphics_card) is some(words) {
+      <p class="notice" role="alert">{words}</p>
+    } else if play.readings is some(readings) and advice(readings.life) is some(words) {
+      <p class="notice" role="status">{words}</p>
     }
-    if play.readings is some(readings) {
-      <ClockBar year={readings.year}/>
-      if advice(readings.life) is some(words) { <p class="notice" role="status">{words}</p> }
-    }
+    if play.readings is some(readings) { <ClockBar year={readings.year}/> }
     <MapSwitch/>
     <ToolBar/>
     <div class="zoom">
@@ -46,6 +45,12 @@ pub view Stage() {
       />
     </div>
   </div>
+}
+
+table trouble(card: Graphics) -> Str? {
+  :searching or :found(_) => none
+  :missing => "This page needs a browser that has WebGPU."
+  :lost => "The browser has taken its GPU away. Your plain will carry on when that's back."
 }
 
 table advice(life: Life) -> Str? {

@@ -49,8 +49,8 @@ pub view Stage() {
 
 table trouble(card: Graphics) -> Str? {
   :searching or :found(_) => none
-  :missing => "This page needs a browser that has WebGPU."
-  :lost => "The browser has taken its GPU away. Your plain will carry on when that's back."
+  :missing                => "This page needs a browser that has WebGPU."
+  :lost                   => "The browser has taken its GPU away. Your plain will carry on when that's back."
 }
 
 table advice(life: Life) -> Str? {

@@ -142,17 +142,17 @@ spec fn Trace.shortfall(self, slot: Int) -> Int {
   }
 }
 
-// Whether a gap has the two lines' covers at one rainfall, and is wide enough to notice.
+// Whether a gap has the two lines' covers at one rainfall, and is 2% of the plain or more.
 spec fn Trace.has_gap(self, gap: Gap) -> Bool {
   slot = gap.rainfall / spacing
   gap.rainfall % spacing == 0
     and @decline[slot]?.cover == gap.in_decline
     and @recovery[slot]?.cover == gap.in_recovery
-    and gap.in_decline - gap.in_recovery >= least_gap
+    and gap.in_decline - gap.in_recovery >= 20
 }
 
 spec fn Trace.is_widest_gap(self, widest: Gap?) -> Bool {
-  gap = widest else return every slot in 0..slots { @shortfall(slot) < least_gap }
+  gap = widest else return every slot in 0..slots { @shortfall(slot) < 20 }
   @has_gap(gap) and every slot in 0..slots { @shortfall(slot) <= gap.in_decline - gap.in_recovery }
 }
 

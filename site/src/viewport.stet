@@ -8,7 +8,11 @@ pub const closest = 6.0
 
 // `width` and `height` are the canvas's, in CSS pixels. At a scale of 1 the plain just fills it,
 // and what doesn't fit is cut off.
-pub type Viewport { pub readonly zoom: Zoom = Zoom(), pub readonly width: F64 = 1.0, pub readonly height: F64 = 1.0 }
+pub type Viewport {
+  pub readonly zoom: Zoom = Zoom(),
+  pub readonly width: F64 = 1.0,
+  pub readonly height: F64 = 1.0,
+}
 
 pub fn Viewport.new() -> Viewport { Viewport {} }
 

@@ -150,10 +150,11 @@ export fn World.obey(edit self, order: Order) {
   }
 }
 
+// The five plots are written out, so that a change to `sowing_reach` can't move the rule with it.
 spec fn World.is_sown_only_around(self, place: Vec2, earlier: World) -> Bool {
   every plot in 0..whole_plain.size() {
     @plain.sward.seeds[plot] == earlier.plain.sward.seeds[plot]
-      or (land.center_of(whole_plain, plot) - place).length() <= sowing_reach
+      or (land.center_of(whole_plain, plot) - place).length() <= 5
   }
 }
 

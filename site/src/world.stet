@@ -36,8 +36,8 @@ pub unique type World {
   // Only the passing of a day changes the weather or the trace.
   claim every method except [pass_day] { @climate.now == old @climate.now }
   claim every method except [pass_day] { identical(@trace, old @trace) }
-  // Only an order, or a day of a drought, moves a slider.
-  claim every method except [pass_day, obey] { @climate.aim == old @climate.aim }
+  // Only an order or a day moves a slider, or starts or stops a drought.
+  claim every method except [pass_day, obey] { identical(@climate, old @climate) }
   claim @trace.latest_day() <= @plain.day
   // A trace has ended by the time that a drought is settling.
   claim if @climate.stage() == :settling { not @trace.is_being_drawn() }
@@ -131,6 +131,13 @@ export fn World.obey(edit self, order: Order) {
     :set_rainfall(rainfall) => Conditions { ..old @climate.aim, rainfall }
     :set_slope(slope) => Conditions { ..old @climate.aim, slope }
     else => old @climate.aim
+  }
+
+  // A drought starts only when it's asked for, and stops when the student takes the rain back.
+  claim match order {
+    :start_drought => @climate.stage() == :drying
+    :stop_drought | :set_rainfall(_) => @climate.stage() is none
+    else => @climate.stage() == old @climate.stage()
   }
 
   // Seed comes only with an order to sow, and only within the sower's reach.

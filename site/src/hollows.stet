@@ -35,6 +35,8 @@ pub fn Hollows.new(plots: Size) -> Hollows { Hollows { depths: List.filled(plots
 // Digs a hollow, and returns its plots. There are none if it's off the plain, or would cut into a
 // hollow that's still deep, and it takes the place of any that have mostly silted up.
 pub fn Hollows.dig(edit self, grid: Grid, center: Vec2) -> List<Size> {
+  claim every plot in result { (land.center_of(grid, plot) - center).length() <= 9 }
+
   if land.plots_within(grid, center, 1).is_empty() { return [] }
   if @all.any(other => other.crowds(center) and other.depth > depth_when_dug / 2) { return [] }
   @all.retain(other => not other.crowds(center))

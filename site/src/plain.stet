@@ -145,7 +145,17 @@ pub fn Plain.graze(edit self, plot: Size, bite: Size) {
   @sward.cut(plot, bite)
 }
 
+// Whether all the grass that's more than nine plots from this place is as it was earlier.
+pub spec fn Plain.is_uprooted_only_around(self, place: Vec2, earlier: Plain) -> Bool {
+  @grid == earlier.grid and every plot in 0..@grid.size() {
+    @sward.grass[plot] == earlier.sward.grass[plot]
+      or (land.center_of(@grid, plot) - place).length() <= 9
+  }
+}
+
 // Digging uproots the grass in its way, but it moves no water and brings no seed.
 pub fn Plain.dig(edit self, center: Vec2) {
+  claim @is_uprooted_only_around(center, old self)
+
   for plot in @hollows.dig(@grid, center) { @sward.cut(plot, @sward.grass[plot]) }
 }

@@ -146,6 +146,12 @@ export fn World.obey(edit self, order: Order) {
     else => @plain.has_only_been_cut_since(old @plain)
   }
 
+  // Only digging takes grass at once, and only where it's ordered.
+  claim match order {
+    :dig(place) => @plain.is_uprooted_only_around(place, old @plain)
+    else => @plain.sward.grass == old @plain.sward.grass
+  }
+
   match order {
     :set_rainfall(rainfall) => @climate.set_rainfall(rainfall)
     :set_slope(slope) => @climate.set_slope(slope)

@@ -6,11 +6,20 @@ A dry plain, seen from the air. Rain slides off its bare crust and sinks in besi
     stet prove   # proves the rules
     stet test    # runs the tests, which takes some minutes, since the GPU is drawn in software
 
+## Questions for the owner
+SPEC.md doesn't settle these.
+1. **Should a drought start from the rain that's falling?** It starts from the slider, and its button describes the slider. So if you set 100 mm and run a drought at once, it says "The rain is returning" through 231 days of falling rain, which turns before it reaches 100 mm. Starting from the day's rain would mend that, and change the drought's course.
+2. **Should the world outlast a reload?** Nothing is saved, so a reload loses the plain and its trace without asking. It could be saved, or the page could ask first.
+3. **Should hollows that don't touch get in each other's way?** A dig within 11.5 plots of a hollow does nothing while that one is under four years old, and wipes it out afterward, even if the two crescents wouldn't meet. It could go by their shapes.
+4. **Should "Show all" show the whole plain?** The plain always fills the canvas, so a phone sees about 60% of its width at a time, while the figures count all of it. It could be fitted inside margins.
+5. **Should Maze and Gaps lose the bands' grain sooner?** Five years after the opening's bands, they have 1.7 and 2 times as many edges across the slope as along it. From spots they have no such grain. Other rates might shed it, and would change every figure.
+6. **Is a reader's care enough for water.stet?** A plain function added there could carry water across the plain with every claim still proved. None does today. Closing that would take a claim about how far a whole day can move water.
+
 ## What you can do
 - **Set the rainfall and the slope,** or pick the conditions for spots, a maze, gaps or bands. The rain takes a few seconds to follow your hand.
 - **Run a drought.** The trace plots cover against rainfall, with one line for the decline and one for the recovery. The grass holds on in rain that's too light to bring it back.
 - **Graze** a patch, by calling the goats to it. Runoff pours through the gap, and the band below bulges to meet it.
-- **Sow** seed, which lies dormant until the soil is wet enough. Thickly sown seed sprouts sooner.
+- **Sow** seed, which lies dormant until the soil is wet enough. Thickly sown seed sprouts sooner, and seed in bare ground slowly rots.
 - **Dig** crescent-shaped hollows. They catch runoff, so seed takes there in very little rain. They silt up in eight years.
 - **Look closer.** Scroll or pinch to zoom, lay a map of the soil's water over the plain, or pause and fast forward.
 - **Do it all by keyboard.** Tab to the plain, move the tool's ring with the arrows, and press Enter. With Move, the arrows move the view. `?` lists the keys.
@@ -32,19 +41,21 @@ Water and grass are counted in whole units, on 168 by 112 plots. These are **pro
 2. **Water runs off or seeps only between plots that share a side,** though it may take several such steps in a day. It goes downhill off the plain only from the surface of the last row.
 3. **Plants grow only by spending water within reach of their roots.** No plot gains more grass in a day than its own plants drank, and they drink only from the soil of that plot and the four beside it. Nor does it gain more than the water that was in that soil when the day began. All the grass that has ever grown equals the water that plants have used.
 4. **Bare ground greens only from seed or a neighbor.** A plot has grass at the end of a day only if it began the day with seed, with grass, or with grass beside it. After the opening, seed appears only under grass, or within five plots of an order to sow. So a plain with no grass and no seed stays bare in any rain.
-5. The goats and the orders move no water and add no grass, and only an order to sow adds seed.
-6. Each day has the slope that was last ordered, and its rain comes 2 mm closer to the slider's, or reaches it. Only an order to set the rain, or a drought, moves that slider.
+5. The goats and the orders move no water and add no grass, and only an order to sow adds seed. Only an order to dig takes grass at once, and only within nine plots.
+6. Each day has the slope that was last ordered, and its rain comes 2 mm closer to the slider's, or reaches it. Only an order to set the rain, or a drought, moves that slider. A drought starts only when it's ordered, and setting the rain stops it.
 7. **Each mark of the trace holds the cover that the plain had at the end of the day when it was made,** within 5 mm of that day's rain. The trace starts with no marks.
 8. **Every mark of recovery that the trace holds was measured after every mark of decline, and all on the same slope.**
 9. **A drought's settling, and the steady years after it, never change the marks that the trace holds.** The trace has ended once the settling starts, and only a later fall of the rain can change a trace that has ended.
 10. The lines that are worked out for the chart are exactly those marks, and the figures for its sentence are where the recovery falls furthest short, if that's by 2% of the plain or more. The rain and the cover for the dot and for "Grass cover" are those of the plain as it is now.
+11. The plain is reported as green exactly when grass covers at least one plot. Otherwise it's dormant exactly when it has seed, and dead exactly when it has no seed and no grass.
 
 The opening pattern keeps the plain's rules too. It's grown from a bare plain, from seed that was sown along the contours a few months before you arrive.
 
 ### Where the proofs stop
-- **They run from the orders to the readings.** The page is proved to give the world only the orders that its controls had waiting. No claim says which order a click or a key makes, how many days pass in a frame, or what the panels and the GPU draw.
+- **They run from the orders to the readings.** The page is proved to give the world only the orders that its controls had waiting. A pixel is proved to have a place on the plain only if it's on the canvas. No claim says which place that is, which order a click or a key makes, how many days pass in a frame, or what the panels and the GPU draw.
 - **They mostly say what can't happen.** A plain where no water moved and nothing grew, or a trace that made no marks, would satisfy them.
-- **They're about calls that return.** Some indexes and sums are checked at run time, and one that failed would stop the world. That none does is only tested, under generated orders on the plain and off it.
+- **They're about calls that return.** Some indexes and sums are checked at run time, and one that failed would stop the world. That none does is only tested, under generated orders on the plain and off it. The count of the rain would overflow after about four million years of the heaviest, which is two months of fast forward.
+- **They share a few definitions with the code:** where a plot's center is, and how thick grass has to be to count as cover.
 - **They cover a new method** of Water, Plain or World. A plain function in one of those types' own files could still change the fields, and only the totals in rules 1 and 3 would be sure to hold it.
 
 ### What's only tested
@@ -52,9 +63,10 @@ The opening pattern keeps the plain's rules too. It's grown from a bare plain, f
 - On the real plain, Spots, Maze and Gaps each make their pattern from the opening within five years. Bands makes its own from spots, and they climb. A maze that's made from bands keeps some of their grain.
 - On an even test slope, spots, mazes and climbing bands form from an even meadow. Recovery lags behind decline, there and on the real plain.
 - Runoff pours through a gap that's grazed in a band, and the band below bulges to meet it. That's tried at three places, against a plain that isn't grazed.
-- Where the goats go and how much they eat, the shape and life of a hollow, that sowing leaves seed, and the drought's course.
+- Where the goats go and how much they eat, the shape, depth and life of a hollow, that sowing leaves seed, and the drought's course.
 - That the trace begins, draws and empties when it should, which is compared with a slow model. Drawing its lines, and wording its sentence.
 - The picture and the page. Tests look in the picture for grass, straw, shrubs, earth, runoff, rain, seed, hollows, goats and the soil map, and read the figures back.
+- The keys do what the mouse does, with each tool. The buttons fit in windows from 360 by 320 pixels up. The world outlasts a lost GPU, and the page says that it's waiting.
 
 It has only been seen on Chromium's software GPU, so its frame rate on a real one hasn't been measured. The rates are chosen to be good to watch, after Rietkerk's and Klausmeier's models of such plains, and aren't field data.
 

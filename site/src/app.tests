@@ -48,6 +48,9 @@ test "with no rain the grass turns to straw, and the runoff stops" {
   expect places_where(here => here.grass > 3).count(at => is_green(color_of(tab, at))) == 0
   expect colors_along(tab, vec2(20, 32)).count(is_water) == 0
   expect colors_along(tab, vec2(10, 68)).count(is_straw) >= 5
+
+  // The last green plot has only just gone, and the page's words follow ten times a second.
+  wait(100ms)
   expect tab.has_text(css(".notice"), "The grass has gone")
 }
 

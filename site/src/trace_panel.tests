@@ -179,3 +179,61 @@ test "the page keeps the lines when the slope changes, and empties them at the n
   expect drawn(tab, "decline").size == 2 and drawn(tab, "recovery") == []
   expect tab.texts(css(".finding")) == [opening_question]
 }
+
+// The drought's button, without its "Stop".
+fn stage_of(world: World) -> Text? { "{describe(try world.readings().drought)}" }
+
+test "a drought that's ordered as the rain falls waits for it to get there" {
+  set_time_limit(8m)
+  var world = World()
+  expect follow(edit world, [:set_rainfall(100), :start_drought], 200).now.rainfall == 240
+  expect stage_of(world) == "The rain is on its way" and world.readings().aim.rainfall == 100
+  expect follow(edit world, [], 69).now.rainfall == 102
+  expect follow(edit world, [], 1).now.rainfall == 100
+
+  chart = follow(edit world, [], 6000 - 270)
+  expect spans(chart.decline, 100, 640) and chart.decline.size == 55
+  expect spans(chart.recovery, 100, 900) and chart.recovery.size == 81
+  expect finding(chart.widest_gap)
+    == "At 460 mm, grass covered 37% in decline, but only 8% in recovery."
+  expect chart.now.rainfall == 100
+}
+
+test "a drought that's ordered as the rain rises waits for it to get there" {
+  set_time_limit(8m)
+  var world = World()
+  expect follow(edit world, [:set_rainfall(1000), :start_drought], 179).now.rainfall == 998
+  expect follow(edit world, [], 1).now.rainfall == 1000
+  expect follow(edit world, [], 30).now.rainfall == 990
+  expect stage_of(world) == "The rain is failing"
+
+  chart = follow(edit world, [], 6000 - 210)
+  expect spans(chart.decline, 100, 1000) and spans(chart.recovery, 100, 1000)
+  expect finding(chart.widest_gap)
+    == "At 740 mm, grass covered 56% in decline, but only 33% in recovery."
+}
+
+test "a drought that's stopped while it waits leaves the slider and the trace alone" {
+  set_time_limit(8m)
+  var world = World()
+  expect follow(edit world, [:set_rainfall(1000), :start_drought], 30).now.rainfall == 700
+  world.obey(:stop_drought)
+  expect stage_of(world) is none
+
+  chart = follow(edit world, [], 365)
+  expect chart.now.rainfall == 1000 and chart.decline == [] and chart.recovery == []
+}
+
+test "the button says that the rain is on its way, and stops a drought that's waiting"
+    with test_tabs {
+  set_time_limit(8m)
+  tab = open_plain()
+  tab.type("Rainfall", "1000")
+  tab.click("Run a drought")
+  pass_days(tab, 30)
+  expect tab.texts(css(".trace button")) == ["The rain is on its way · Stop"]
+
+  tab.click("The rain is on its way · Stop")
+  wait(50ms)
+  expect tab.texts(css(".trace button")) == ["Run a drought"] and tab.value("Rainfall") == "1000"
+}

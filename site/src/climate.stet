@@ -49,8 +49,18 @@ pub spec fn Climate.is_a_day_after(self, dawn: Climate) -> Bool {
     and (dawn.stage() is not none or (@aim == dawn.aim and @stage() is none))
 }
 
+// Whether the day's rain went no other way than the drought's button said at dawn.
+pub spec fn Climate.is_as_announced(self, dawn: Climate) -> Bool {
+  match dawn.stage() {
+    some(:drying) | some(:settling) => @now.rainfall <= dawn.now.rainfall
+    some(:recovering) => @now.rainfall >= dawn.now.rainfall
+    else => true
+  }
+}
+
 pub fn Climate.pass_day(edit self) {
   claim @is_a_day_after(old self)
+  claim @is_as_announced(old self)
 
   @continue_drought()
   @now = Conditions {

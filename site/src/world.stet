@@ -90,6 +90,7 @@ fn is_sown_first(at: Vec2) -> Bool {
 
 export fn World.pass_day(edit self) {
   claim @climate.is_a_day_after(old @climate)
+  claim @climate.is_as_announced(old @climate)
 
   // The plain passes one day, in the conditions that the page shows, and is then only grazed.
   claim before Plain.pass_day(plain, _) { identical(plain, old @plain) }

@@ -8,16 +8,15 @@ A dry plain, seen from the air. Rain slides off its bare crust and sinks in besi
 
 ## Questions for the owner
 SPEC.md doesn't settle these.
-1. **Should a drought start from the rain that's falling?** It starts from the slider, and its button describes the slider. So if you set 100 mm and run a drought at once, it says "The rain is returning" through 231 days of falling rain, which turns before it reaches 100 mm. Starting from the day's rain would mend that, and change the drought's course.
-2. **Should the world outlast a reload?** Nothing is saved, so a reload loses the plain and its trace without asking. It could be saved, or the page could ask first.
-3. **Should hollows that don't touch get in each other's way?** A dig within 11.5 plots of a hollow does nothing while that one is under four years old, and wipes it out afterward, even if the two crescents wouldn't meet. It could go by their shapes.
-4. **Should "Show all" show the whole plain?** The plain always fills the canvas, so a phone sees about 60% of its width at a time, while the figures count all of it. It could be fitted inside margins.
-5. **Should Maze and Gaps lose the bands' grain sooner?** Five years after the opening's bands, they have 1.7 and 2 times as many edges across the slope as along it. From spots they have no such grain. Other rates might shed it, and would change every figure.
-6. **Is a reader's care enough for water.stet?** A plain function added there could carry water across the plain with every claim still proved. None does today. Closing that would take a claim about how far a whole day can move water.
+1. **Should the world outlast a reload?** Nothing is saved, so a reload loses the plain and its trace without asking. It could be saved, or the page could ask first.
+2. **Should hollows that don't touch get in each other's way?** A dig within 11.5 plots of a hollow does nothing while that one is under four years old, and wipes it out afterward, even if the two crescents wouldn't meet. It could go by their shapes.
+3. **Should "Show all" show the whole plain?** The plain always fills the canvas, so a phone sees about 60% of its width at a time, while the figures count all of it. It could be fitted inside margins.
+4. **Should Maze and Gaps lose the bands' grain sooner?** Five years after the opening's bands, they have 1.7 and 2 times as many edges across the slope as along it. From spots they have no such grain. Other rates might shed it, and would change every figure.
+5. **Is a reader's care enough for water.stet?** A plain function added there could carry water across the plain with every claim still proved. None does today. Closing that would take a claim about how far a whole day can move water.
 
 ## What you can do
 - **Set the rainfall and the slope,** or pick the conditions for spots, a maze, gaps or bands. The rain takes a few seconds to follow your hand.
-- **Run a drought.** The trace plots cover against rainfall, with one line for the decline and one for the recovery. The grass holds on in rain that's too light to bring it back.
+- **Run a drought.** The trace plots cover against rainfall, with one line for the decline and one for the recovery. The grass holds on in rain that's too light to bring it back. If the rain hasn't reached the slider yet, the drought waits for it, and then goes as if it had been ordered that day. Stop, or setting the rain, cancels a drought, waiting or not, and changing the slope doesn't.
 - **Graze** a patch, by calling the goats to it. Runoff pours through the gap, and the band below bulges to meet it.
 - **Sow** seed, which lies dormant until the soil is wet enough. Thickly sown seed sprouts sooner, and seed in bare ground slowly rots.
 - **Dig** crescent-shaped hollows. They catch runoff, so seed takes there in very little rain. They silt up in eight years.
@@ -27,7 +26,7 @@ SPEC.md doesn't settle these.
 ## When a trace begins and ends
 A trace is one fall of the rain and the rise that follows it, on one slope. "The rain" is what's falling on the plain that day, which may still be on its way to where the slider is.
 
-- **It begins** when the rain falls and no decline is being drawn. Both lines are emptied, and the sentence goes back to its opening question. A decline that pauses and then goes on, by hand or by a drought, is still one decline.
+- **It begins** when the rain falls and no decline is being drawn. Both lines are emptied, and the sentence goes back to its opening question. A decline that pauses and then goes on, by hand or by a drought, is still one decline. A drought's wait is like any other fall or rise.
 - **It draws the recovery** when the rain rises after that decline. Any other rise draws nothing.
 - **It ends** when a drought starts settling, or when the slope changes, and keeps its lines and its sentence until a new one begins. The fall of a drought's settling doesn't begin one. Any other fall does, including one that's under way when the slope changes.
 - **It goes on** through grazing, sowing and digging. Choosing the slope that's already set is no change, and nor is moving it and putting it back while paused.
@@ -42,7 +41,7 @@ Water and grass are counted in whole units, on 168 by 112 plots. These are **pro
 3. **Plants grow only by spending water within reach of their roots.** No plot gains more grass in a day than its own plants drank, and they drink only from the soil of that plot and the four beside it. Nor does it gain more than the water that was in that soil when the day began. All the grass that has ever grown equals the water that plants have used.
 4. **Bare ground greens only from seed or a neighbor.** A plot has grass at the end of a day only if it began the day with seed, with grass, or with grass beside it. After the opening, seed appears only under grass, or within five plots of an order to sow. So a plain with no grass and no seed stays bare in any rain.
 5. The goats and the orders move no water and add no grass, and only an order to sow adds seed. Only an order to dig takes grass at once, and only within nine plots.
-6. Each day has the slope that was last ordered, and its rain comes 2 mm closer to the slider's, or reaches it. Only an order to set the rain, or a drought, moves that slider. A drought starts only when it's ordered, and setting the rain stops it.
+6. Each day has the slope that was last ordered, and its rain comes 2 mm closer to the slider's, or reaches it. Only an order to set the rain, or a drought that's under way, moves that slider. A drought starts only when it's ordered, waits for just as long as the rain hasn't reached the slider, and stops when the rain is set. **The rain never rises on a day that a drought begins as failing or settling, or falls on one that it begins as returning.**
 7. **Each mark of the trace holds the cover that the plain had at the end of the day when it was made,** within 5 mm of that day's rain. The trace starts with no marks.
 8. **Every mark of recovery that the trace holds was measured after every mark of decline, and all on the same slope.**
 9. **A drought's settling, and the steady years after it, never change the marks that the trace holds.** The trace has ended once the settling starts, and only a later fall of the rain can change a trace that has ended.

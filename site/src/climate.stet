@@ -10,9 +10,9 @@ const days_for_each_millimeter_of_drought = 3
 const depth_of_drought = 100
 const height_of_recovery = 900
 
-// A drought dries the plain slowly, brings back more rain than it had, and then settles to the rain
-// that it began with.
-pub type Stage = drying | recovering | settling
+// A drought waits for the rain to reach the slider. It then dries the plain slowly, brings back
+// more rain than it had, and settles to the rain that it began with.
+pub type Stage = waiting | drying | recovering | settling
 data Drought { stage: Stage, usual: Rainfall, days: Size = 0 }
 
 pub type Climate {
@@ -20,6 +20,15 @@ pub type Climate {
   pub readonly aim: Conditions,
   drought: Drought? = none,
 }
+  // Once a drought is under way the rain keeps up with the slider, whose goal is still ahead.
+  claim if @drought is some(drought) {
+    match drought.stage {
+      :waiting => true
+      :drying => @now.rainfall == @aim.rainfall >= min(depth_of_drought, drought.usual)
+      :recovering => @now.rainfall == @aim.rainfall <= max(height_of_recovery, drought.usual)
+      :settling => @now.rainfall == @aim.rainfall >= drought.usual
+    }
+  }
 
 pub fn Climate.new(conditions: Conditions) -> Climate {
   Climate { now: conditions, aim: conditions }
@@ -36,17 +45,26 @@ pub fn Climate.set_rainfall(edit self, rainfall: Rainfall) {
 pub fn Climate.set_slope(edit self, slope: Slope) { @aim.slope = slope }
 
 pub fn Climate.start_drought(edit self) {
-  @drought = Drought { stage: :drying, usual: @aim.rainfall }
+  stage: Stage = if @now.rainfall == @aim.rainfall { :drying } else { :waiting }
+  @drought = Drought { stage, usual: @aim.rainfall }
 }
 
 pub fn Climate.stop_drought(edit self) { @drought = none }
 
 // Whether the conditions have followed the sliders for one day. The slope is there at once, and the
-// rain comes 2 mm closer without overshooting. Only a drought moves a slider by itself.
+// rain comes 2 mm closer without overshooting. Only a drought that's under way moves a slider by
+// itself, and one that's waiting gets under way on the day that the rain arrives.
 pub spec fn Climate.is_a_day_after(self, dawn: Climate) -> Bool {
   @now.slope == @aim.slope == dawn.aim.slope
     and @now.rainfall - dawn.now.rainfall == (@aim.rainfall - dawn.now.rainfall).clamp(-2, 2)
-    and (dawn.stage() is not none or (@aim == dawn.aim and @stage() is none))
+    and (if dawn.stage() is none { @aim == dawn.aim and @stage() is none })
+    and (if dawn.stage() == :waiting { @aim == dawn.aim and @has_a_new_drought() })
+}
+
+// Whether a drought has yet to move the slider, and is waiting just if the rain hasn't reached it.
+pub spec fn Climate.has_a_new_drought(self) -> Bool {
+  stage: Stage = if @now.rainfall == @aim.rainfall { :drying } else { :waiting }
+  @drought == Drought { stage, usual: @aim.rainfall, days: 0 }
 }
 
 // Whether the day's rain went no other way than the drought's button said at dawn.
@@ -62,31 +80,32 @@ pub fn Climate.pass_day(edit self) {
   claim @is_a_day_after(old self)
   claim @is_as_announced(old self)
 
-  @continue_drought()
+  if @drought is some(drought) { @drought = drought.move_slider(edit @aim.rainfall) }
   @now = Conditions {
     rainfall: toward(@now.rainfall, @aim.rainfall, most_change_in_a_day),
     slope: @aim.slope,
   }
+
+  if @stage() == :waiting { @start_drought() }
 }
 
-fn Climate.continue_drought(edit self) {
-  var drought = @drought else return
-  goal = match drought.stage {
-    :drying => min(depth_of_drought, drought.usual)
-    :recovering => max(height_of_recovery, drought.usual)
-    :settling => drought.usual
+// Returns the drought as it is a day later, or none if it's over.
+fn Drought.move_slider(self, edit slider: Rainfall) -> Drought? {
+  goal = match @stage {
+    :waiting => return self
+    :drying => min(depth_of_drought, @usual)
+    :recovering => max(height_of_recovery, @usual)
+    :settling => @usual
   }
 
-  drought.days += 1
-  if drought.days % days_for_each_millimeter_of_drought == 0 {
-    @aim.rainfall = toward(@aim.rainfall, goal, 1)
-  }
-
-  @drought = if @aim.rainfall != goal { drought } else { drought.next_stage() }
+  days = @days + 1
+  if days % days_for_each_millimeter_of_drought == 0 { slider = toward(slider, goal, 1) }
+  if slider != goal { Drought { ..self, days } } else { @next_stage() }
 }
 
 fn Drought.next_stage(self) -> Drought? {
   match @stage {
+    :waiting => Drought { stage: :drying, usual: @usual }
     :drying => Drought { stage: :recovering, usual: @usual }
     :recovering => Drought { stage: :settling, usual: @usual }
     :settling => none

@@ -33,11 +33,31 @@ test "a drought ends from any rainfall" (rainfall: Rainfall) {
   expect climate.now.rainfall == rainfall and climate.stage() is none
 }
 
+test "a drought that waits goes just as one that's ordered when the rain arrives" (
+  from: Rainfall,
+  to: Rainfall,
+) {
+  var patient = climate_of(from)
+  patient.set_rainfall(to)
+  var early = copy patient
+  early.start_drought()
+  while patient.now.rainfall != to {
+    expect early.stage() == :waiting and (early.now, early.aim) == (patient.now, patient.aim)
+    early.pass_day()
+    patient.pass_day()
+  }
+
+  patient.start_drought()
+  expect early == patient
+}
+
 test "choosing the rain ends a drought, and choosing the slope doesn't" {
+  (rainfall, stage) = each((600, Stage.drying), (300, Stage.waiting))
   var climate = climate_of(600)
+  climate.set_rainfall(rainfall)
   climate.start_drought()
   climate.set_slope(0)
-  expect climate.stage() == :drying
+  expect climate.stage() == stage
   climate.set_rainfall(700)
   expect climate.stage() is none
 }

@@ -172,7 +172,7 @@ test "any two orders may come on the day that a drought moves on, or soon after"
   ]
 
   drought = [Step.set_rainfall(each(50, 640, 1000)), :start_drought]
-    + List.filled(each(0..=3), Step.finish_stage)
+    + List.filled(each(0..=4), Step.finish_stage)
   for first in orders {
     for second in orders {
       expect_agreement(drought + [first, second, :wait(1), :wait(30)])

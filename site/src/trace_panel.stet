@@ -61,6 +61,7 @@ fn finding(widest_gap: Gap?) -> Text {
 }
 
 table describe(stage: Stage) -> Str {
+  :waiting    => "The rain is on its way"
   :drying     => "The rain is failing"
   :recovering => "The rain is returning"
   :settling   => "The rain is settling"

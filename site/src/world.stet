@@ -136,7 +136,7 @@ export fn World.obey(edit self, order: Order) {
 
   // A drought starts only when it's asked for, and stops when the student takes the rain back.
   claim match order {
-    :start_drought => @climate.stage() == :drying
+    :start_drought => @climate.has_a_new_drought()
     :stop_drought | :set_rainfall(_) => @climate.stage() is none
     else => @climate.stage() == old @climate.stage()
   }

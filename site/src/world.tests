@@ -1,3 +1,5 @@
+import ./water
+
 fn bare_world() -> World { World { plain: Plain(whole_plain) } }
 
 test "the grass comes back from a drought, but needs more rain than it did to hold on" {
@@ -59,6 +61,43 @@ test "seed that has all sprouted, and been grazed, isn't said to be waiting for 
   world.pass_days(45)
   expect world.plain.sward.seeds.sum() == 0 and world.plain.sward.grass.sum() > 0
   expect world.readings().life == :sparse
+}
+
+fn World.depths_of_hollows(self) -> List<Int> {
+  @hollows().map(hollow => hollow.depth / water.millimeter)
+}
+
+fn World.count_green(self, plots: [Size]) -> Size {
+  plots.count(plot => @plain.sward.grass[plot] >= sward.thick)
+}
+
+fn World.plots_as_deep_as(self, millimeters: Size) -> List<Size> {
+  List
+    .filled_by(whole_plain.size(), plot => Size(plot))
+    .filter(plot => @plain.hollows.depths[plot] == millimeters * water.millimeter)
+}
+
+test "an old hollow keeps its grass when another is dug below it, and gives way to one across it" {
+  set_time_limit(8m)
+  var world = World()
+  world.obey(:set_rainfall(200))
+  world.pass_days(1500)
+  world.obey(:dig(vec2(30, 70)))
+  for _ in 0..3 { world.obey(:sow(vec2(30, 71))) }
+  world.pass_days(1600)
+  first = world.plots_as_deep_as(140)
+  expect first.size == 29 and world.count_green(first) == 24
+
+  if each(true, false) {
+    world.obey(:dig(vec2(30, 78)))
+    expect world.depths_of_hollows() == [140, 300] and world.plots_as_deep_as(140) == first
+    world.pass_days(365)
+    expect world.count_green(first) == 24
+  } else {
+    world.obey(:dig(vec2(30, 71)))
+    expect world.depths_of_hollows() == [300] and world.plots_as_deep_as(140) == []
+    expect world.plots_as_deep_as(300).count(plot => first.has(plot)) == 18
+  }
 }
 
 fn plot_at(column: Int, row: Int) -> Size {

@@ -14,6 +14,11 @@ const silt_in_a_day = 100
 // `facing` is a unit vector that points downhill.
 pub data Hollow { center: Vec2, facing: Vec2, depth: Size = depth_when_dug }
 
+// On the level shelf there's hardly any downhill, so a hollow there faces south.
+fn Hollow.new(center: Vec2) -> Hollow {
+  Hollow { center, facing: (land.downhill(center) + vec2(0, 0.3)).normalize_or_zero() }
+}
+
 // The crescent is a disc with a larger one taken out of its uphill side. This is how far a place is
 // outside it, and is negative inside.
 pub fn outside_crescent(from_center: Vec2, facing: Vec2) -> F32 {
@@ -32,17 +37,26 @@ pub type Hollows { pub readonly all: List<Hollow> = [], pub readonly depths: Lis
 
 pub fn Hollows.new(plots: Size) -> Hollows { Hollows { depths: List.filled(plots, 0) } }
 
+// Whether every earlier hollow is here just as it was, unless it shares a plot with one that's dug
+// at this place.
+pub spec fn Hollows.are_spared_by_dig(self, grid: Grid, place: Vec2, earlier: Hollows) -> Bool {
+  every hollow in earlier.all {
+    (any kept in @all { identical(kept, hollow) })
+      or any plot in hollow.plots(grid) { Hollow(place).plots(grid).has(plot) }
+  }
+}
+
 // Digs a hollow, and returns its plots. There are none if it's off the plain, or would cut into a
 // hollow that's still deep, and it takes the place of any that have mostly silted up.
 pub fn Hollows.dig(edit self, grid: Grid, center: Vec2) -> List<Size> {
   claim every plot in result { (land.center_of(grid, plot) - center).length() <= 9 }
+  claim @are_spared_by_dig(grid, center, old self)
 
   if land.plots_within(grid, center, 1).is_empty() { return [] }
   if @all.any(other => other.crowds(center) and other.depth > depth_when_dug / 2) { return [] }
   @all.retain(other => not other.crowds(center))
 
-  // On the level shelf there's hardly any downhill, so a hollow there faces south.
-  hollow = Hollow { center, facing: (land.downhill(center) + vec2(0, 0.3)).normalize_or_zero() }
+  hollow = Hollow(center)
   @all.push(hollow)
   @lay_out(grid)
   hollow.plots(grid)

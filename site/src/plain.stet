@@ -156,6 +156,7 @@ pub spec fn Plain.is_uprooted_only_around(self, place: Vec2, earlier: Plain) -> 
 // Digging uproots the grass in its way, but it moves no water and brings no seed.
 pub fn Plain.dig(edit self, center: Vec2) {
   claim @is_uprooted_only_around(center, old self)
+  claim @hollows.are_spared_by_dig(@grid, center, old @hollows)
 
   for plot in @hollows.dig(@grid, center) { @sward.cut(plot, @sward.grass[plot]) }
 }

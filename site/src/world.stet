@@ -38,6 +38,8 @@ pub unique type World {
   claim every method except [pass_day] { identical(@trace, old @trace) }
   // Only an order or a day moves a slider, or starts or stops a drought.
   claim every method except [pass_day, obey] { identical(@climate, old @climate) }
+  // Only an order or a day changes a hollow.
+  claim every method except [pass_day, obey] { identical(@plain.hollows, old @plain.hollows) }
   claim @trace.latest_day() <= @plain.day
   // A trace has ended by the time that a drought is settling.
   claim if @climate.stage() == :settling { not @trace.is_being_drawn() }
@@ -151,6 +153,12 @@ export fn World.obey(edit self, order: Order) {
   claim match order {
     :dig(place) => @plain.is_uprooted_only_around(place, old @plain)
     else => @plain.sward.grass == old @plain.sward.grass
+  }
+
+  // Only digging takes a hollow away at once, and only one that it shares a plot with.
+  claim match order {
+    :dig(place) => @plain.hollows.are_spared_by_dig(whole_plain, place, old @plain.hollows)
+    else => identical(@plain.hollows, old @plain.hollows)
   }
 
   match order {

@@ -9,17 +9,16 @@ A dry plain, seen from the air. Rain slides off its bare crust and sinks in besi
 ## Questions for the owner
 SPEC.md doesn't settle these.
 1. **Should the world outlast a reload?** Nothing is saved, so a reload loses the plain and its trace without asking. It could be saved, or the page could ask first.
-2. **Should hollows that don't touch get in each other's way?** A dig within 11.5 plots of a hollow does nothing while that one is under four years old, and wipes it out afterward, even if the two crescents wouldn't meet. It could go by their shapes.
-3. **Should "Show all" show the whole plain?** The plain always fills the canvas, so a phone sees about 60% of its width at a time, while the figures count all of it. It could be fitted inside margins.
-4. **Should Maze and Gaps lose the bands' grain sooner?** Five years after the opening's bands, they have 1.7 and 2 times as many edges across the slope as along it. From spots they have no such grain. Other rates might shed it, and would change every figure.
-5. **Is a reader's care enough for water.stet?** A plain function added there could carry water across the plain with every claim still proved. None does today. Closing that would take a claim about how far a whole day can move water.
+2. **Should "Show all" show the whole plain?** The plain always fills the canvas, so a phone sees about 60% of its width at a time, while the figures count all of it. It could be fitted inside margins.
+3. **Should Maze and Gaps lose the bands' grain sooner?** Five years after the opening's bands, they have 1.7 and 2 times as many edges across the slope as along it. From spots they have no such grain. Other rates might shed it, and would change every figure.
+4. **Is a reader's care enough for water.stet?** A plain function added there could carry water across the plain with every claim still proved. None does today. Closing that would take a claim about how far a whole day can move water.
 
 ## What you can do
 - **Set the rainfall and the slope,** or pick the conditions for spots, a maze, gaps or bands. The rain takes a few seconds to follow your hand.
 - **Run a drought.** The trace plots cover against rainfall, with one line for the decline and one for the recovery. The grass holds on in rain that's too light to bring it back. If the rain hasn't reached the slider yet, the drought waits for it, and then goes as if it had been ordered that day. Stop, or setting the rain, cancels a drought, waiting or not, and changing the slope doesn't.
 - **Graze** a patch, by calling the goats to it. Runoff pours through the gap, and the band below bulges to meet it.
 - **Sow** seed, which lies dormant until the soil is wet enough. Thickly sown seed sprouts sooner, and seed in bare ground slowly rots.
-- **Dig** crescent-shaped hollows. They catch runoff, so seed takes there in very little rain. They silt up in eight years.
+- **Dig** crescent-shaped hollows. They catch runoff, so seed takes there in very little rain. They silt up in eight years. A dig within 11.5 plots of a hollow that's under four years old is refused. It replaces an older one that's as near only if the two share a plot.
 - **Look closer.** Scroll or pinch to zoom, lay a map of the soil's water over the plain, or pause and fast forward.
 - **Do it all by keyboard.** Tab to the plain, move the tool's ring with the arrows, and press Enter. With Move, the arrows move the view. `?` lists the keys.
 
@@ -40,7 +39,7 @@ Water and grass are counted in whole units, on 168 by 112 plots. These are **pro
 2. **Water runs off or seeps only between plots that share a side,** though it may take several such steps in a day. It goes downhill off the plain only from the surface of the last row.
 3. **Plants grow only by spending water within reach of their roots.** No plot gains more grass in a day than its own plants drank, and they drink only from the soil of that plot and the four beside it. Nor does it gain more than the water that was in that soil when the day began. All the grass that has ever grown equals the water that plants have used.
 4. **Bare ground greens only from seed or a neighbor.** A plot has grass at the end of a day only if it began the day with seed, with grass, or with grass beside it. After the opening, seed appears only under grass, or within five plots of an order to sow. So a plain with no grass and no seed stays bare in any rain.
-5. The goats and the orders move no water and add no grass, and only an order to sow adds seed. Only an order to dig takes grass at once, and only within nine plots.
+5. The goats and the orders move no water and add no grass, and only an order to sow adds seed. Only an order to dig takes grass at once, and only within nine plots. **A dig never takes away or alters a hollow that it shares no plot with,** and no other order touches one.
 6. Each day has the slope that was last ordered, and its rain comes 2 mm closer to the slider's, or reaches it. Only an order to set the rain, or a drought that's under way, moves that slider. A drought starts only when it's ordered, waits for just as long as the rain hasn't reached the slider, and stops when the rain is set. **The rain never rises on a day that a drought begins as failing or settling, or falls on one that it begins as returning.**
 7. **Each mark of the trace holds the cover that the plain had at the end of the day when it was made,** within 5 mm of that day's rain. The trace starts with no marks.
 8. **Every mark of recovery that the trace holds was measured after every mark of decline, and all on the same slope.**
@@ -54,7 +53,7 @@ The opening pattern keeps the plain's rules too. It's grown from a bare plain, f
 - **They run from the orders to the readings.** The page is proved to give the world only the orders that its controls had waiting. A pixel is proved to have a place on the plain only if it's on the canvas. No claim says which place that is, which order a click or a key makes, how many days pass in a frame, or what the panels and the GPU draw.
 - **They mostly say what can't happen.** A plain where no water moved and nothing grew, or a trace that made no marks, would satisfy them.
 - **They're about calls that return.** Some indexes and sums are checked at run time, and one that failed would stop the world. That none does is only tested, under generated orders on the plain and off it. The count of the rain would overflow after about four million years of the heaviest, which is two months of fast forward.
-- **They share a few definitions with the code:** where a plot's center is, and how thick grass has to be to count as cover.
+- **They share a few definitions with the code:** where a plot's center is, which plots a hollow has, and how thick grass has to be to count as cover.
 - **They cover a new method** of Water, Plain or World. A plain function in one of those types' own files could still change the fields, and only the totals in rules 1 and 3 would be sure to hold it.
 
 ### What's only tested

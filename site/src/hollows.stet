@@ -46,20 +46,23 @@ pub spec fn Hollows.are_spared_by_dig(self, grid: Grid, place: Vec2, earlier: Ho
   }
 }
 
-// Digs a hollow, and returns its plots. There are none if it's off the plain, or would cut into a
-// hollow that's still deep, and it takes the place of any that have mostly silted up.
+// Digs a hollow, and returns its plots. There are none if it's off the plain, or would crowd a
+// hollow that's still deep. It takes the place of any older ones that it both crowds and cuts into.
 pub fn Hollows.dig(edit self, grid: Grid, center: Vec2) -> List<Size> {
   claim every plot in result { (land.center_of(grid, plot) - center).length() <= 9 }
   claim @are_spared_by_dig(grid, center, old self)
 
   if land.plots_within(grid, center, 1).is_empty() { return [] }
   if @all.any(other => other.crowds(center) and other.depth > depth_when_dug / 2) { return [] }
-  @all.retain(other => not other.crowds(center))
 
   hollow = Hollow(center)
+  plots = hollow.plots(grid)
+  @all.retain(
+    other => not (other.crowds(center) and other.plots(grid).any(plot => plots.has(plot)))
+  )
   @all.push(hollow)
   @lay_out(grid)
-  hollow.plots(grid)
+  plots
 }
 
 // Two hollows may share a plot at their horns. It gets the depth of the later one, which is deeper.

@@ -14,13 +14,15 @@ test "a hollow is a crescent whose horns point uphill" {
     and [33, 34, 35].any(x => hollows.depth_at(x, 68) > 0)
 }
 
-test "a hollow isn't dug across a deep one, but replaces one that has mostly silted up" {
+test "a hollow isn't dug near a deep one, but replaces one that has mostly silted up" {
   var hollows = Hollows(field.size())
   _ = hollows.dig(field, place)
+  for _ in 0..1499 { hollows.silt_up() }
   expect hollows.dig(field, place + vec2(0, 8)) == []
+  expect hollows.dig(field, place + vec2(0, 1)) == []
 
-  for _ in 0..1500 { hollows.silt_up() }
-  plots = hollows.dig(field, place + vec2(0, 8))
+  hollows.silt_up()
+  plots = hollows.dig(field, place + vec2(0, 1))
   expect hollows.all.size == 1 and hollows.depths.count(depth => depth > 0) == plots.size > 20
 }
 
@@ -45,10 +47,29 @@ test "replacing a hollow leaves all of the one beside it" {
   first = hollows.dig(field, vec2(26, 13))
   for _ in 0..1500 { hollows.silt_up() }
   beside = hollows.dig(field, vec2(37.6, 13))
-  expect beside.any(plot => first.has(plot))
+  expect beside.any(plot => first.has(plot)) and hollows.all.size == 2
 
   expect hollows.dig(field, vec2(24, 13)) != []
   expect beside.all(plot => hollows.depths[plot] == depth_when_dug)
+}
+
+test "an old hollow is replaced just when a dig is within 11.55 plots and shares one with it" {
+  corner = Grid { columns: 48, rows: 32 }
+  center = vec2(26, 13)
+  var silted = Hollows(corner.size())
+  first = silted.dig(corner, center)
+  for _ in 0..1500 { silted.silt_up() }
+
+  for plot in land.plots_within(corner, center, 13) {
+    site = land.center_of(corner, plot)
+    var hollows = copy silted
+    dug = hollows.dig(corner, site)
+    is_replaced = (site - center).length() < 11.55 and dug.any(shared => first.has(shared))
+    expect hollows.all[..hollows.all.size - 1] == if is_replaced { [] } else { silted.all }
+    for kept in first.filter(old_plot => not dug.has(old_plot)) {
+      expect hollows.depths[kept] == if is_replaced { 0 } else { 150 * millimeter }
+    }
+  }
 }
 
 // These places are on the curve of the shelf, where hollows crowd, touch or just miss each other.

@@ -18,7 +18,7 @@ SPEC.md doesn't settle these.
 - **Run a drought.** The trace plots cover against rainfall, with one line for the decline and one for the recovery. The grass holds on in rain that's too light to bring it back. If the rain hasn't reached the slider yet, the drought waits for it, and then goes as if it had been ordered that day. Stop, or setting the rain, cancels a drought, waiting or not, and changing the slope doesn't.
 - **Graze** a patch, by calling the goats to it. Runoff pours through the gap, and the band below bulges to meet it.
 - **Sow** seed, which lies dormant until the soil is wet enough. Thickly sown seed sprouts sooner, and seed in bare ground slowly rots.
-- **Dig** crescent-shaped hollows. They catch runoff, so seed takes there in very little rain. They silt up in eight years. A dig within 11.5 plots of a hollow that's under four years old is refused. It replaces an older one that's as near only if the two share a plot.
+- **Dig** crescent-shaped hollows. They catch runoff, so seed takes there in very little rain. They silt up in eight years. A dig within 11.5 plots of a hollow that's under four years old is refused. If it was a click, a tap or Enter, the line over the tools says so for three seconds from the latest one. A drag is silent, even at its start. A dig replaces an older one that's as near only if the two share a plot.
 - **Look closer.** Scroll or pinch to zoom, lay a map of the soil's water over the plain, or pause and fast forward.
 - **Do it all by keyboard.** Tab to the plain, move the tool's ring with the arrows, and press Enter. With Move, the arrows move the view. `?` lists the keys.
 
@@ -64,6 +64,7 @@ The opening pattern keeps the plain's rules too. It's grown from a bare plain, f
 - Where the goats go and how much they eat, the shape, depth and life of a hollow, that sowing leaves seed, and the drought's course.
 - That the trace begins, draws and empties when it should, which is compared with a slow model. Drawing its lines, and wording its sentence.
 - The picture and the page. Tests look in the picture for grass, straw, shrubs, earth, runoff, rain, seed, hollows, goats and the soil map, and read the figures back.
+- That a click, a tap or Enter is told when it's too close to a fresh hollow, and that a drag isn't.
 - The keys do what the mouse does, with each tool. The buttons fit in windows from 360 by 320 pixels up. The world outlasts a lost GPU, and the page says that it's waiting.
 
 It has only been seen on Chromium's software GPU, so its frame rate on a real one hasn't been measured. The rates are chosen to be good to watch, after Rietkerk's and Klausmeier's models of such plains, and aren't field data.

@@ -8,11 +8,18 @@ pub table Pace | days_a_second: F64 {
   fast         | 240.0
 }
 
+// A mouse gives its order as it goes down, before anyone knows whether it will be dragged. So
+// `clicked` comes afterward, and says that the last order was a click's, a tap's or Enter's.
+pub type Input = order(Order) | clicked
+
 pub var pace = Pace.steady
 pub var tool = Tool.graze
 pub var shows_soil = false
 
-var orders: List<Order> = []
+// The line over the tools.
+pub live hint: Str = if say_too_close.running { "Too close to a fresh hollow." } else { @tool.hint }
+
+var inputs: List<Input> = []
 
 pub fn set_pace(chosen: Pace) { @pace = chosen }
 
@@ -20,6 +27,14 @@ pub fn pick_up(chosen: Tool) { @tool = chosen }
 
 pub fn toggle_soil() { @shows_soil = not @shows_soil }
 
-pub fn give(order: Order) { @orders.push(order) }
+pub fn give(order: Order) { @inputs.push(:order(order)) }
 
-pub fn take_orders() -> List<Order> { replace(edit @orders, []) }
+pub fn finish_click() { @inputs.push(:clicked) }
+
+pub fn take_inputs() -> List<Input> { replace(edit @inputs, []) }
+
+pub action say_too_close() {
+  restart if running
+
+  await sleep(3s)
+}

@@ -46,14 +46,19 @@ pub spec fn Hollows.are_spared_by_dig(self, grid: Grid, place: Vec2, earlier: Ho
   }
 }
 
-// Digs a hollow, and returns its plots. There are none if it's off the plain, or would crowd a
-// hollow that's still deep. It takes the place of any older ones that it both crowds and cuts into.
+// Each hollow needs ground to catch runoff from, so none is dug near one that's still deep.
+pub fn Hollows.is_too_close(self, place: Vec2) -> Bool {
+  @all.any(hollow => hollow.crowds(place) and hollow.depth > depth_when_dug / 2)
+}
+
+// Digs a hollow, and returns its plots. There are none if it's off the plain or too close to
+// another. It takes the place of any older ones that it both crowds and cuts into.
 pub fn Hollows.dig(edit self, grid: Grid, center: Vec2) -> List<Size> {
   claim every plot in result { (land.center_of(grid, plot) - center).length() <= 9 }
   claim @are_spared_by_dig(grid, center, old self)
 
   if land.plots_within(grid, center, 1).is_empty() { return [] }
-  if @all.any(other => other.crowds(center) and other.depth > depth_when_dug / 2) { return [] }
+  if @is_too_close(center) { return [] }
 
   hollow = Hollow(center)
   plots = hollow.plots(grid)

@@ -2,7 +2,7 @@
 import browser
 import gpu
 import graphics
-import ./controls
+import ./controls { Input }
 import ./marker { Marker }
 import ./pointer
 import ./scene { Scene }
@@ -46,7 +46,8 @@ task find_gpu {
 pub fn run(canvas: HTMLCanvasElement) {
   // The world gets no orders but those that the controls had waiting.
   claim before World.obey(_, order) {
-    last controls.take_orders returned waiting and any given in waiting { identical(given, order) }
+    last controls.take_inputs returned waiting
+      and any given in waiting { identical(given, Input.order(order)) }
   }
 
   var world = World()
@@ -59,7 +60,7 @@ pub fn run(canvas: HTMLCanvasElement) {
 
 fn run_until_gpu_is_lost(edit world: World, canvas: HTMLCanvasElement) {
   card = @graphics_card
-  var scene = Scene(), days_owed = 0.5, next_reading = 0.0
+  var scene = Scene(), days_owed = 0.5, next_reading = 0.0, was_too_close = false
   var last_frame = await Window.next_frame()
   loop {
     now = await Window.next_frame()
@@ -67,8 +68,16 @@ fn run_until_gpu_is_lost(edit world: World, canvas: HTMLCanvasElement) {
     seconds = min((now - last_frame) / 1000.0, longest_frame)
     last_frame = now
 
-    orders = controls.take_orders()
-    for order in orders { world.obey(order) }
+    inputs = controls.take_inputs()
+    for input in inputs {
+      match input {
+        :order(order) => {
+          was_too_close = world.is_too_close(order)
+          world.obey(order)
+        }
+        :clicked => if was_too_close { controls.say_too_close() }
+      }
+    }
 
     days_owed += min(seconds * controls.pace.days_a_second, most_days_in_a_frame)
     while days_owed >= 1.0 {
@@ -76,7 +85,7 @@ fn run_until_gpu_is_lost(edit world: World, canvas: HTMLCanvasElement) {
       days_owed -= 1.0
     }
 
-    if now >= next_reading or not orders.is_empty() {
+    if now >= next_reading or not inputs.is_empty() {
       @readings = world.readings()
       next_reading = now + seconds_between_readings * 1000.0
     }

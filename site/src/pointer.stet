@@ -19,6 +19,7 @@ pub live place: Vec2? = if @hovered is some((x, y)) { @outlook.place_at(x, y) } 
 
 var pointers = gestures.Pointers()
 var is_using_tool = false
+var has_press_given_order = false
 
 pub fn resize(width: F64, height: F64) { @outlook.resize(width, height) }
 
@@ -28,7 +29,7 @@ pub fn zoom_by(scale: F64) { @outlook.zoom_by(scale) }
 pub fn press(event: PointerEvent) {
   @pointers.press(event)
   @is_using_tool = @pointers.count() == 1 and event.button == 0 and controls.tool != :look
-  if @is_using_tool and not event.touch { use_tool(event.x, event.y) }
+  @has_press_given_order = @is_using_tool and not event.touch and use_tool(event.x, event.y)
 }
 
 pub fn move(event: PointerEvent) {
@@ -39,7 +40,8 @@ pub fn move(event: PointerEvent) {
 
 pub fn lift(event: PointerEvent) {
   is_tap = @pointers.lift(event)
-  if is_tap and @is_using_tool and event.touch { use_tool(event.x, event.y) }
+  if is_tap and @has_press_given_order { controls.finish_click() }
+  if is_tap and @is_using_tool and event.touch { click_tool(event.x, event.y) }
 }
 
 pub fn cancel(event: PointerEvent) { @pointers.cancel(event) }
@@ -53,7 +55,7 @@ pub fn turn_wheel(event: PointerEvent) {
 // The arrows move the ring, and Enter uses the tool there. Move has no ring, so its arrows move the
 // view.
 pub fn press_key(event: KeyEvent) {
-  if event.key == "Enter" and @hovered is some((x, y)) { use_tool(x, y) }
+  if event.key == "Enter" and @hovered is some((x, y)) { click_tool(x, y) }
 
   motion = gestures.key(event, @outlook.width, @outlook.height) else return
   event.prevent_default()
@@ -84,7 +86,14 @@ fn drag_tool(motion: Motion) {
   }
 }
 
-fn use_tool(x: F64, y: F64) {
-  target = @outlook.place_at(x, y) else return
-  if controls.tool.order_at(target) is some(order) { controls.give(order) }
+fn click_tool(x: F64, y: F64) {
+  if use_tool(x, y) { controls.finish_click() }
+}
+
+// Returns whether that gave an order.
+fn use_tool(x: F64, y: F64) -> ignorable Bool {
+  target = @outlook.place_at(x, y) else return false
+  order = controls.tool.order_at(target) else return false
+  controls.give(order)
+  true
 }

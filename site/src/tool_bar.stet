@@ -5,7 +5,7 @@ import ./tools { Tool }
 
 pub view ToolBar() {
   <div class="tools">
-    <p class="hint">{controls.tool.hint}</p>
+    <p class="hint" aria-live="polite">{controls.hint}</p>
     <div class="bar" role="group" aria-label="Tools">
       for tool in Tool.all {
         <button

@@ -128,6 +128,11 @@ export fn World.pass_day(edit self) {
   @trace.record(@plain.day, dawn, @climate, @plain.sward.cover())
 }
 
+// Whether this is a dig that would be refused, for being too close to a fresh hollow.
+export fn World.is_too_close(self, order: Order) -> Bool {
+  order is :dig(place) and @plain.hollows.is_too_close(place)
+}
+
 export fn World.obey(edit self, order: Order) {
   // An order moves only its own slider.
   claim @climate.aim == match order {

@@ -7,10 +7,10 @@ import ./samples { Sample }
 import ./world { World }
 
 // The GPU is drawn in software, so nothing is drawn until a test calls `look`.
-pub fn open_plain() -> BrowserTab {
+pub fn open_plain(width: Size = 1170, height: Size = 560) -> BrowserTab {
   tab = open_blank_tab()
   tab.add_gpu()
-  tab.resize(1170, 560)
+  tab.resize(width, height)
   tab.visit("/")
   tab.set_gpu_drawing(false)
   wait(50ms)

@@ -9,9 +9,8 @@ A dry plain, seen from the air. Rain slides off its bare crust and sinks in besi
 ## Questions for the owner
 SPEC.md doesn't settle these.
 1. **Should the world outlast a reload?** Nothing is saved, so a reload loses the plain and its trace without asking. It could be saved, or the page could ask first.
-2. **Should "Show all" show the whole plain?** The plain always fills the canvas, so a phone sees about 60% of its width at a time, while the figures count all of it. It could be fitted inside margins.
-3. **Should Maze and Gaps lose the bands' grain sooner?** Five years after the opening's bands, they have 1.7 and 2 times as many edges across the slope as along it. From spots they have no such grain. Other rates might shed it, and would change every figure.
-4. **Is a reader's care enough for water.stet?** A plain function added there could carry water across the plain with every claim still proved. None does today. Closing that would take a claim about how far a whole day can move water.
+2. **Should Maze and Gaps lose the bands' grain sooner?** Five years after the opening's bands, they have 1.7 and 2 times as many edges across the slope as along it. From spots they have no such grain. Other rates might shed it, and would change every figure.
+3. **Is a reader's care enough for water.stet?** A plain function added there could carry water across the plain with every claim still proved. None does today. Closing that would take a claim about how far a whole day can move water.
 
 ## What you can do
 - **Set the rainfall and the slope,** or pick the conditions for spots, a maze, gaps or bands. The rain takes a few seconds to follow your hand.
@@ -20,7 +19,8 @@ SPEC.md doesn't settle these.
 - **Sow** seed, which lies dormant until the soil is wet enough. Thickly sown seed sprouts sooner, and seed in bare ground slowly rots.
 - **Dig** crescent-shaped hollows. They catch runoff, so seed takes there in very little rain. They silt up in eight years. A dig within 11.5 plots of a hollow that's under four years old is refused. If it was a click, a tap or Enter, the line over the tools says so for three seconds from the latest one. A drag is silent, even at its start. A dig replaces an older one that's as near only if the two share a plot.
 - **Look closer.** Scroll or pinch to zoom, lay a map of the soil's water over the plain, or pause and fast forward.
-- **Do it all by keyboard.** Tab to the plain, move the tool's ring with the arrows, and press Enter. With Move, the arrows move the view. `?` lists the keys.
+- **See it all.** The plain fills the canvas at first. "Show all", or 0, fits the whole of it between dark margins, which is as far as any zoom goes, and a resize keeps it so. A margin has no ring, and nothing can be grazed, sown or dug there, though a drag with Move may start in one.
+- **Do it all by keyboard.** Tab to the plain, move the tool's ring with the arrows, and press Enter. That ring stays on the plain however the view changes. With Move, the arrows move the view. `?` lists the keys.
 
 ## When a trace begins and ends
 A trace is one fall of the rain and the rise that follows it, on one slope. "The rain" is what's falling on the plain that day, which may still be on its way to where the slider is.
@@ -50,7 +50,7 @@ Water and grass are counted in whole units, on 168 by 112 plots. These are **pro
 The opening pattern keeps the plain's rules too. It's grown from a bare plain, from seed that was sown along the contours a few months before you arrive.
 
 ### Where the proofs stop
-- **They run from the orders to the readings.** The page is proved to give the world only the orders that its controls had waiting. A pixel is proved to have a place on the plain only if it's on the canvas. No claim says which place that is, which order a click or a key makes, how many days pass in a frame, or what the panels and the GPU draw.
+- **They run from the orders to the readings.** The page is proved to give the world only the orders that its controls had waiting. A pixel is proved to have a place on the plain only if it's on the canvas, and between the margins. No claim says which place that is, how wide the margins are, which order a click or a key makes, how many days pass in a frame, or what the panels and the GPU draw.
 - **They mostly say what can't happen.** A plain where no water moved and nothing grew, or a trace that made no marks, would satisfy them.
 - **They're about calls that return.** Some indexes and sums are checked at run time, and one that failed would stop the world. That none does is only tested, under generated orders on the plain and off it. The count of the rain would overflow after about four million years of the heaviest, which is two months of fast forward.
 - **They share a few definitions with the code:** where a plot's center is, which plots a hollow has, and how thick grass has to be to count as cover.
@@ -65,6 +65,7 @@ The opening pattern keeps the plain's rules too. It's grown from a bare plain, f
 - That the trace begins, draws and empties when it should, which is compared with a slow model. Drawing its lines, and wording its sentence.
 - The picture and the page. Tests look in the picture for grass, straw, shrubs, earth, runoff, rain, seed, hollows, goats and the soil map, and read the figures back.
 - That a click, a tap or Enter is told when it's too close to a fresh hollow, and that a drag isn't.
+- That zooming out fits the whole plain in a canvas of any shape, and that nothing is drawn or done in its margins.
 - The keys do what the mouse does, with each tool. The buttons fit in windows from 360 by 320 pixels up. The world outlasts a lost GPU, and the page says that it's waiting.
 
 It has only been seen on Chromium's software GPU, so its frame rate on a real one hasn't been measured. The rates are chosen to be good to watch, after Rietkerk's and Klausmeier's models of such plains, and aren't field data.

@@ -17,6 +17,9 @@ pub fn open_plain(width: Size = 1170, height: Size = 560) -> BrowserTab {
   tab
 }
 
+// Frames come at fixed times, so two tabs get the same ones only if they open on the same beat.
+pub fn wait_for_beat() { wait(Duration.from_ms(2000 - Clock.now().ms() % 2000)) }
+
 pub fn look(tab: BrowserTab) {
   tab.set_gpu_drawing(true)
   wait(34ms)

@@ -14,7 +14,16 @@ const share_of_a_pan = 0.25
 pub var outlook = Viewport()
 
 // The pixel where a mouse or the arrows have put the tool's ring. A finger can't hover.
-var hovered: (F64, F64)? = none
+type Aim = by_mouse(F64, F64) | by_arrows(F64, F64)
+var aim: Aim? = none
+
+// The arrows' ring stays on the plain, even if a margin opens under it.
+live hovered: (F64, F64)? = match @aim {
+  some(:by_mouse(x, y)) => (x, y)
+  some(:by_arrows(x, y)) => @outlook.kept_on_plain(x, y)
+  none => none
+}
+
 pub live place: Vec2? = if @hovered is some((x, y)) { @outlook.place_at(x, y) } else { none }
 
 var pointers = gestures.Pointers()
@@ -33,7 +42,7 @@ pub fn press(event: PointerEvent) {
 }
 
 pub fn move(event: PointerEvent) {
-  @hovered = if event.touch { none } else { (event.x, event.y) }
+  @aim = if event.touch { none } else { :by_mouse(event.x, event.y) }
   motion = @pointers.move(event) else return
   if @is_using_tool { drag_tool(motion) } else { @outlook.follow(motion) }
 }
@@ -46,7 +55,7 @@ pub fn lift(event: PointerEvent) {
 
 pub fn cancel(event: PointerEvent) { @pointers.cancel(event) }
 
-pub fn leave() { @hovered = none }
+pub fn leave() { @aim = none }
 
 pub fn turn_wheel(event: PointerEvent) {
   @outlook.follow(gestures.wheel(event, always_zooms: true))
@@ -71,11 +80,10 @@ pub fn lift_key(event: KeyEvent) {
   if event.key == "Tab" { move_ring(0.0, 0.0) }
 }
 
-// It starts in the middle, and stops at the edge.
+// It starts in the middle.
 fn move_ring(dx: F64, dy: F64) {
-  (width, height) = (@outlook.width, @outlook.height)
-  (x, y) = @hovered else (width / 2.0, height / 2.0)
-  @hovered = ((x + dx).clamp(0.0, width), (y + dy).clamp(0.0, height))
+  (x, y) = @hovered else (@outlook.width / 2.0, @outlook.height / 2.0)
+  @aim = :by_arrows(x + dx, y + dy)
 }
 
 fn drag_tool(motion: Motion) {

@@ -1,6 +1,6 @@
 import shading { vec2 }
-import test_tabs { BrowserTab, TestColor, css, wait }
-import ./helpers { colors_along, look, on_canvas, open_plain, pass_days, point_at }
+import test_tabs { BrowserTab, TestColor, css }
+import ./helpers { colors_along, look, on_canvas, open_plain, pass_days, point_at, wait_for_beat }
 import ./tools { Tool }
 
 with test_tabs
@@ -90,8 +90,7 @@ test "a student who has only a keyboard can sow" {
 // Takes these steps with a tool during a pause, gives the goats time to come, and returns the row
 // of the picture that runs through the pixel at (504, 224).
 fn picture_after(tool: Tool, steps: fn(BrowserTab)) -> List<TestColor> {
-  // Frames come at fixed times, so two tabs get the same ones only if they open on the same beat.
-  wait(Duration.from_ms(2000 - Clock.now().ms() % 2000))
+  wait_for_beat()
   tab = open_plain()
   tab.click("Pause")
   tab.click(tool.label)

@@ -3,10 +3,10 @@
 import browser
 import gpu
 import graphics { Frame, RenderPass }
-import shading { Camera2d, black }
+import shading { Camera2d, srgb }
 import ./crust
 import ./earthworks { Earthwork }
-import ./fields { Fields }
+import ./fields { Fields, plain_size }
 import ./goats
 import ./herd { Goat }
 import ./marker { Marker }
@@ -17,6 +17,8 @@ import ./sky { Sky }
 import ./soil_map
 import ./tufts { Tuft }
 import ./world { World }
+
+const margin_color = srgb(0x15100c)
 
 // `soil_shown` runs from 0 to 1 as the map of soil water fades in.
 pub type Scene {
@@ -69,8 +71,11 @@ pub fn Scene.fade_soil_map(edit self, is_wanted: Bool, seconds: F64) {
 pub fn Scene.draw(self, canvas: HTMLCanvasElement, camera: Camera2d, marker: Marker?) {
   frame = Frame.new(canvas)
   sky = Sky { time: F32(@time), rain: @rain, pixel: camera.size.y / F32(frame.height) }
-  frame.render_to_screen(black, (edit pass) => {
+  (left, right) = span_of_plain(camera.top_left.x, camera.size.x, plain_size.x, frame.width)
+  (top, bottom) = span_of_plain(camera.top_left.y, camera.size.y, plain_size.y, frame.height)
+  frame.render_to_screen(margin_color, (edit pass) => {
     pass.camera = camera
+    pass.set_scissor(left, top, right - left, bottom - top)
     @draw_ground(edit pass, sky)
     @draw_tufts(edit pass, sky)
 
@@ -82,6 +87,16 @@ pub fn Scene.draw(self, canvas: HTMLCanvasElement, camera: Camera2d, marker: Mar
     @draw_rain(edit pass, sky, camera)
     if marker is some(shown) { draw_marker(edit pass, shown, sky) }
   })
+}
+
+// The pixels where the plain begins and ends, along one side of a picture that shows `shown` plots
+// from `first` on.
+fn span_of_plain(first: F32, shown: F32, plots: F32, pixels: Size) -> (Size, Size) {
+  scale = F32(pixels) / shown
+  (
+    (-first * scale).round().to_int_clamped(0, pixels),
+    ((plots - first) * scale).round().to_int_clamped(0, pixels),
+  )
 }
 
 fn Scene.draw_ground(self, edit pass: RenderPass, sky: Sky) {

@@ -7,7 +7,6 @@ import ./map_switch { MapSwitch }
 import ./play { Graphics }
 import ./pointer
 import ./tool_bar { ToolBar }
-import ./viewport
 import ./world { Life }
 
 pub view Stage() {
@@ -39,8 +38,8 @@ pub view Stage() {
     <ToolBar/>
     <div class="zoom">
       <buttons.Buttons
-        can_zoom_in={pointer.outlook.zoom.scale < viewport.closest}
-        can_zoom_out={pointer.outlook.zoom.scale > 1.0}
+        can_zoom_in={pointer.outlook.can_zoom_in()}
+        can_zoom_out={pointer.outlook.can_zoom_out()}
         on.zoom={pointer.zoom_by(value)}
       />
     </div>

@@ -1,5 +1,5 @@
 import test_tabs { BrowserTab, TestColor, css }
-import ./helpers { look, open_plain }
+import ./helpers { is_water, look, open_plain, pass_days, wait_for_beat }
 
 with test_tabs
 
@@ -38,4 +38,67 @@ test "Show all fits the whole plain on a phone, and still does in a larger windo
   tab.resize(1440, 780)
   look(tab)
   expect is_between_margins(tab, 20, 760) and not can_zoom_out(tab)
+}
+
+fn click_at(tab: BrowserTab, tool: Str, x: F64, y: F64) {
+  tab.click(tool)
+  tab.point_at(css("canvas"), x, y)
+  tab.pointer_down()
+  tab.pointer_up()
+}
+
+// Takes these steps on a paused phone that shows all, and gives the goats time to come. Returns
+// every third pixel down the middle of the canvas, from the top margin to the middle of the plain.
+fn phone_after(steps: fn(BrowserTab)) -> List<TestColor> {
+  wait_for_beat()
+  tab = open_plain(width: 390, height: 844)
+  for button in ["Pause", "Show all"] { tab.click(button) }
+  steps(tab)
+  pass_days(tab, 60)
+  tab.click("Pause")
+  look(tab)
+  column = List.filled_by(55, k => tab.color_at(css("canvas"), 195.0, F64(85 + 3 * k)))
+  tab.close()
+  column
+}
+
+test "a tool does nothing in a margin, and digs where the plain is shown" {
+  set_time_limit(15m)
+  untouched = phone_after(tab => tab.click("Dig"))
+  expect untouched == phone_after(tab => {
+    for tool in ["Graze", "Sow", "Dig"] { click_at(tab, tool, 195.0, 105.0) }
+  })
+
+  // The hollow's pool is a plot or so below its center, which is at row 180.
+  dug = phone_after(tab => click_at(tab, "Dig", 195.0, 180.0))
+  expect is_water(dug[(184 - 85) / 3]) and not is_water(untouched[(184 - 85) / 3])
+}
+
+// The three rows at the top of the plain, and three that are just above it, around the middle.
+fn rows_at_edge(tab: BrowserTab) -> (List<TestColor>, List<TestColor>) {
+  look(tab)
+  colors =
+    List.filled_by(6 * 40, k => tab.color_at(css("canvas"), F64(175 + k % 40), F64(112 + k / 40)))
+  (colors[120..].list(), colors[..120].list())
+}
+
+test "a ring is never drawn in a margin, and the arrows keep it on the plain" {
+  set_time_limit(15m)
+  tab = open_plain(width: 390, height: 844)
+  for key in ["p", "tab"] { tab.press(key) }
+
+  // The ring is at the top of the canvas when the margin opens under it.
+  for _ in 0..25 { tab.press("up") }
+  tab.press("0")
+  (with_ring, margin) = rows_at_edge(tab)
+  expect not can_zoom_out(tab) and margin.all(color => color == margin[0] and is_dark(color))
+
+  for _ in 0..25 { tab.press("up") }
+  expect rows_at_edge(tab) == (with_ring, margin)
+
+  // A ring around this pixel would reach the plain.
+  tab.point_at(css("canvas"), 195.0, 105.0)
+  by_mouse = rows_at_edge(tab)
+  tab.hover("Graze")
+  expect by_mouse == rows_at_edge(tab) and by_mouse.0 != with_ring
 }

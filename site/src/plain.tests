@@ -104,3 +104,53 @@ test "seed takes in a hollow, in rain that's too light for seed alone" {
   dug.pass_days(700, 200, slope: 50)
   expect sown.sward.cover() == 0 and dug.sward.cover() > 5
 }
+
+// Puts 100 mm on a plot's surface, and 100 mm in its soil.
+fn Plain.drench(edit self, plot: Size) {
+  @water.rain_on(plot, 200 * millimeter)
+  @water.soak_in(plot, 100 * millimeter)
+}
+
+// Passes a day on a plain and on a twin that has one plot drenched. Their water should then differ
+// only in that plot and the eight around it.
+fn expect_water_to_stay_near(dawn: Plain, plot: Size, conditions: Conditions) {
+  var plain = copy dawn, twin = copy dawn
+  twin.drench(plot)
+  plain.pass_day(conditions)
+  twin.pass_day(conditions)
+
+  grid = dawn.grid
+  for other in 0..grid.size() {
+    is_near = (grid.column_of(other) - grid.column_of(plot)).abs() <= 1
+      and (grid.row_of(other) - grid.row_of(plot)).abs() <= 1
+    expect is_near or twin.water.surface[other] == plain.water.surface[other]
+    expect is_near or twin.water.soil[other] == plain.water.soil[other]
+  }
+
+  expect twin.water.soil[plot] > plain.water.soil[plot]
+}
+
+test "on a dry day, one plot's water reaches only the eight around it" {
+  set_time_limit(120s)
+  dry = Plain(land.whole_plain)
+  for slope in [0, 75, 100] {
+    var left_alone = copy dry
+    left_alone.pass_day(Conditions { rainfall: 0, slope })
+    expect left_alone.water.surface.sum() + left_alone.water.soil.sum() == 0
+
+    for row in [0, 56, 111] {
+      for column in [0, 84, 167] {
+        plot = dry.grid.plot_at(column, row) else panic("it's on the plain")
+        expect_water_to_stay_near(dry, plot, Conditions { rainfall: 0, slope })
+      }
+    }
+  }
+}
+
+test "in any weather, what's in one plot at dawn matters only to the eight around it" (
+  conditions: Conditions,
+) {
+  var wet = Plain(Grid { columns: 6, rows: 5 })
+  wet.pass_days(20, 1000)
+  for plot in 0..wet.grid.size() { expect_water_to_stay_near(wet, plot, conditions) }
+}

@@ -10,7 +10,6 @@ A dry plain, seen from the air. Rain slides off its bare crust and sinks in besi
 SPEC.md doesn't settle these.
 1. **Should the world outlast a reload?** Nothing is saved, so a reload loses the plain and its trace without asking. It could be saved, or the page could ask first.
 2. **Should Maze and Gaps lose the bands' grain sooner?** Five years after the opening's bands, they have 1.7 and 2 times as many edges across the slope as along it. From spots they have no such grain. Other rates might shed it, and would change every figure.
-3. **Is a reader's care enough for water.stet?** A plain function added there could carry water across the plain with every claim still proved. None does today. Closing that would take a claim about how far a whole day can move water.
 
 ## What you can do
 - **Set the rainfall and the slope,** or pick the conditions for spots, a maze, gaps or bands. The rain takes a few seconds to follow your hand.
@@ -36,7 +35,7 @@ The dot and the "Grass cover" figure always show the plain as it is now, even du
 Water and grass are counted in whole units, on 168 by 112 plots. These are **proved** of the world that the page runs, for any rain and slope, and whatever is grazed, sown or dug. Start reading the claims in site/src/world.stet, which leads to plain.stet, water.stet, climate.stet, ledger.stet and trace.stet.
 
 1. **Every unit of rain is on the surface, in the soil, used by plants, evaporated or gone downhill.** A day of the world is one day on the plain, and adds exactly a day's share of the rain that the dot is given, the same on each plot. The five figures that are worked out for the page add up to their total, and each is within a millimeter of the truth.
-2. **Water runs off or seeps only between plots that share a side,** though it may take several such steps in a day. It goes downhill off the plain only from the surface of the last row.
+2. **Water runs off or seeps only between plots that share a side.** Whatever code moves it, no plot ends a day with more than it and the eight around it had at dawn, together with their day's rain. **On a day without rain, a plot stays dry if it and the eight around it were dry at dawn.** Water goes downhill off the plain only from the surface of the last row.
 3. **Plants grow only by spending water within reach of their roots.** No plot gains more grass in a day than its own plants drank, and they drink only from the soil of that plot and the four beside it. Nor does it gain more than the water that was in that soil when the day began. All the grass that has ever grown equals the water that plants have used.
 4. **Bare ground greens only from seed or a neighbor.** A plot has grass at the end of a day only if it began the day with seed, with grass, or with grass beside it. After the opening, seed appears only under grass, or within five plots of an order to sow. So a plain with no grass and no seed stays bare in any rain.
 5. The goats and the orders move no water and add no grass, and only an order to sow adds seed. Only an order to dig takes grass at once, and only within nine plots. **A dig never takes away or alters a hollow that it shares no plot with,** and no other order touches one.
@@ -54,10 +53,10 @@ The opening pattern keeps the plain's rules too. It's grown from a bare plain, f
 - **They mostly say what can't happen.** A plain where no water moved and nothing grew, or a trace that made no marks, would satisfy them.
 - **They're about calls that return.** Some indexes and sums are checked at run time, and one that failed would stop the world. That none does is only tested, under generated orders on the plain and off it. The count of the rain would overflow after about four million years of the heaviest, which is two months of fast forward.
 - **They share a few definitions with the code:** where a plot's center is, which plots a hollow has, and how thick grass has to be to count as cover.
-- **They cover a new method** of Water, Plain or World. A plain function in one of those types' own files could still change the fields, and only the totals in rules 1 and 3 would be sure to hold it.
+- **They cover a new method** of Water, Plain or World. A plain function in one of those types' own files could still change the fields. If a day or an order calls it, it's held to all that's claimed of those, including rule 2's limit on a plot's water. Otherwise only the totals in rules 1 and 3 would be sure to hold it.
 
 ### What's only tested
-- Water runs downhill, soaks in under grass, stays in a hollow, and is counted under the right heading.
+- Water runs downhill, soaks in under grass, stays in a hollow, and is counted under the right heading. On bare ground, one plot's water makes no difference in a day beyond the eight around it, which is tried at every slope.
 - On the real plain, Spots, Maze and Gaps each make their pattern from the opening within five years. Bands makes its own from spots, and they climb. A maze that's made from bands keeps some of their grain.
 - On an even test slope, spots, mazes and climbing bands form from an even meadow. Recovery lags behind decline, there and on the real plain.
 - Runoff pours through a gap that's grazed in a band, and the band below bulges to meet it. That's tried at three places, against a plain that isn't grazed.

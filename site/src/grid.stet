@@ -26,6 +26,36 @@ pub spec fn Grid.are_near(self, a: Size, b: Size) -> Bool {
   (@column_of(a) - @column_of(b)).abs() + (@row_of(a) - @row_of(b)).abs() <= 1
 }
 
+// Whether two plots are the same one, or share a side or a corner.
+pub spec fn Grid.touch(self, a: Size, b: Size) -> Bool {
+  (@column_of(a) - @column_of(b)).abs() <= 1 and (@row_of(a) - @row_of(b)).abs() <= 1
+}
+
+// How many plots touch this one, counting itself. That's nine, or fewer at an edge.
+pub spec fn Grid.count_touching(self, plot: Size) -> Int {
+  (column, row) = (@column_of(plot), @row_of(plot))
+  across = 1 + (if column > 0 { 1 } else { 0 }) + (if column < @columns - 1 { 1 } else { 0 })
+  across + (if row > 0 { across } else { 0 }) + (if row < @rows - 1 { across } else { 0 })
+}
+
+// The sum of `amounts` over a plot and those to its west and east.
+pub spec fn Grid.total_across(self, amounts: [Size], plot: Size) -> Int {
+  require plot < @size() == amounts.size
+
+  amounts[plot]
+    + (if @column_of(plot) > 0 { amounts[plot - 1] } else { 0 })
+    + (if @column_of(plot) < @columns - 1 { amounts[plot + 1] } else { 0 })
+}
+
+// The same, over a plot and the eight around it.
+pub spec fn Grid.total_touching(self, amounts: [Size], plot: Size) -> Int {
+  require plot < @size() == amounts.size
+
+  @total_across(amounts, plot)
+    + (if plot >= @columns { @total_across(amounts, plot - @columns) } else { 0 })
+    + (if plot + @columns < @size() { @total_across(amounts, plot + @columns) } else { 0 })
+}
+
 // The next plot on this side. At the edge of the plain there's none, so it's the plot itself.
 pub fn Grid.beside(self, plot: Size, side: Side) -> Size {
   require plot < @size()

@@ -53,6 +53,22 @@ pub spec fn Plain.is_a_day_of_rain_after(self, dawn: Plain, rainfall: Rainfall) 
     and @water.rained == dawn.water.rained + @grid.size() * (rainfall * 1000 / 365)
 }
 
+// Whether no plot has more water than it and the eight around it had at dawn, with their day's
+// rain.
+pub spec fn Plain.has_water_only_from_nearby(self, dawn: Plain, rainfall: Rainfall) -> Bool {
+  @grid == dawn.grid and every plot in 0..@grid.size() {
+    @water.held_by(plot) <= dawn.water.held_nearby(plot, rainfall * 1000 / 365)
+  }
+}
+
+// Whether each plot is still dry, if it and the eight around it were dry at dawn.
+pub spec fn Plain.has_stayed_dry_since(self, dawn: Plain) -> Bool {
+  @grid == dawn.grid and every plot in 0..@grid.size() {
+    @water.held_by(plot) == 0
+      or any other in 0..@grid.size() { @grid.touch(plot, other) and dawn.water.held_by(other) > 0 }
+  }
+}
+
 // Whether no plot has grown by more than its own plants drew, which `Water.draw` takes from within
 // their reach, or by more than the water that was in that reach at dawn.
 pub spec fn Plain.has_paid_for_growth_since(self, dawn: Plain) -> Bool {
@@ -91,6 +107,10 @@ pub fn Plain.pass_day(edit self, conditions: Conditions) {
   claim @is_a_day_of_rain_after(old self, conditions.rainfall)
   claim never uses Water.rain_on except [runoff.rain]
 
+  // Water can't jump across the plain, whatever code moves it.
+  claim @has_water_only_from_nearby(old self, conditions.rainfall)
+  claim if conditions.rainfall == 0 { @has_stayed_dry_since(old self) }
+
   // The runoff follows the slope that the student chose.
   claim before runoff.flow(slope: slope) { slope == conditions.slope }
 
@@ -117,9 +137,28 @@ pub fn Plain.pass_day(edit self, conditions: Conditions) {
 
   runoff.rain(edit @water, conditions.rainfall)
   runoff.soak_and_dry(edit @water, @ground, @sward.grass, @hollows.depths)
+  spec soaked = @water
   runoff.flow(edit @water, @ground, @hollows.depths, conditions.slope)
+  proof rain_adds_up_nearby(old @water, soaked, runoff.daily_rain(conditions.rainfall))
+  proof dry_plots_add_up_to_nothing(old @water)
   @hollows.silt_up()
   @day += 1
+}
+
+proof fn rain_adds_up_nearby(dawn: Water, later: Water, rain: Size) {
+  require dawn.grid == later.grid
+  require every plot in 0..dawn.grid.size() { later.held_by(plot) <= dawn.held_by(plot) + rain }
+  claim every plot in 0..dawn.grid.size() {
+    later.held_nearby(plot, 0) <= dawn.held_nearby(plot, rain)
+  }
+}
+
+proof fn dry_plots_add_up_to_nothing(dawn: Water) {
+  claim every plot in 0..dawn.grid.size() {
+    dawn.held_nearby(plot, 0) == 0 or any other in 0..dawn.grid.size() {
+      dawn.grid.touch(plot, other) and dawn.held_by(other) > 0
+    }
+  }
 }
 
 // Whether there's no grass and no seed anywhere.

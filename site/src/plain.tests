@@ -148,9 +148,14 @@ test "on a dry day, one plot's water reaches only the eight around it" {
 }
 
 test "in any weather, what's in one plot at dawn matters only to the eight around it" (
-  conditions: Conditions,
+  rainfall: Rainfall,
 ) {
+  set_time_limit(120s)
   var wet = Plain(Grid { columns: 6, rows: 5 })
   wet.pass_days(20, 1000)
-  for plot in 0..wet.grid.size() { expect_water_to_stay_near(wet, plot, conditions) }
+  for slope in 0..=100 {
+    for plot in 0..wet.grid.size() {
+      expect_water_to_stay_near(wet, plot, Conditions { rainfall, slope })
+    }
+  }
 }

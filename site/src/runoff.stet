@@ -1,5 +1,6 @@
 // What a day does to the water: rain falls, slides over the crust, soaks in and dries up.
 // Shares are in parts of `whole`.
+import ./grid { Grid }
 import ./land { Fall, Ground }
 import ./water { Reading, Water, gauge, millimeter }
 
@@ -14,8 +15,9 @@ pub const days_in_year = 365
 const whole = 10_000
 type Share = Int where 0 <= it <= whole
 
-// A share that runs east or south, or the other way if it's negative.
-type Sliding = Int where -whole <= it <= whole
+// A share that runs east or south, or the other way if it's negative. If it were over twice the
+// share that spreads, water would slide on from a plot that it had only just reached.
+type Sliding = Int where -2 * spreads_over_surface <= it <= 2 * spreads_over_surface
 
 // Crust takes in little, and roots open it, as a spade does. This difference is what makes the
 // patterns.
@@ -44,6 +46,8 @@ pub fn rain(edit water: Water, rainfall: Rainfall) {
 }
 
 pub fn soak_and_dry(edit water: Water, ground: [Ground], grass: [Size], depths: [Size]) {
+  claim every plot in 0..water.grid.size() { water.held_by(plot) <= (old water).held_by(plot) }
+
   for plot in 0..water.surface.size {
     bare_soaking = if depths[plot] > 0 { soaks_in_hollow } else { soaks_through_crust }
     soaking = (bare_soaking + opened_by(gauge(grass[plot]))) * ground[plot].porosity / 100
@@ -65,15 +69,31 @@ fn opened_by(grass: Reading) -> Share {
 // Water moves along the rows and then along the columns. Each pass works from the amounts that it
 // began with, so that the order of the plots doesn't favor any direction.
 pub fn flow(edit water: Water, ground: [Ground], depths: [Size], slope: Slope) {
+  claim every plot in 0..water.grid.size() {
+    water.surface[plot] <= water.grid.total_touching(old water.surface, plot)
+      and water.soil[plot] <= water.grid.total_touching(old water.soil, plot)
+  }
+
   flow_across(edit water, ground, depths, slope)
   flow_down(edit water, ground, depths, slope)
 }
 
 fn flow_across(edit water: Water, ground: [Ground], depths: [Size], slope: Slope) {
+  claim every plot in 0..water.grid.size() {
+    water.surface[plot] <= water.grid.total_across(old water.surface, plot)
+      and water.soil[plot] <= water.grid.total_across(old water.soil, plot)
+  }
+
   grid = water.grid
   (surface, soil) = (free_to_flow(water, depths), copy water.soil)
   for row in 0..grid.rows {
+    invariant has_crossed(grid, water.surface, old water.surface, row * grid.columns)
+    invariant has_crossed(grid, water.soil, old water.soil, row * grid.columns)
+
     for column in 1..grid.columns {
+      invariant has_crossed(grid, water.surface, old water.surface, row * grid.columns + column)
+      invariant has_crossed(grid, water.soil, old water.soil, row * grid.columns + column)
+
       east = row * grid.columns + column
       west = east - 1
       sliding = slide(ground[west].fall_east, slope)
@@ -83,10 +103,42 @@ fn flow_across(edit water: Water, ground: [Ground], depths: [Size], slope: Slope
   }
 }
 
+// Whether each plot has gained no more than its west and east neighbors had at the start, and only
+// across the west sides of the first `done` plots.
+spec fn has_crossed(grid: Grid, now: [Size], start: [Size], done: Int) -> Bool {
+  grid.size() == now.size == start.size and every plot in 0..grid.size() {
+    now[plot]
+      <= start[plot]
+        + (if grid.column_of(plot) > 0 and plot < done { start[plot - 1] } else { 0 })
+        + (if grid.column_of(plot) < grid.columns - 1 and plot + 1 < done {
+          start[plot + 1]
+        } else {
+          0
+        })
+  }
+}
+
+// The same of its north and south neighbors, across the south sides of the first `done` plots.
+spec fn has_descended(grid: Grid, now: [Size], start: [Size], done: Int) -> Bool {
+  grid.size() == now.size == start.size and every plot in 0..grid.size() {
+    (north, south) = (plot - grid.columns, plot + grid.columns)
+    now[plot]
+      <= start[plot]
+        + (if 0 <= north < done { start[north] } else { 0 })
+        + (if south < grid.size() and plot < done { start[south] } else { 0 })
+  }
+}
+
 fn flow_down(edit water: Water, ground: [Ground], depths: [Size], slope: Slope) {
+  claim has_descended(water.grid, water.surface, old water.surface, water.grid.size())
+  claim has_descended(water.grid, water.soil, old water.soil, water.grid.size())
+
   grid = water.grid
   (surface, soil) = (free_to_flow(water, depths), copy water.soil)
   for plot in 0..grid.size() {
+    invariant has_descended(grid, water.surface, old water.surface, plot)
+    invariant has_descended(grid, water.soil, old water.soil, plot)
+
     south = grid.beside(plot, :south)
     sliding = slide(ground[plot].fall_south, slope)
     amount = net_flow(surface[plot], surface[south], sliding)
@@ -111,6 +163,8 @@ fn slide(fall: Fall, slope: Slope) -> Sliding { fall * slope * slides_on_steepes
 
 // Water spreads from the deeper of two plots, and slides from the higher.
 fn net_flow(here: Size, there: Size, sliding: Sliding) -> Int {
+  claim -there <= result <= here
+
   (near, far) = (gauge(here), gauge(there))
   ((near - far) * spreads_over_surface + (near + far) * sliding / 2) / whole
 }

@@ -1,5 +1,3 @@
-import ./grid { Grid }
-
 const field = Grid { columns: 5, rows: 5 }
 const middle = 12
 const no_hollows: [Size; 25] = [0; 25]

@@ -58,10 +58,19 @@ pub spec fn Water.drawn_by(self, plant: Size) -> Int {
   @draws.by_plant[plant]
 }
 
-spec fn Water.held_by(self, plot: Size) -> Int {
+pub spec fn Water.held_by(self, plot: Size) -> Int {
   require plot < @grid.size()
 
   @surface[plot] + @soil[plot]
+}
+
+// The water in a plot and the eight around it, if each also had this much rain.
+pub spec fn Water.held_nearby(self, plot: Size, rain: Int) -> Int {
+  require plot < @grid.size()
+
+  @grid.total_touching(@surface, plot)
+    + @grid.total_touching(@soil, plot)
+    + @grid.count_touching(plot) * rain
 }
 
 // Whether every plot but these two has the water that it had earlier.

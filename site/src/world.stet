@@ -102,6 +102,8 @@ export fn World.pass_day(edit self) {
 
   // So the day as a whole keeps the plain's rules.
   claim @plain.is_a_day_of_rain_after(old @plain, @climate.now.rainfall)
+  claim @plain.has_water_only_from_nearby(old @plain, @climate.now.rainfall)
+  claim if @climate.now.rainfall == 0 { @plain.has_stayed_dry_since(old @plain) }
   claim @plain.has_paid_for_growth_since(old @plain)
   claim @plain.has_spread_only_from(old @plain)
   claim if old @plain.is_dead() { @plain.is_dead() }

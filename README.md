@@ -6,11 +6,6 @@ A dry plain, seen from the air. Rain slides off its bare crust and sinks in besi
     stet prove   # proves the rules
     stet test    # runs the tests, which takes some minutes, since the GPU is drawn in software
 
-## Questions for the owner
-SPEC.md doesn't settle these.
-1. **Should the world outlast a reload?** Nothing is saved, so a reload loses the plain and its trace without asking. It could be saved, or the page could ask first.
-2. **Should Maze and Gaps lose the bands' grain sooner?** Five years after the opening's bands, they have 1.7 and 2 times as many edges across the slope as along it. From spots they have no such grain. Other rates might shed it, and would change every figure.
-
 ## What you can do
 - **Set the rainfall and the slope,** or pick the conditions for spots, a maze, gaps or bands. The rain takes a few seconds to follow your hand.
 - **Run a drought.** The trace plots cover against rainfall, with one line for the decline and one for the recovery. The grass holds on in rain that's too light to bring it back. If the rain hasn't reached the slider yet, the drought waits for it, and then goes as if it had been ordered that day. Stop, or setting the rain, cancels a drought, waiting or not, and changing the slope doesn't.
@@ -20,6 +15,10 @@ SPEC.md doesn't settle these.
 - **Look closer.** Scroll or pinch to zoom, lay a map of the soil's water over the plain, or pause and fast forward.
 - **See it all.** The plain fills the canvas at first. "Show all", or 0, fits the whole of it between dark margins, which is as far as any zoom goes, and a resize keeps it so. A margin has no ring, and nothing can be grazed, sown or dug there, though a drag with Move may start in one.
 - **Do it all by keyboard.** Tab to the plain, move the tool's ring with the arrows, and press Enter. That ring stays on the plain however the view changes. With Move, the arrows move the view. `?` lists the keys.
+
+## Its limits
+- **A reload starts afresh.** Nothing is saved, so the plain and its trace are lost without asking.
+- **Maze and Gaps keep some of the bands' grain.** Five years after the opening's bands, they have 1.7 and 2 times as many edges across the slope as along it. From spots they have no such grain.
 
 ## When a trace begins and ends
 A trace is one fall of the rain and the rise that follows it, on one slope. "The rain" is what's falling on the plain that day, which may still be on its way to where the slider is.
@@ -38,7 +37,7 @@ Water and grass are counted in whole units, on 168 by 112 plots. These are **pro
 2. **Water runs off or seeps only between plots that share a side.** Whatever code moves it, no plot ends a day with more than it and the eight around it had at dawn, together with their day's rain. **On a day without rain, a plot stays dry if it and the eight around it were dry at dawn.** Water goes downhill off the plain only from the surface of the last row.
 3. **Plants grow only by spending water within reach of their roots.** No plot gains more grass in a day than its own plants drank, and they drink only from the soil of that plot and the four beside it. Nor does it gain more than the water that was in that soil when the day began. All the grass that has ever grown equals the water that plants have used.
 4. **Bare ground greens only from seed or a neighbor.** A plot has grass at the end of a day only if it began the day with seed, with grass, or with grass beside it. After the opening, seed appears only under grass, or within five plots of an order to sow. So a plain with no grass and no seed stays bare in any rain.
-5. The goats and the orders move no water and add no grass, and only an order to sow adds seed. Only an order to dig takes grass at once, and only within nine plots. **A dig never takes away or alters a hollow that it shares no plot with,** and no other order touches one.
+5. The goats and the orders move no water and add no grass, and only an order to sow adds seed. Only an order to dig takes grass at once, and only within nine plots. **A dig never takes away a hollow that it shares no plot with,** or moves it or changes its depth, and no other order touches one. Giving each plot its hollow's depth is only tested.
 6. Each day has the slope that was last ordered, and its rain comes 2 mm closer to the slider's, or reaches it. Only an order to set the rain, or a drought that's under way, moves that slider. A drought starts only when it's ordered, waits for just as long as the rain hasn't reached the slider, and stops when the rain is set. **The rain never rises on a day that a drought begins as failing or settling, or falls on one that it begins as returning.**
 7. **Each mark of the trace holds the cover that the plain had at the end of the day when it was made,** within 5 mm of that day's rain. The trace starts with no marks.
 8. **Every mark of recovery that the trace holds was measured after every mark of decline, and all on the same slope.**
@@ -77,6 +76,6 @@ It's all in site/src.
 | The rules | plain.stet passes a day. water.stet keeps the account, and runoff.stet decides what moves. sward.stet and roots.stet grow the grass. grid.stet, land.stet and hollows.stet are the ground |
 | The world | world.stet joins the plain to climate.stet, herd.stet, trace.stet and ledger.stet. It runs as Wasm, and samples.stet packs it for the GPU |
 | The picture | scene.stet draws the layers, each of which has a file: crust, rivulets, tufts, earthworks, shrubs, soil_map, goats, raindrops and marker. They read the plots through fields.stet, and are lit by sky.stet |
-| The page | app.stet lays out stage.stet and the panels. play.stet runs the frames. pointer.stet, keys.stet and controls.stet take the student's input |
+| The page | app.stet lays out stage.stet and the panels. play.stet runs the frames. pointer.stet, keys.stet and controls.stet take the student's input, and viewport.stet keeps the view |
 
 The page uses Stet's look, icons, tooltips, shortcuts, dialog and gestures, and extra/zoomable's rules and buttons. It leaves out the `Zoomable` view, which enlarges a finished picture and takes every drag for itself, where here the GPU draws finer detail and a drag uses a tool. It leaves out extra/data_table too, since the account of the rain is a bar's legend of five fixed lines, with nothing to sort or search.

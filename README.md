@@ -11,7 +11,7 @@ A dry plain, seen from the air. Rain slides off its bare crust and sinks in besi
 - **Run a drought.** The trace plots cover against rainfall, with one line for the decline and one for the recovery. The grass holds on in rain that's too light to bring it back. If the rain hasn't reached the slider yet, the drought waits for it, and then goes as if it had been ordered that day. Stop, or setting the rain, cancels a drought, waiting or not, and changing the slope doesn't.
 - **Graze** a patch, by calling the goats to it. Runoff pours through the gap, and the band below bulges to meet it.
 - **Sow** seed, which lies dormant until the soil is wet enough. Thickly sown seed sprouts sooner, and seed in bare ground slowly rots.
-- **Dig** crescent-shaped hollows. They catch runoff, so seed takes there in very little rain. They silt up in eight years. A dig within 11.5 plots of a hollow that's under four years old is refused. If it was a click, a tap or Enter, the line over the tools says so for three seconds from the latest one. A drag is silent, even at its start. A dig replaces an older one that's as near only if the two share a plot.
+- **Dig** crescent-shaped hollows. They catch runoff, so seed takes there in very little rain. They silt up in eight years. A dig within 11.5 plots of a hollow that's under four years old is refused. If it was a click, a tap or Enter, the line over the tools says so for three seconds from the latest one. A drag is silent, even at its start. A dig replaces an older one that's as near only if the two share a plot. Two that are further apart may share one at their horns, and it's as deep as the deeper.
 - **Look closer.** Scroll or pinch to zoom, lay a map of the soil's water over the plain, or pause and fast forward.
 - **See it all.** The plain fills the canvas at first. "Show all", or 0, fits the whole of it between dark margins, which is as far as any zoom goes, and a resize keeps it so. A margin has no ring, and nothing can be grazed, sown or dug there, though a drag with Move may start in one.
 - **Do it all by keyboard.** Tab to the plain, move the tool's ring with the arrows, and press Enter. That ring stays on the plain however the view changes. With Move, the arrows move the view. `?` lists the keys.

@@ -145,6 +145,8 @@ pub fn Plain.pass_day(edit self, conditions: Conditions) {
   @day += 1
 }
 
+// These two take what's known of each plot to the nine that `held_nearby` adds up.
+
 proof fn rain_adds_up_nearby(dawn: Water, later: Water, rain: Size) {
   require dawn.grid == later.grid
   require every plot in 0..dawn.grid.size() { later.held_by(plot) <= dawn.held_by(plot) + rain }

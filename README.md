@@ -14,10 +14,20 @@ A dry plain, seen from the air. Rain slides off its bare crust and sinks in besi
 - **Dig** crescent-shaped hollows. They catch runoff, so seed takes there in very little rain. They silt up in eight years. A dig within 11.5 plots of a hollow that's under four years old is refused. If it was a click, a tap or Enter, the line over the tools says so for three seconds from the latest one. A drag is silent, even at its start. A dig replaces an older one that's as near only if the two share a plot. Two that are further apart may share one at their horns, and it's as deep as the deeper.
 - **Look closer.** Scroll or pinch to zoom, lay a map of the soil's water over the plain, or pause and fast forward.
 - **See it all.** The plain fills the canvas at first. "Show all", or 0, fits the whole of it between dark margins, which is as far as any zoom goes, and a resize keeps it so. A margin has no ring, and nothing can be grazed, sown or dug there, though a drag with Move may start in one.
+- **Run an experiment** against an untouched copy of your plain, as the next section says.
 - **Do it all by keyboard.** Tab to the plain, move the tool's ring with the arrows, and press Enter. That ring stays on the plain however the view changes. With Move, the arrows move the view. `?` lists the keys.
 
+## An experiment
+"Start an experiment" makes the control, an exact copy of your plain at that moment. Both then pass the same days, with the same rain and slope, but Graze, Sow and Dig reach only yours. One experiment runs at a time.
+
+- **Look** at Mine, Control or Difference, by the switch over the plain or by C. On Control only Move works, and the line over the tools says "The control is left alone." whatever the tool. Difference tints a plot as gained if grass covers it only on your plain, and as lost if only on the control. The tints lie over the map of soil water, which is your plain's there.
+- **Measure.** The notebook has the days since the start, both covers rounded down to a tenth of a percent, the plots gained and lost, and the control's account of the rain. The trace, its dot, "Grass cover" and the account's bar stay with your plain.
+- **The record** has a row for the moment of the start and for the end of every 30th day. A dig later in the same pause doesn't change a row. The gap between rows doubles on days 6,000, 12,000, 24,000 and so on, so there are never more than 200. The chart draws it, between the nearest whole percents and up to the next whole year, and "Download" saves it as experiment.csv.
+- **End it** by keeping your plain, or by going back to the start, which pauses and puts the whole world as it was then. The zoom, the place, the tool and the soil map stay. Time goes on while the question is open.
+- **While the GPU is away** an experiment waits, and so does an order to start or end one. "Download" still works.
+
 ## Its limits
-- **A reload starts afresh.** Nothing is saved, so the plain and its trace are lost without asking.
+- **A reload starts afresh.** Nothing is saved, so the plain, its trace and any experiment are lost without asking.
 - **Maze and Gaps keep some of the bands' grain.** Five years after the opening's bands, they have 1.7 and 2 times as many edges across the slope as along it. From spots they have no such grain.
 
 ## When a trace begins and ends

@@ -5,15 +5,15 @@ import ./keys { KeysButton }
 import ./ledger_panel { LedgerPanel }
 import ./play
 import ./stage { Stage }
+import ./study
 import ./trace_panel { TracePanel }
 import ./weather_panel { WeatherPanel }
-import ./world
 
-const config = site.Config { wasm: ["site/src/world"] }
+const config = site.Config { wasm: ["site/src/study"] }
 
 view Page() {
   // Every order reaches the world by way of `play.run`, which has its own claim.
-  claim never uses world.World.obey except [play.run]
+  claim never uses study.Study.obey except [play.run]
 
   <main class="dark" on.keydown={keys.press(event)}>
     <Stage/>

@@ -6,7 +6,8 @@ import ./controls { Input }
 import ./marker { Marker }
 import ./pointer
 import ./scene { Scene }
-import ./world { Readings, World }
+import ./study { Study }
+import ./world { Readings }
 
 // A hidden tab gets no frames, and a slow one gets few. The world waits for them.
 const longest_frame = 0.05
@@ -45,20 +46,20 @@ task find_gpu {
 // The world outlasts any one GPU, so a student's work isn't lost with it.
 pub fn run(canvas: HTMLCanvasElement) {
   // The world gets no orders but those that the controls had waiting.
-  claim before World.obey(_, order) {
+  claim before Study.obey(_, order) {
     last controls.take_inputs returned waiting
       and any given in waiting { identical(given, Input.order(order)) }
   }
 
-  var world = World()
-  @readings = world.readings()
+  var study = Study()
+  @readings = study.readings()
   loop {
     _ = await Window.next_frame()
-    if @graphics_card is :found(_) { await run_until_gpu_is_lost(edit world, canvas) }
+    if @graphics_card is :found(_) { await run_until_gpu_is_lost(edit study, canvas) }
   }
 }
 
-fn run_until_gpu_is_lost(edit world: World, canvas: HTMLCanvasElement) {
+fn run_until_gpu_is_lost(edit study: Study, canvas: HTMLCanvasElement) {
   card = @graphics_card
   var scene = Scene(), days_owed = 0.5, next_reading = 0.0, was_too_close = false
   var last_frame = await Window.next_frame()
@@ -72,8 +73,8 @@ fn run_until_gpu_is_lost(edit world: World, canvas: HTMLCanvasElement) {
     for input in inputs {
       match input {
         :order(order) => {
-          was_too_close = world.is_too_close(order)
-          world.obey(order)
+          was_too_close = study.is_too_close(order)
+          study.obey(order)
         }
         :clicked => if was_too_close { controls.say_too_close() }
       }
@@ -81,23 +82,23 @@ fn run_until_gpu_is_lost(edit world: World, canvas: HTMLCanvasElement) {
 
     days_owed += min(seconds * controls.pace.days_a_second, most_days_in_a_frame)
     while days_owed >= 1.0 {
-      world.pass_day()
+      study.pass_day()
       days_owed -= 1.0
     }
 
     if now >= next_reading or not inputs.is_empty() {
-      @readings = world.readings()
+      @readings = study.readings()
       next_reading = now + seconds_between_readings * 1000.0
     }
 
-    show(edit scene, world, canvas, seconds)
+    show(edit scene, study, canvas, seconds)
   }
 }
 
-fn show(edit scene: Scene, world: World, canvas: HTMLCanvasElement, seconds: F64) {
+fn show(edit scene: Scene, study: Study, canvas: HTMLCanvasElement, seconds: F64) {
   graphics.resize_to_display(canvas, most_pixels)
   pointer.resize(F64(canvas.client_width), F64(canvas.client_height))
-  scene.follow(world, if controls.pace == :paused { 0.0 } else { seconds })
+  scene.follow(study.sight(), if controls.pace == :paused { 0.0 } else { seconds })
   scene.fade_soil_map(controls.shows_soil, seconds)
   scene.draw(canvas, pointer.outlook.camera(), tool_marker())
 }

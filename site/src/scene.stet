@@ -16,7 +16,7 @@ import ./shrubs { Shrub }
 import ./sky { Sky }
 import ./soil_map
 import ./tufts { Tuft }
-import ./world { World }
+import ./world { Sight }
 
 const margin_color = srgb(0x15100c)
 
@@ -46,19 +46,19 @@ pub fn Scene.new() -> Scene {
 }
 
 // Brings the scene up to date with a world that has run on for this long.
-pub fn Scene.follow(edit self, world: World, seconds: F64) {
+pub fn Scene.follow(edit self, sight: Sight, seconds: F64) {
   @time += seconds
-  @fields.update(world.samples())
-  @earthworks = world.hollows().map(earthworks.of)
-  @goats = world.goats()
+  @fields.update(sight.samples)
+  @earthworks = sight.hollows.map(earthworks.of)
+  @goats = sight.goats
 
   // A new scene is many days behind, so its plants are full grown at once.
-  days = F32(world.day() - @day)
-  @day = world.day()
+  days = F32(sight.day - @day)
+  @day = sight.day
   tufts.follow(edit @tufts, @fields, days)
   shrubs.follow(edit @shrubs, @fields, days)
 
-  conditions = world.conditions()
+  conditions = sight.conditions
   rivulets.follow(edit @glints, @fields, F32(conditions.slope) / 100, u32.wrap(@day), days)
   @rain = F32(conditions.rainfall) / 1000
 }

@@ -1,5 +1,5 @@
-// All that lives and changes in the world. It knows nothing of the page or the GPU. It runs as
-// Wasm, which is several times faster here than JavaScript, so the page only calls what's exported.
+// All that lives and changes in the world. It knows nothing of the page or the GPU. It holds its
+// own chances too, so a copy of it goes just as it does.
 import random
 import shading { Vec2, fract, noise, step, vec2 }
 import ./climate { Climate, Stage }
@@ -20,10 +20,7 @@ const soaking = Conditions { rainfall: 1000, slope: 0 }
 
 pub const sowing_reach: F32 = 5
 
-// Nothing is sown but the opening pattern, and what the student orders.
-claim never uses Plain.sow except [World.new, World.obey]
-
-pub unique type World {
+pub type World {
   plain: Plain,
   trace: Trace = Trace(),
   climate: Climate = Climate(opening),
@@ -68,9 +65,18 @@ pub data Readings {
   chart: Chart,
 }
 
+// What the GPU draws.
+pub data Sight {
+  day: Size,
+  conditions: Conditions,
+  samples: List<u32>,
+  hollows: List<Hollow>,
+  goats: List<Goat>,
+}
+
 // Bands take years to line up by themselves, so the first seed is sown along the contours. The
 // grass then grows from it by the usual rules, before anyone is watching.
-export fn World.new() -> World {
+pub fn World.new() -> World {
   claim result.trace.is_blank()
 
   var plain = Plain(whole_plain)
@@ -90,7 +96,7 @@ fn is_sown_first(at: Vec2) -> Bool {
   fract(land.height(at) / 13.5 + offset) < 0.3
 }
 
-export fn World.pass_day(edit self) {
+pub fn World.pass_day(edit self) {
   claim @climate.is_a_day_after(old @climate)
   claim @climate.is_as_announced(old @climate)
 
@@ -131,11 +137,11 @@ export fn World.pass_day(edit self) {
 }
 
 // Whether this is a dig that would be refused, for being too close to a fresh hollow.
-export fn World.is_too_close(self, order: Order) -> Bool {
+pub fn World.is_too_close(self, order: Order) -> Bool {
   order is :dig(place) and @plain.hollows.is_too_close(place)
 }
 
-export fn World.obey(edit self, order: Order) {
+pub fn World.obey(edit self, order: Order) {
   // An order moves only its own slider.
   claim @climate.aim == match order {
     :set_rainfall(rainfall) => Conditions { ..old @climate.aim, rainfall }
@@ -197,7 +203,7 @@ fn World.scatter_seed(edit self, place: Vec2) {
   }
 }
 
-export fn World.readings(self) -> Readings {
+pub fn World.readings(self) -> Readings {
   // The dot and "Grass cover" show the plain as it is now, even between one day and the next.
   claim result.chart.now == Mark { rainfall: @climate.now.rainfall, cover: @plain.sward.cover() }
   claim @trace.is_shown_by(result.chart)
@@ -230,12 +236,20 @@ fn World.life(self) -> Life {
   if @plain.is_dead() { :dead } else { :sparse }
 }
 
-export fn World.samples(self) -> List<u32> { samples.pack_all(@plain) }
+pub fn World.samples(self) -> List<u32> { samples.pack_all(@plain) }
 
-export fn World.day(self) -> Size { @plain.day }
+pub fn World.day(self) -> Size { @plain.day }
 
-export fn World.conditions(self) -> Conditions { @climate.now }
+pub fn World.conditions(self) -> Conditions { @climate.now }
 
-export fn World.hollows(self) -> List<Hollow> { @plain.hollows.all }
+pub fn World.hollows(self) -> List<Hollow> { @plain.hollows.all }
 
-export fn World.goats(self) -> List<Goat> { @herd.goats }
+pub fn World.sight(self) -> Sight {
+  Sight {
+    day: @day(),
+    conditions: @conditions(),
+    samples: @samples(),
+    hollows: @hollows(),
+    goats: @herd.goats,
+  }
+}

@@ -1,5 +1,5 @@
 // Helpers for the tests that open the page and look at its picture.
-import shading { Rgba, Vec2 }
+import shading { Rgba, Vec2, vec2 }
 import test_tabs { BrowserTab, TestColor, css, open_blank_tab, wait }
 import ./fields { plain_size }
 import ./land { whole_plain }
@@ -88,4 +88,9 @@ pub fn use_tool(tab: BrowserTab, tool: Str, place: Vec2) {
   tab.pointer_down()
   tab.pointer_up()
   tab.hover(tool)
+}
+
+// Where the ticket's cases dig their twenty hollows.
+pub fn twenty_places() -> List<Vec2> {
+  List.filled_by(20, k => vec2(F32(20 + 30 * (k % 5)), F32(30 + 20 * (k / 5))))
 }

@@ -21,7 +21,7 @@ const soaking = Conditions { rainfall: 1000, slope: 0 }
 pub const sowing_reach: F32 = 5
 
 pub type World {
-  plain: Plain,
+  pub readonly plain: Plain,
   trace: Trace = Trace(),
   climate: Climate = Climate(opening),
   herd: Herd = Herd(vec2(78, 56)),

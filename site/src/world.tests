@@ -1,6 +1,6 @@
 import ./water
 
-fn bare_world() -> World { World { plain: Plain(whole_plain) } }
+pub fn bare_world() -> World { World { plain: Plain(whole_plain) } }
 
 test "the grass comes back from a drought, but needs more rain than it did to hold on" {
   set_time_limit(8m)

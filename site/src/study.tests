@@ -1,0 +1,164 @@
+import shading { vec2 }
+import ./helpers { twenty_places }
+
+fn Study.pass_days(edit self, days: Size) {
+  for _ in 0..days { @pass_day() }
+}
+
+fn Study.dig_twenty(edit self) {
+  for place in twenty_places() { @obey(:dig(place)) }
+}
+
+fn Study.running(self) -> read Experiment { @experiment else panic("an experiment is running") }
+
+fn Study.compared(self) -> Comparison { @comparison() else panic("an experiment is running") }
+
+// The day, my cover and the control's, and the plots gained and lost.
+fn Study.figures(self) -> List<Int> {
+  now = @compared()
+  [now.days, now.my_cover, now.control_cover, now.tally.gained, now.tally.lost]
+}
+
+fn started() -> Study {
+  var study = Study()
+  study.start_experiment()
+  study
+}
+
+// All that a world lets anyone see.
+fn is_same(one: World, other: World) -> Bool {
+  one.sight() == other.sight()
+    and one.readings() == other.readings()
+    and one.plain.sward == other.plain.sward
+    and one.plain.water.soil == other.plain.water.soil
+    and one.plain.water.surface == other.plain.water.surface
+}
+
+test "one hollow loses plots at once, and has gained some in a year" {
+  set_time_limit(8m)
+  var study = started()
+  study.obey(:dig(vec2(84, 28)))
+  expect study.figures() == [0, 406, 407, 0, 24]
+  study.pass_days(365)
+  expect study.figures() == [365, 404, 406, 22, 57]
+}
+
+test "twenty hollows double the cover at 200 mm, and on the same ground lower it at 300 mm" {
+  set_time_limit(15m)
+  var study = started()
+  study.obey(:set_rainfall(200))
+  study.dig_twenty()
+  study.pass_days(1095)
+  expect study.figures() == [1095, 50, 24, 871, 384]
+  expect study.readings().ledger
+    == Ledger { rained: 1484, used: 676, evaporated: 636, gone_downhill: 138, soil: 6, surface: 28 }
+  expect study.compared().control_ledger
+    == Ledger { rained: 1484, used: 586, evaporated: 700, gone_downhill: 153, soil: 7, surface: 38 }
+
+  study.end_experiment(:go_back)
+  expect study.comparison() is none and is_same(study.mine, World())
+
+  study.start_experiment()
+  study.obey(:set_rainfall(300))
+  study.dig_twenty()
+  study.pass_days(1095)
+  expect study.figures() == [1095, 88, 99, 1194, 1410]
+}
+
+test "what was done before the start is done to the control too" {
+  set_time_limit(8m)
+  var study = Study()
+  study.obey(:graze(vec2(40, 70)))
+  study.obey(:dig(vec2(84, 28)))
+  study.start_experiment()
+  for _ in 0..365 {
+    study.pass_day()
+    expect study.figures()[3..] == [0, 0]
+  }
+
+  expect study.figures() == [365, 403, 403, 0, 0]
+  expect study.mine.hollows().size == 1 and study.running().control.hollows().size == 1
+}
+
+test "goats that are called just after the start graze only my plain" {
+  set_time_limit(8m)
+  var study = Study()
+  study.obey(:dig(vec2(84, 28)))
+  study.start_experiment()
+  study.obey(:graze(vec2(40, 70)))
+  study.pass_days(365)
+  expect study.figures() == [365, 403, 404, 53, 76]
+}
+
+test "after going back, the same steps give the same results, even those that are left to chance" {
+  set_time_limit(8m)
+  var study = Study(), outcomes = List<World>()
+  for _ in 0..2 {
+    study.start_experiment()
+    study.obey(:sow(vec2(110, 3)))
+    study.obey(:start_drought)
+
+    // By then the goats have chosen where to amble next.
+    study.pass_days(200)
+    outcomes.push(study.mine)
+    study.end_experiment(:go_back)
+  }
+
+  expect is_same(outcomes[0], outcomes[1]) and not is_same(outcomes[0], study.mine)
+}
+
+type Step = start | keep | go_back | day | rain | slope | drought | stop | graze | sow | dig
+type Steps = List<Step> where it.size <= 14
+
+// The model has no control. It keeps the steps since the start, and takes them again from there.
+fn replay(from: World, steps: [Step]) -> World {
+  var later = copy from
+  for step in steps {
+    if step.order() is some(order) { later.obey(order) } else { later.pass_day() }
+  }
+
+  later
+}
+
+table Step.order(self) -> Order? {
+  :rain    => :set_rainfall(200)
+  :slope   => :set_slope(0)
+  :drought => :start_drought
+  :stop    => :stop_drought
+  :graze   => :graze(vec2(80, 53))
+  :sow     => :sow(vec2(110, 3))
+  :dig     => :dig(vec2(84, 28))
+  else     => none
+}
+
+test "the control is my plain without the tools, and mine goes as it would alone" (steps: Steps) {
+  set_time_limit(15m)
+  var study = Study { mine: world.bare_world() }, alone = world.bare_world()
+  var start: World? = none, since_start = List<Step>()
+  for step in [Step.start] + steps + [Step.day] {
+    match step {
+      :start => {
+        study.start_experiment()
+        if start is none { (start, since_start) = (alone, []) }
+      }
+      :keep | :go_back => {
+        study.end_experiment(if step == :keep { :keep_mine } else { :go_back })
+        if start.take() is some(then) and step == :go_back { alone = then }
+      }
+      else => {
+        if step.order() is some(order) { study.obey(order) } else { study.pass_day() }
+        alone = replay(alone, [step])
+        since_start.push(step)
+      }
+    }
+
+    expect (study.comparison() is none) == (start is none)
+  }
+
+  expect is_same(study.mine, alone)
+  if start is some(then) {
+    untouched = since_start.filter(step => step is not :graze | :sow | :dig)
+    expect is_same(study.running().control, replay(then, untouched))
+    expect study.compared().days == since_start.count(step => step == :day)
+  }
+}

@@ -3,13 +3,14 @@
 import ./difference { Tally }
 import ./ledger { Ledger }
 import ./plain { Plain }
+import ./record { Record, Row }
 import ./world { Order, Readings, Sight, World }
 
 // Nothing is sown but the opening pattern, and what the student orders.
 claim never uses Plain.sow except [World.new, World.obey]
 
 // The control is a whole world, with its own goats and its own weather, which gets the same orders.
-data Experiment { start: World, control: World }
+data Experiment { start: World, control: World, record: Record }
 
 pub unique type Study { mine: World, experiment: Experiment? = none }
 
@@ -22,12 +23,18 @@ pub data Comparison {
   control_cover: Size,
   tally: Tally,
   control_ledger: Ledger,
+  rows: List<Row>,
 }
 
 export fn Study.new() -> Study { Study { mine: World() } }
 
 export fn Study.start_experiment(edit self) {
-  if @experiment is none { @experiment = Experiment { start: @mine, control: @mine } }
+  if @experiment is not none { return }
+  @experiment = Experiment {
+    start: @mine,
+    control: @mine,
+    record: Record(measure(0, @mine, @mine)),
+  }
 }
 
 export fn Study.end_experiment(edit self, ending: Ending) {
@@ -37,7 +44,20 @@ export fn Study.end_experiment(edit self, ending: Ending) {
 
 export fn Study.pass_day(edit self) {
   @mine.pass_day()
-  if edit @experiment is some(experiment) { experiment.control.pass_day() }
+  if edit @experiment is some(experiment) { experiment.pass_day(@mine) }
+}
+
+// Catches up with the student's world, which has just passed a day.
+fn Experiment.pass_day(edit self, mine: World) {
+  @control.pass_day()
+  if @days() == @record.next_day() { @record.add(measure(@days(), mine, @control)) }
+}
+
+fn Experiment.days(self) -> Size { @control.day() - @start.day() }
+
+fn measure(day: Size, mine: World, control: World) -> Row {
+  tally = difference.tally(mine.plain.sward, control.plain.sward)
+  Row { day, conditions: mine.conditions(), tally }
 }
 
 export fn Study.obey(edit self, order: Order) {
@@ -58,11 +78,12 @@ export fn Study.comparison(self) -> Comparison? {
   experiment = try @experiment
   (mine, control) = (@mine.plain, experiment.control.plain)
   Comparison {
-    days: mine.day - experiment.start.day(),
+    days: experiment.days(),
     my_cover: mine.sward.cover(),
     control_cover: control.sward.cover(),
     tally: difference.tally(mine.sward, control.sward),
     control_ledger: ledger.of(control.water),
+    rows: experiment.record.rows,
   }
 }
 

@@ -19,6 +19,11 @@ fn Study.figures(self) -> List<Int> {
   [now.days, now.my_cover, now.control_cover, now.tally.gained, now.tally.lost]
 }
 
+// The lines of the download, below its heading.
+fn Study.lines(self) -> List<Text> {
+  record.to_csv(@compared().rows).lines()[1..].map(line => "{line}")
+}
+
 fn started() -> Study {
   var study = Study()
   study.start_experiment()
@@ -41,6 +46,10 @@ test "one hollow loses plots at once, and has gained some in a year" {
   expect study.figures() == [0, 406, 407, 0, 24]
   study.pass_days(365)
   expect study.figures() == [365, 404, 406, 22, 57]
+
+  lines = study.lines()
+  expect lines.size == 13 and lines[12] == "360,640,1.5,7617,7657,19,59"
+  expect lines[..2] == ["0,640,1.5,7673,7673,0,0", "30,640,1.5,7655,7655,7,7"]
 }
 
 test "twenty hollows double the cover at 200 mm, and on the same ground lower it at 300 mm" {
@@ -88,6 +97,47 @@ test "goats that are called just after the start graze only my plain" {
   study.obey(:graze(vec2(40, 70)))
   study.pass_days(365)
   expect study.figures() == [365, 403, 404, 53, 76]
+}
+
+// The rain, and the covers in percent, that the trace's sentence gives.
+fn Study.finding(self) -> List<Int> {
+  gap = @readings().chart.widest_gap else panic("the two lines should differ")
+  [gap.rainfall, (gap.in_decline + 5) / 10, (gap.in_recovery + 5) / 10]
+}
+
+test "the record of a whole drought is thinned on day 6,000" {
+  set_time_limit(15m)
+  var study = started()
+  study.dig_twenty()
+  study.obey(:start_drought)
+  study.pass_days(5999)
+  expect study.lines().size == 200 and study.lines()[199] == "5970,640,1.5,7341,7500,3647,3806"
+
+  study.pass_day()
+  lines = study.lines()
+  expect lines.size == 101 and lines[1] == "60,620,1.5,7686,7626,537,477"
+  expect lines[100] == "6000,640,1.5,7346,7483,3664,3801"
+  expect study.finding() == [460, 24, 12]
+}
+
+test "going back puts a drought where it was, and it then runs its course" {
+  set_time_limit(15m)
+  var study = Study()
+  study.obey(:start_drought)
+  study.pass_days(600)
+  study.start_experiment()
+  for order in [Order.set_rainfall(1000), :set_slope(0), :dig(vec2(84, 28))] { study.obey(order) }
+  study.pass_days(400)
+  expect study.lines()[..2] == ["0,440,1.5,5022,5022,0,0", "30,500,0.0,4775,4765,13,3"]
+
+  study.end_experiment(:go_back)
+  back = study.readings()
+  expect back.year == 2 and back.aim.rainfall == 440 and back.aim.slope == 75
+  expect (back.chart.now.cover + 5) / 10 == 27 and study.mine.hollows().is_empty()
+  expect back.ledger.rained == 1640 and back.chart.decline.size == 21 and back.drought == :drying
+
+  study.pass_days(5300)
+  expect study.finding() == [510, 32, 13]
 }
 
 test "after going back, the same steps give the same results, even those that are left to chance" {

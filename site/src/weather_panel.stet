@@ -54,7 +54,6 @@ fn choose(pattern: Pattern) {
   controls.give(:set_slope(pattern.slope))
 }
 
-// The steepest slope is called a fall of 2 in 100, which is typical of real banded plains.
 fn describe(slope: Slope) -> Text {
-  if slope == 0 { "level" } else { "{(F64(slope) / 50.0).to_fixed(1)}%" }
+  if slope == 0 { "level" } else { "{runoff.in_percent(slope)}%" }
 }

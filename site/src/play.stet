@@ -98,7 +98,7 @@ fn run_until_gpu_is_lost(edit study: Study, canvas: HTMLCanvasElement) {
 fn show(edit scene: Scene, study: Study, canvas: HTMLCanvasElement, seconds: F64) {
   graphics.resize_to_display(canvas, most_pixels)
   pointer.resize(F64(canvas.client_width), F64(canvas.client_height))
-  scene.follow(study.sight(), if controls.pace == :paused { 0.0 } else { seconds })
+  scene.follow(study, if controls.pace == :paused { 0.0 } else { seconds })
   scene.fade_soil_map(controls.shows_soil, seconds)
   scene.draw(canvas, pointer.outlook.camera(), tool_marker())
 }

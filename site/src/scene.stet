@@ -1,4 +1,4 @@
-// The plain as it's seen from the air. All of this can be made again from the World, if the GPU is
+// The plain as it's seen from the air. All of this can be made again from the Study, if the GPU is
 // lost.
 import browser
 import gpu
@@ -15,6 +15,7 @@ import ./rivulets { Glint }
 import ./shrubs { Shrub }
 import ./sky { Sky }
 import ./soil_map
+import ./study { Study }
 import ./tufts { Tuft }
 import ./world { Sight }
 
@@ -22,37 +23,42 @@ const margin_color = srgb(0x15100c)
 
 // `soil_shown` runs from 0 to 1 as the map of soil water fades in.
 pub type Scene {
+  mine: Picture,
+  drops: gpu.Buffer<Drop>,
+  time: F64 = 0.0,
+  soil_shown: F32 = 0,
+}
+
+// What's drawn of one plain. Its plants remember the days that they've been through.
+type Picture {
   fields: Fields,
   tufts: gpu.Buffer<Tuft>,
   shrubs: gpu.Buffer<Shrub>,
   glints: gpu.Buffer<Glint>,
-  drops: gpu.Buffer<Drop>,
   earthworks: List<Earthwork> = [],
   goats: List<Goat> = [],
   day: Size = 0,
-  time: F64 = 0.0,
   rain: F32 = 0,
-  soil_shown: F32 = 0,
 }
 
-pub fn Scene.new() -> Scene {
-  Scene {
-    fields: Fields(),
-    tufts: tufts.new(),
-    shrubs: shrubs.new(),
-    glints: rivulets.new(),
-    drops: raindrops.new(),
-  }
+pub fn Scene.new() -> Scene { Scene { mine: Picture(), drops: raindrops.new() } }
+
+fn Picture.new() -> Picture {
+  Picture { fields: Fields(), tufts: tufts.new(), shrubs: shrubs.new(), glints: rivulets.new() }
 }
 
 // Brings the scene up to date with a world that has run on for this long.
-pub fn Scene.follow(edit self, sight: Sight, seconds: F64) {
+pub fn Scene.follow(edit self, study: Study, seconds: F64) {
   @time += seconds
+  @mine.follow(study.sight())
+}
+
+fn Picture.follow(edit self, sight: Sight) {
   @fields.update(sight.samples)
   @earthworks = sight.hollows.map(earthworks.of)
   @goats = sight.goats
 
-  // A new scene is many days behind, so its plants are full grown at once.
+  // A new picture is many days behind, so its plants are full grown at once.
   days = F32(sight.day - @day)
   @day = sight.day
   tufts.follow(edit @tufts, @fields, days)
@@ -69,21 +75,22 @@ pub fn Scene.fade_soil_map(edit self, is_wanted: Bool, seconds: F64) {
 
 // The layers are drawn from the ground up.
 pub fn Scene.draw(self, canvas: HTMLCanvasElement, camera: Camera2d, marker: Marker?) {
+  picture = @mine
   frame = Frame.new(canvas)
-  sky = Sky { time: F32(@time), rain: @rain, pixel: camera.size.y / F32(frame.height) }
+  sky = Sky { time: F32(@time), rain: picture.rain, pixel: camera.size.y / F32(frame.height) }
   (left, right) = span_of_plain(camera.top_left.x, camera.size.x, plain_size.x, frame.width)
   (top, bottom) = span_of_plain(camera.top_left.y, camera.size.y, plain_size.y, frame.height)
   frame.render_to_screen(margin_color, (edit pass) => {
     pass.camera = camera
     pass.set_scissor(left, top, right - left, bottom - top)
-    @draw_ground(edit pass, sky)
-    @draw_tufts(edit pass, sky)
+    picture.draw_ground(edit pass, sky)
+    picture.draw_tufts(edit pass, sky)
 
     // The hollows are drawn over the grass, so that they can be found once it has filled them.
-    @draw_earthworks(edit pass, sky)
-    @draw_shrubs(edit pass, sky)
-    if @soil_shown > 0 { @draw_soil_map(edit pass, sky) }
-    @draw_goats(edit pass, sky)
+    picture.draw_earthworks(edit pass, sky)
+    picture.draw_shrubs(edit pass, sky)
+    if @soil_shown > 0 { picture.draw_soil_map(edit pass, sky, @soil_shown) }
+    picture.draw_goats(edit pass, sky)
     @draw_rain(edit pass, sky, camera)
     if marker is some(shown) { draw_marker(edit pass, shown, sky) }
   })
@@ -99,7 +106,7 @@ fn span_of_plain(first: F32, shown: F32, plots: F32, pixels: Size) -> (Size, Siz
   )
 }
 
-fn Scene.draw_ground(self, edit pass: RenderPass, sky: Sky) {
+fn Picture.draw_ground(self, edit pass: RenderPass, sky: Sky) {
   pass.fill(
     pixel => crust.color_at(pixel.position_2d(), @fields, sky) * sky.light(pixel.position_2d())
   )
@@ -111,7 +118,7 @@ fn Scene.draw_ground(self, edit pass: RenderPass, sky: Sky) {
   )
 }
 
-fn Scene.draw_tufts(self, edit pass: RenderPass, sky: Sky) {
+fn Picture.draw_tufts(self, edit pass: RenderPass, sky: Sky) {
   pass.draw_quads(
     @tufts,
     :alpha,
@@ -120,7 +127,7 @@ fn Scene.draw_tufts(self, edit pass: RenderPass, sky: Sky) {
   )
 }
 
-fn Scene.draw_earthworks(self, edit pass: RenderPass, sky: Sky) {
+fn Picture.draw_earthworks(self, edit pass: RenderPass, sky: Sky) {
   pass.draw_quads(
     gpu.Buffer.of(@earthworks),
     :alpha,
@@ -129,7 +136,7 @@ fn Scene.draw_earthworks(self, edit pass: RenderPass, sky: Sky) {
   )
 }
 
-fn Scene.draw_shrubs(self, edit pass: RenderPass, sky: Sky) {
+fn Picture.draw_shrubs(self, edit pass: RenderPass, sky: Sky) {
   pass.draw_quads(
     @shrubs,
     :alpha,
@@ -144,14 +151,14 @@ fn Scene.draw_shrubs(self, edit pass: RenderPass, sky: Sky) {
   )
 }
 
-fn Scene.draw_soil_map(self, edit pass: RenderPass, sky: Sky) {
+fn Picture.draw_soil_map(self, edit pass: RenderPass, sky: Sky, opacity: F32) {
   pass.fill_with_alpha(
     :alpha,
-    pixel => soil_map.color_at(pixel.position_2d(), @fields, sky).with_alpha(@soil_shown * 0.96),
+    pixel => soil_map.color_at(pixel.position_2d(), @fields, sky).with_alpha(opacity * 0.96),
   )
 }
 
-fn Scene.draw_goats(self, edit pass: RenderPass, sky: Sky) {
+fn Picture.draw_goats(self, edit pass: RenderPass, sky: Sky) {
   pass.draw_quads(
     gpu.Buffer.of(@goats),
     :alpha,

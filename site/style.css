@@ -11,6 +11,8 @@
   --grass: #9cc65a;
   --water: #6fbbe0;
   --drought: #f09a4e;
+  --gained: #2f6bff;
+  --lost: #ff2d6f;
 }
 
 html, body { height: 100%; margin: 0; overflow: hidden; background: var(--earth); }
@@ -89,12 +91,20 @@ input[type="range"] { width: 100%; }
 .trace button:not(.primary) { background: var(--rule); }
 .finding { min-height: 2.8em; }
 
+.mine { color: var(--grass); }
+.control { color: var(--sand); }
+.gained { color: var(--gained); }
+.lost { color: var(--lost); }
+.experiment button { flex: auto; background: var(--rule); }
+.ending footer { flex-wrap: wrap; }
+.ending button { flex: auto; }
+
 .shares { display: flex; gap: 1px; height: 10px; border-radius: 5px; overflow: hidden; }
 .shares div { min-width: 2px; }
-.ledger dl { display: grid; gap: 1px; margin: 0; }
-.ledger dl > div { display: flex; justify-content: space-between; }
-.ledger dt, .ledger dd { margin: 0; color: var(--dust); font: inherit; font-variant-numeric: tabular-nums; }
-.ledger i { display: inline-block; width: 8px; height: 8px; margin-right: 8px; border-radius: 50%; }
+:is(.ledger, .experiment) dl { display: grid; gap: 1px; margin: 0; }
+:is(.ledger, .experiment) dl > div { display: flex; justify-content: space-between; }
+:is(.ledger, .experiment) :is(dt, dd) { margin: 0; color: var(--dust); font: inherit; font-variant-numeric: tabular-nums; }
+dt i { display: inline-block; width: 8px; height: 8px; margin-right: 8px; border-radius: 50%; background: currentColor; }
 .keys { align-self: start; margin-top: auto; color: var(--dust); }
 
 @media (hover: none) { .keys { display: none; } }

@@ -1,6 +1,7 @@
 // The page: the plain with its buttons over it, and the student's notebook beside it.
 import site
 import widgets/tooltips
+import ./experiment_panel { ExperimentPanel }
 import ./keys { KeysButton }
 import ./ledger_panel { LedgerPanel }
 import ./play
@@ -27,6 +28,7 @@ view Page() {
       if play.readings is some(readings) {
         <WeatherPanel aim={readings.aim}/>
         <TracePanel chart={readings.chart} drought={readings.drought}/>
+        <ExperimentPanel comparison={play.comparison}/>
         <LedgerPanel ledger={readings.ledger}/>
       }
       <KeysButton/>

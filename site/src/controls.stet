@@ -1,4 +1,5 @@
 // What the student has chosen, and the orders that are waiting for the world's next frame.
+import ./study { Ending }
 import ./tools { Tool }
 import ./world { Order }
 
@@ -10,7 +11,7 @@ pub table Pace | days_a_second: F64 {
 
 // A mouse gives its order as it goes down, before anyone knows whether it will be dragged. So
 // `clicked` comes afterward, and says that the last order was a click's, a tap's or Enter's.
-pub type Input = order(Order) | clicked
+pub type Input = order(Order) | clicked | start_experiment | end_experiment(Ending)
 
 pub var pace = Pace.steady
 pub var tool = Tool.graze
@@ -30,6 +31,10 @@ pub fn toggle_soil() { @shows_soil = not @shows_soil }
 pub fn give(order: Order) { @inputs.push(:order(order)) }
 
 pub fn finish_click() { @inputs.push(:clicked) }
+
+pub fn start_experiment() { @inputs.push(:start_experiment) }
+
+pub fn end_experiment(ending: Ending) { @inputs.push(:end_experiment(ending)) }
 
 pub fn take_inputs() -> List<Input> { replace(edit @inputs, []) }
 

@@ -94,3 +94,46 @@ pub fn use_tool(tab: BrowserTab, tool: Str, place: Vec2) {
 pub fn twenty_places() -> List<Vec2> {
   List.filled_by(20, k => vec2(F32(20 + 30 * (k % 5)), F32(30 + 20 * (k / 5))))
 }
+
+// Opens the page paused on the opening's first day.
+pub fn open_paused(width: Size = 1170, height: Size = 560) -> BrowserTab {
+  tab = open_blank_tab()
+  tab.add_gpu()
+  tab.resize(width, height)
+  tab.visit("/")
+  tab.set_gpu_drawing(false)
+  tab.click("Pause")
+  wait(50ms)
+  tab
+}
+
+// Presses a button, and gives the world a frame to obey.
+pub fn order(tab: BrowserTab, button: Str) {
+  tab.click(button)
+  wait(34ms)
+}
+
+pub fn end_experiment(tab: BrowserTab, answer: Str) {
+  tab.click("End the experiment")
+  order(tab, answer)
+}
+
+fn day_of_experiment(tab: BrowserTab) -> Int {
+  tab.texts(css(".experiment h2 span"))[0].replace("Day ", "").replace(",", "").to_int()
+    else panic("that's a day")
+}
+
+// Plays until exactly this day of the experiment, and pauses.
+pub fn play_until(tab: BrowserTab, day: Size) {
+  while day_of_experiment(tab) < day {
+    left = day - day_of_experiment(tab)
+    if left > 30 { pass_days(tab, left - 20) } else { tab.click("Play") }
+    wait(Duration.from_ms(if left > 30 { 0 } else { max(left - 2, 1) * 16 }))
+    order(tab, "Pause")
+  }
+
+  expect day_of_experiment(tab) == day
+}
+
+// The day, my cover and the control's, and the plots gained and lost.
+pub fn figures(tab: BrowserTab) -> List<Text> { tab.texts(css(".experiment :is(h2 span, dd)")) }

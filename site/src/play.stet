@@ -6,7 +6,7 @@ import ./controls { Input }
 import ./marker { Marker }
 import ./pointer
 import ./scene { Scene }
-import ./study { Study }
+import ./study { Comparison, Ending, Study }
 import ./world { Readings }
 
 // A hidden tab gets no frames, and a slow one gets few. The world waits for them.
@@ -25,6 +25,7 @@ pub type Graphics = searching | missing | found(Size) | lost
 
 pub var graphics_card = Graphics.searching
 pub var readings: Readings? = none
+pub var comparison: Comparison? = none
 
 // A browser may take its GPU away, as after a long sleep, and then have none for a while.
 task find_gpu {
@@ -52,20 +53,25 @@ pub fn run(canvas: HTMLCanvasElement) {
   }
 
   var study = Study()
-  @readings = study.readings()
+  take_readings(study)
   loop {
     _ = await Window.next_frame()
     if @graphics_card is :found(_) { await run_until_gpu_is_lost(edit study, canvas) }
   }
 }
 
+fn take_readings(study: Study) {
+  @readings = study.readings()
+  @comparison = study.comparison()
+}
+
 fn run_until_gpu_is_lost(edit study: Study, canvas: HTMLCanvasElement) {
   card = @graphics_card
   var scene = Scene(), days_owed = 0.5, next_reading = 0.0, was_too_close = false
-  var last_frame = await Window.next_frame()
+  var last_frame = await Window.next_frame(), last_pace = controls.pace
   loop {
     now = await Window.next_frame()
-    if @graphics_card != card { return }
+    if @graphics_card != card { return take_readings(study) }
     seconds = min((now - last_frame) / 1000.0, longest_frame)
     last_frame = now
 
@@ -77,6 +83,8 @@ fn run_until_gpu_is_lost(edit study: Study, canvas: HTMLCanvasElement) {
           study.obey(order)
         }
         :clicked => if was_too_close { controls.say_too_close() }
+        :start_experiment => start_experiment(edit study, edit scene)
+        :end_experiment(ending) => end_experiment(edit study, edit scene, ending)
       }
     }
 
@@ -86,13 +94,30 @@ fn run_until_gpu_is_lost(edit study: Study, canvas: HTMLCanvasElement) {
       days_owed -= 1.0
     }
 
-    if now >= next_reading or not inputs.is_empty() {
-      @readings = study.readings()
+    // A pause shows the day that it stopped on at once.
+    if now >= next_reading or not inputs.is_empty() or controls.pace != last_pace {
+      take_readings(study)
       next_reading = now + seconds_between_readings * 1000.0
+      last_pace = controls.pace
     }
 
     show(edit scene, study, canvas, seconds)
   }
+}
+
+// A button may be pressed again before the next frame, and then only its first press counts.
+
+fn start_experiment(edit study: Study, edit scene: Scene) {
+  if study.has_experiment() { return }
+  study.start_experiment()
+  scene.start_experiment()
+}
+
+fn end_experiment(edit study: Study, edit scene: Scene, ending: Ending) {
+  if not study.has_experiment() { return }
+  study.end_experiment(ending)
+  scene.end_experiment(ending)
+  if ending == :go_back { controls.set_pace(:paused) }
 }
 
 fn show(edit scene: Scene, study: Study, canvas: HTMLCanvasElement, seconds: F64) {

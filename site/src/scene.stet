@@ -15,17 +15,18 @@ import ./rivulets { Glint }
 import ./shrubs { Shrub }
 import ./sky { Sky }
 import ./soil_map
-import ./study { Study }
+import ./study { Ending, Study }
 import ./tufts { Tuft }
 import ./world { Sight }
 
 const margin_color = srgb(0x15100c)
 
-// `soil_shown` runs from 0 to 1 as the map of soil water fades in.
+// `soil_shown` runs from 0 to 1 as the map of soil water fades in. `start` is the picture as
+// it was when an experiment began, unless that was on another GPU.
 pub type Scene {
   mine: Picture,
+  start: Picture? = none,
   drops: gpu.Buffer<Drop>,
-  time: F64 = 0.0,
   soil_shown: F32 = 0,
 }
 
@@ -38,6 +39,7 @@ type Picture {
   earthworks: List<Earthwork> = [],
   goats: List<Goat> = [],
   day: Size = 0,
+  time: F64 = 0.0,
   rain: F32 = 0,
 }
 
@@ -47,13 +49,25 @@ fn Picture.new() -> Picture {
   Picture { fields: Fields(), tufts: tufts.new(), shrubs: shrubs.new(), glints: rivulets.new() }
 }
 
-// Brings the scene up to date with a world that has run on for this long.
-pub fn Scene.follow(edit self, study: Study, seconds: F64) {
-  @time += seconds
-  @mine.follow(study.sight())
+// A copy of the plants, the glints and the clouds. The rest comes when it next follows a plain.
+fn Picture.twin(self) -> Picture {
+  Picture { fields: Fields(), tufts: @tufts, shrubs: @shrubs, glints: @glints, day: @day, time: @time }
 }
 
-fn Picture.follow(edit self, sight: Sight) {
+pub fn Scene.start_experiment(edit self) { @start = @mine.twin() }
+
+pub fn Scene.end_experiment(edit self, ending: Ending) {
+  start = @start.take()
+  if ending == :go_back { @mine = start else Picture() }
+}
+
+// Brings the scene up to date with a world that has run on for this long.
+pub fn Scene.follow(edit self, study: Study, seconds: F64) {
+  @mine.follow(study.sight(), seconds)
+}
+
+fn Picture.follow(edit self, sight: Sight, seconds: F64) {
+  @time += seconds
   @fields.update(sight.samples)
   @earthworks = sight.hollows.map(earthworks.of)
   @goats = sight.goats
@@ -77,7 +91,7 @@ pub fn Scene.fade_soil_map(edit self, is_wanted: Bool, seconds: F64) {
 pub fn Scene.draw(self, canvas: HTMLCanvasElement, camera: Camera2d, marker: Marker?) {
   picture = @mine
   frame = Frame.new(canvas)
-  sky = Sky { time: F32(@time), rain: picture.rain, pixel: camera.size.y / F32(frame.height) }
+  sky = Sky { time: F32(picture.time), rain: picture.rain, pixel: camera.size.y / F32(frame.height) }
   (left, right) = span_of_plain(camera.top_left.x, camera.size.x, plain_size.x, frame.width)
   (top, bottom) = span_of_plain(camera.top_left.y, camera.size.y, plain_size.y, frame.height)
   frame.render_to_screen(margin_color, (edit pass) => {

@@ -28,8 +28,10 @@ pub data Comparison {
 
 export fn Study.new() -> Study { Study { mine: World() } }
 
+export fn Study.has_experiment(self) -> Bool { @experiment is not none }
+
 export fn Study.start_experiment(edit self) {
-  if @experiment is not none { return }
+  if @has_experiment() { return }
   @experiment = Experiment {
     start: @mine,
     control: @mine,

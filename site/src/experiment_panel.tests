@@ -1,0 +1,73 @@
+import shading { vec2 }
+import test_tabs { BrowserTab, TestColor, css, role, wait }
+import ./helpers {
+  colors_along, end_experiment, figures, look, open_paused, order, pass_days, play_until, use_tool,
+}
+
+with test_tabs
+
+test "the figures follow a dig in a pause, and then the days" {
+  set_time_limit(15m)
+  tab = open_paused()
+  expect figures(tab) == [] and tab.texts(css(".ledger h2 span")) == ["753 mm"]
+  order(tab, "Start an experiment")
+  expect figures(tab) == ["Day 0", "40.7%", "40.7%", "0", "0"]
+
+  use_tool(tab, "Dig", vec2(84, 28))
+  wait(34ms)
+  expect figures(tab) == ["Day 0", "40.6%", "40.7%", "0", "24"]
+
+  play_until(tab, 365)
+  expect tab.texts(css(".experiment dl > div"))
+    == ["My cover 40.4%", "The control's cover 40.6%", "Plots gained 22", "Plots lost 57"]
+}
+
+test "an experiment can be started, kept going and ended by the keyboard alone" {
+  set_time_limit(15m)
+  tab = open_paused()
+  tab.focus("Run a drought")
+  for key in ["tab", "enter"] { tab.press(key) }
+  wait(34ms)
+  running = tab.screen()
+
+  // The focus starts on Cancel, so Enter twice ends nothing.
+  for answer in ["escape", "enter"] {
+    tab.press("enter")
+    expect tab.texts(css("dialog button")) == ["Keep my plain", "Go back to the start", "Cancel"]
+    tab.press(answer)
+    wait(34ms)
+    expect not tab.is_visible(role(:dialog)) and tab.screen() == running
+  }
+
+  for key in ["p", "enter", "shift+tab", "shift+tab", "enter"] { tab.press(key) }
+  wait(34ms)
+  expect figures(tab) == [] and tab.is_focused("Start an experiment")
+  expect tab.attribute("Play", "aria-pressed") == "true"
+}
+
+// A row of the picture, through the place where these tests dig.
+fn row_of_picture(tab: BrowserTab) -> List<TestColor> {
+  tab.hover("Pause")
+  look(tab)
+  colors_along(tab, vec2(74, 29.5), 100)
+}
+
+test "going back pauses, and puts the page and the picture as they were at the start" {
+  set_time_limit(15m)
+  tab = open_paused()
+  tab.click("Run a drought")
+  pass_days(tab, 60)
+  for button in ["Dig", "Zoom in", "Pause"] { order(tab, button) }
+  (page, picture) = (tab.screen(), row_of_picture(tab))
+
+  order(tab, "Start an experiment")
+  tab.click("Spots")
+  use_tool(tab, "Dig", vec2(84, 28))
+  pass_days(tab, 330)
+  expect tab.texts(css(".year")) == ["Year 2"] and row_of_picture(tab) != picture
+
+  end_experiment(tab, "Go back to the start")
+  wait(200ms)
+  expect row_of_picture(tab) == picture
+  expect tab.screen() == page and tab.is_visible("The rain is failing · Stop")
+}

@@ -104,6 +104,9 @@ input[type="range"] { width: 100%; }
 :is(.ledger, .experiment) dl { display: grid; gap: 1px; margin: 0; }
 :is(.ledger, .experiment) dl > div { display: flex; justify-content: space-between; }
 :is(.ledger, .experiment) :is(dt, dd) { margin: 0; color: var(--dust); font: inherit; font-variant-numeric: tabular-nums; }
+.ledger dt { flex: 1; }
+.headings { display: flex; justify-content: end; font-weight: 600; }
+.ledger dd, .headings span { position: relative; min-width: 5.5em; text-align: right; }
 dt i { display: inline-block; width: 8px; height: 8px; margin-right: 8px; border-radius: 50%; background: currentColor; }
 .keys { align-self: start; margin-top: auto; color: var(--dust); }
 

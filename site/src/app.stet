@@ -29,7 +29,7 @@ view Page() {
         <WeatherPanel aim={readings.aim}/>
         <TracePanel chart={readings.chart} drought={readings.drought}/>
         <ExperimentPanel comparison={play.comparison}/>
-        <LedgerPanel ledger={readings.ledger}/>
+        <LedgerPanel ledger={readings.ledger} control={play.comparison?.control_ledger}/>
       }
       <KeysButton/>
     </aside>

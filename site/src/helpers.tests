@@ -95,6 +95,10 @@ pub fn twenty_places() -> List<Vec2> {
   List.filled_by(20, k => vec2(F32(20 + 30 * (k % 5)), F32(30 + 20 * (k / 5))))
 }
 
+pub fn dig_twenty(tab: BrowserTab) {
+  for place in twenty_places() { use_tool(tab, "Dig", place) }
+}
+
 // Opens the page paused on the opening's first day.
 pub fn open_paused(width: Size = 1170, height: Size = 560) -> BrowserTab {
   tab = open_blank_tab()

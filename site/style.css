@@ -41,7 +41,9 @@ canvas:focus-visible { outline: 3px solid var(--sand); outline-offset: -3px; }
 .bar { display: flex; align-items: center; gap: 2px; padding: 4px; }
 .bar button[aria-pressed="true"] { color: var(--earth); background: var(--sand); }
 .clock { position: absolute; top: 12px; right: 12px; }
-.map-switch { position: absolute; top: 12px; left: 12px; flex-direction: column; align-items: stretch; }
+.switches { position: absolute; top: 12px; left: 12px; display: flex; align-items: start; gap: 6px; pointer-events: none; }
+.switches .bar { flex-direction: column; align-items: stretch; pointer-events: auto; }
+.plain-switch [role="group"] { display: flex; gap: 2px; }
 .legend { display: flex; align-items: center; gap: 6px; padding: 2px 8px; font-size: 12px; }
 .legend i { flex: 1; height: 8px; border-radius: 5px; background: linear-gradient(90deg, #2a1712, #4b3a5c, #2596b0, #dcfaf4); }
 .year { min-width: 5.5em; padding-inline: 10px 4px; font-variant-numeric: tabular-nums; }
@@ -63,6 +65,8 @@ canvas:focus-visible { outline: 3px solid var(--sand); outline-offset: -3px; }
 @container (max-width: 620px) {
   .zoom { top: 100px; bottom: auto; }
   .hint { font-size: 12px; }
+  .switches { flex-direction: column; gap: 4px; }
+  .plain-switch button { padding-inline: 8px; font-size: 12px; }
 }
 
 /* The notebook. */

@@ -9,6 +9,11 @@ pub table Pace | days_a_second: F64 {
   fast         | 240.0
 }
 
+pub table Showing | label: Str {
+  mine | "Mine"
+  control | "Control"
+}
+
 // A mouse gives its order as it goes down, before anyone knows whether it will be dragged. So
 // `clicked` comes afterward, and says that the last order was a click's, a tap's or Enter's.
 pub type Input = order(Order) | clicked | start_experiment | end_experiment(Ending)
@@ -16,9 +21,17 @@ pub type Input = order(Order) | clicked | start_experiment | end_experiment(Endi
 pub var pace = Pace.steady
 pub var tool = Tool.graze
 pub var shows_soil = false
+pub var showing = Showing.mine
+
+// The control is only for looking at, so there every tool but Move is put down.
+pub live is_tool_in_hand = @tool != :look and @showing != :control
 
 // The line over the tools.
-pub live hint: Str = if say_too_close.running { "Too close to a fresh hollow." } else { @tool.hint }
+pub live hint: Str = match @showing {
+  :control => "The control is left alone."
+  _ if say_too_close.running => "Too close to a fresh hollow."
+  else => @tool.hint
+}
 
 var inputs: List<Input> = []
 
@@ -27,6 +40,10 @@ pub fn set_pace(chosen: Pace) { @pace = chosen }
 pub fn pick_up(chosen: Tool) { @tool = chosen }
 
 pub fn toggle_soil() { @shows_soil = not @shows_soil }
+
+pub fn show(chosen: Showing) { @showing = chosen }
+
+pub fn show_next() { @showing = Showing.all[(Int(@showing) + 1) % Showing.all.size] }
 
 pub fn give(order: Order) { @inputs.push(:order(order)) }
 

@@ -2,9 +2,10 @@
 import widgets/dialog
 import widgets/shortcuts { Command }
 import ./controls
+import ./play
 import ./tools { Tool }
 
-type Action = pick_up(Tool) | soil | pause | fast | help
+type Action = pick_up(Tool) | soil | next_plain | pause | fast | help
 
 const commands: List<Command<Action>> = [
   Command { id: :pick_up(:graze), label: "Graze", keys: "g" },
@@ -12,6 +13,7 @@ const commands: List<Command<Action>> = [
   Command { id: :pick_up(:dig), label: "Dig", keys: "d" },
   Command { id: :pick_up(:look), label: "Move about", keys: "m" },
   Command { id: :soil, label: "Show or hide the soil water", keys: "w" },
+  Command { id: :next_plain, label: "In an experiment, switch the plain", keys: "c" },
   Command { id: :pause, label: "Pause or play", keys: "p" },
   Command { id: :fast, label: "Fast forward or play", keys: "f" },
   Command { id: :help, label: "List these keys", keys: "?" },
@@ -26,6 +28,7 @@ pub fn press(event: KeyEvent) {
   match chosen {
     :pick_up(tool) => controls.pick_up(tool)
     :soil => controls.toggle_soil()
+    :next_plain => if play.comparison is not none { controls.show_next() }
     :pause => controls.set_pace(if controls.pace == :paused { :steady } else { :paused })
     :fast => controls.set_pace(if controls.pace == :fast { :steady } else { :fast })
     :help => @shows_sheet = true

@@ -117,6 +117,7 @@ fn end_experiment(edit study: Study, edit scene: Scene, ending: Ending) {
   if not study.has_experiment() { return }
   study.end_experiment(ending)
   scene.end_experiment(ending)
+  controls.show(:mine)
   if ending == :go_back { controls.set_pace(:paused) }
 }
 
@@ -125,10 +126,10 @@ fn show(edit scene: Scene, study: Study, canvas: HTMLCanvasElement, seconds: F64
   pointer.resize(F64(canvas.client_width), F64(canvas.client_height))
   scene.follow(study, if controls.pace == :paused { 0.0 } else { seconds })
   scene.fade_soil_map(controls.shows_soil, seconds)
-  scene.draw(canvas, pointer.outlook.camera(), tool_marker())
+  scene.draw(canvas, controls.showing, pointer.outlook.camera(), tool_marker())
 }
 
 fn tool_marker() -> Marker? {
-  if controls.tool == :look { return none }
+  if not controls.is_tool_in_hand { return none }
   Marker { at: try pointer.place, reach: controls.tool.reach }
 }

@@ -100,6 +100,7 @@ fn click_tool(x: F64, y: F64) {
 
 // Returns whether that gave an order.
 fn use_tool(x: F64, y: F64) -> ignorable Bool {
+  if not controls.is_tool_in_hand { return false }
   target = @outlook.place_at(x, y) else return false
   order = controls.tool.order_at(target) else return false
   controls.give(order)

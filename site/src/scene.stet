@@ -4,6 +4,7 @@ import browser
 import gpu
 import graphics { Frame, RenderPass }
 import shading { Camera2d, srgb }
+import ./controls { Showing }
 import ./crust
 import ./earthworks { Earthwork }
 import ./fields { Fields, plain_size }
@@ -25,6 +26,7 @@ const margin_color = srgb(0x15100c)
 // it was when an experiment began, unless that was on another GPU.
 pub type Scene {
   mine: Picture,
+  control: Picture? = none,
   start: Picture? = none,
   drops: gpu.Buffer<Drop>,
   soil_shown: F32 = 0,
@@ -54,16 +56,22 @@ fn Picture.twin(self) -> Picture {
   Picture { fields: Fields(), tufts: @tufts, shrubs: @shrubs, glints: @glints, day: @day, time: @time }
 }
 
-pub fn Scene.start_experiment(edit self) { @start = @mine.twin() }
+pub fn Scene.start_experiment(edit self) { (@control, @start) = (@mine.twin(), @mine.twin()) }
 
 pub fn Scene.end_experiment(edit self, ending: Ending) {
+  @control = none
   start = @start.take()
   if ending == :go_back { @mine = start else Picture() }
 }
 
-// Brings the scene up to date with a world that has run on for this long.
+// Brings the scene up to date with a world that has run on for this long. Both plains are followed,
+// so that either can be shown at once.
 pub fn Scene.follow(edit self, study: Study, seconds: F64) {
   @mine.follow(study.sight(), seconds)
+  if study.sight_of_control() is some(sight) {
+    if @control is none { @control = Picture() }
+    if edit @control is some(picture) { picture.follow(sight, seconds) }
+  }
 }
 
 fn Picture.follow(edit self, sight: Sight, seconds: F64) {
@@ -88,8 +96,8 @@ pub fn Scene.fade_soil_map(edit self, is_wanted: Bool, seconds: F64) {
 }
 
 // The layers are drawn from the ground up.
-pub fn Scene.draw(self, canvas: HTMLCanvasElement, camera: Camera2d, marker: Marker?) {
-  picture = @mine
+pub fn Scene.draw(self, canvas: HTMLCanvasElement, showing: Showing, camera: Camera2d, marker: Marker?) {
+  picture = if showing == :control and @control is some(control) { control } else { @mine }
   frame = Frame.new(canvas)
   sky = Sky { time: F32(picture.time), rain: picture.rain, pixel: camera.size.y / F32(frame.height) }
   (left, right) = span_of_plain(camera.top_left.x, camera.size.x, plain_size.x, frame.width)

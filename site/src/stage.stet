@@ -4,6 +4,7 @@ import extra/zoomable/buttons
 import ./clock_bar { ClockBar }
 import ./controls
 import ./map_switch { MapSwitch }
+import ./plain_switch { PlainSwitch }
 import ./play { Graphics }
 import ./pointer
 import ./tool_bar { ToolBar }
@@ -30,11 +31,14 @@ pub view Stage() {
     ></canvas>
     if trouble(play.graphics_card) is some(words) {
       <p class="notice" role="alert">{words}</p>
-    } else if play.readings is some(readings) and advice(readings.life) is some(words) {
+    } else if controls.showing != :control and play.readings is some(readings) and advice(readings.life) is some(words) {
       <p class="notice" role="status">{words}</p>
     }
     if play.readings is some(readings) { <ClockBar year={readings.year}/> }
-    <MapSwitch/>
+    <div class="switches">
+      <MapSwitch/>
+      if play.comparison is not none { <PlainSwitch/> }
+    </div>
     <ToolBar/>
     <div class="zoom">
       <buttons.Buttons

@@ -90,3 +90,5 @@ export fn Study.comparison(self) -> Comparison? {
 }
 
 export fn Study.sight(self) -> Sight { @mine.sight() }
+
+export fn Study.sight_of_control(self) -> Sight? { (try @experiment).control.sight() }

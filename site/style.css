@@ -11,7 +11,7 @@
   --grass: #9cc65a;
   --water: #6fbbe0;
   --drought: #f09a4e;
-  --gained: #2f6bff;
+  --gained: #7350ff;
   --lost: #ff2d6f;
 }
 
@@ -27,7 +27,7 @@ main {
 
 /* The plain, and what floats over it. */
 
-.stage { position: relative; overflow: hidden; container-type: inline-size; background: #c99566; }
+.stage { position: relative; overflow: hidden; container-type: size; background: #c99566; }
 canvas { position: absolute; inset: 0; width: 100%; height: 100%; touch-action: none; cursor: crosshair; }
 canvas.movable { cursor: grab; }
 canvas:focus-visible { outline: 3px solid var(--sand); outline-offset: -3px; }
@@ -44,6 +44,7 @@ canvas:focus-visible { outline: 3px solid var(--sand); outline-offset: -3px; }
 .switches { position: absolute; top: 12px; left: 12px; display: flex; align-items: start; gap: 6px; pointer-events: none; }
 .switches .bar { flex-direction: column; align-items: stretch; pointer-events: auto; }
 .plain-switch [role="group"] { display: flex; gap: 2px; }
+.tints { display: grid; margin: 0; padding: 2px 8px; font-size: 12px; }
 .legend { display: flex; align-items: center; gap: 6px; padding: 2px 8px; font-size: 12px; }
 .legend i { flex: 1; height: 8px; border-radius: 5px; background: linear-gradient(90deg, #2a1712, #4b3a5c, #2596b0, #dcfaf4); }
 .year { min-width: 5.5em; padding-inline: 10px 4px; font-variant-numeric: tabular-nums; }
@@ -66,7 +67,20 @@ canvas:focus-visible { outline: 3px solid var(--sand); outline-offset: -3px; }
   .zoom { top: 100px; bottom: auto; }
   .hint { font-size: 12px; }
   .switches { flex-direction: column; gap: 4px; }
-  .plain-switch button { padding-inline: 8px; font-size: 12px; }
+  .plain-switch button { flex: auto; min-height: 28px; padding: 4px 8px; font-size: 12px; line-height: 20px; }
+}
+
+/* The notice keeps below the switch and the legends. */
+@container (max-width: 620px) and (height > 270px) {
+  .stage:has(.plain-switch) .notice { top: 122px; }
+  .stage:has(.tints) .notice { top: 162px; }
+}
+
+/* Here the notebook's dots have to serve as the tints' legend. */
+@container (max-width: 620px) and (height <= 270px) {
+  .tints { display: none; }
+  .stage:has(.plain-switch) :is(.switches, .clock) { top: 4px; }
+  .stage:has(.plain-switch) .tools { bottom: 4px; }
 }
 
 /* The notebook. */
@@ -110,8 +124,8 @@ input[type="range"] { width: 100%; }
 :is(.ledger, .experiment) :is(dt, dd) { margin: 0; color: var(--dust); font: inherit; font-variant-numeric: tabular-nums; }
 .ledger dt { flex: 1; }
 .headings { display: flex; justify-content: end; font-weight: 600; }
-.ledger dd, .headings span { position: relative; min-width: 5.5em; text-align: right; }
-dt i { display: inline-block; width: 8px; height: 8px; margin-right: 8px; border-radius: 50%; background: currentColor; }
+.headings span, .headings + dl dd { position: relative; width: min(5.5em, 27%); text-align: right; }
+dt i, .tints i { display: inline-block; width: 8px; height: 8px; margin-right: 8px; border-radius: 50%; background: currentColor; }
 .keys { align-self: start; margin-top: auto; color: var(--dust); }
 
 @media (hover: none) { .keys { display: none; } }

@@ -76,14 +76,7 @@ test "in any window, the buttons fit over the plain without covering each other"
     for width in 360..=1080 by 20 {
       tab.resize(width, height)
       expect not tab.overflows_horizontally(css(".notebook"))
-
-      stage = tab.bounding_box(css(".stage"))
-      boxes = tab.bounding_boxes(css(".bar, .hint, .zoom button"))
-      for i, box in boxes {
-        expect box.x >= 0.0 and box.x + box.width <= stage.width <= F64(width)
-        expect box.y >= 0.0 and box.y + box.height <= stage.height
-        expect not boxes[..i].any(other => other.overlaps(box))
-      }
+      helpers.expect_buttons_to_fit(tab, width)
     }
   }
 }

@@ -10,8 +10,9 @@ pub table Pace | days_a_second: F64 {
 }
 
 pub table Showing | label: Str {
-  mine | "Mine"
-  control | "Control"
+  mine            | "Mine"
+  control         | "Control"
+  difference      | "Difference"
 }
 
 // A mouse gives its order as it goes down, before anyone knows whether it will be dragged. So
@@ -43,7 +44,9 @@ pub fn toggle_soil() { @shows_soil = not @shows_soil }
 
 pub fn show(chosen: Showing) { @showing = chosen }
 
-pub fn show_next() { @showing = Showing.all[(Int(@showing) + 1) % Showing.all.size] }
+pub fn show_next() {
+  @showing = Showing.all[(Int(@showing) + 1) % Showing.all.size]
+}
 
 pub fn give(order: Order) { @inputs.push(:order(order)) }
 

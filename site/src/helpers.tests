@@ -141,3 +141,14 @@ pub fn play_until(tab: BrowserTab, day: Size) {
 
 // The day, my cover and the control's, and the plots gained and lost.
 pub fn figures(tab: BrowserTab) -> List<Text> { tab.texts(css(".experiment :is(h2 span, dd)")) }
+
+// All that floats over the plain has to be inside it, and clear of the rest.
+pub fn expect_buttons_to_fit(tab: BrowserTab, window_width: Int) {
+  stage = tab.bounding_box(css(".stage"))
+  boxes = tab.bounding_boxes(css(".bar, .hint, .zoom button"))
+  for i, box in boxes {
+    expect box.x >= 0.0 and box.x + box.width <= stage.width <= F64(window_width)
+    expect box.y >= 0.0 and box.y + box.height <= stage.height
+    expect not boxes[..i].any(other => other.overlaps(box))
+  }
+}

@@ -1,4 +1,4 @@
-// The buttons that choose which plain is shown during an experiment.
+// The buttons that choose which plain is shown during an experiment, and the tints' legend.
 import ./controls { Showing }
 
 pub view PlainSwitch() {
@@ -14,5 +14,11 @@ pub view PlainSwitch() {
         </button>
       }
     </div>
+    if controls.showing == :difference {
+      <p class="tints">
+        <span><i class="gained"></i>"Gained: grass only on mine"</span>
+        <span><i class="lost"></i>"Lost: only on the control"</span>
+      </p>
+    }
   </div>
 }

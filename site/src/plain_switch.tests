@@ -97,6 +97,37 @@ test "each plain looks just as it would with no experiment, and tools on Control
   }
 }
 
+test "C steps round the three, but only during an experiment" {
+  set_time_limit(15m)
+  tab = open_paused()
+  tab.press("c")
+  order(tab, "Start an experiment")
+  for label in ["Mine", "Control", "Difference", "Mine"] {
+    expect chosen(tab) == [label] and tab.is_visible(css(".tints")) == (label == "Difference")
+    tab.press("c")
+  }
+}
+
+test "in any window, the switch fits over the plain without covering anything" {
+  set_time_limit(15m)
+  tab = open_paused()
+  order(tab, "Start an experiment")
+  for button in ["Difference", "Soil water", "Dig"] { tab.click(button) }
+  for height in [320, 480, 700, 844] {
+    for width in [360, 390, 480, 560, 568, 680, 720, 740, 940, 960, 1080] {
+      tab.resize(width, height)
+      expect not tab.overflows_horizontally(css("html, .notebook, .plain-switch"))
+      helpers.expect_buttons_to_fit(tab, width)
+    }
+  }
+
+  // On a phone the legend shows, and about half of the plain's height is clear.
+  tab.resize(390, 844)
+  legend = tab.bounding_box(css(".tints"))
+  clear = tab.bounding_box(css(".hint")).y - (legend.y + legend.height)
+  expect clear > tab.bounding_box(css("canvas")).height * 0.45
+}
+
 test "Move works on Control, and the advice to sow is hidden there" {
   set_time_limit(15m)
   tab = open_paused()

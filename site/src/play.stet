@@ -125,6 +125,7 @@ fn show(edit scene: Scene, study: Study, canvas: HTMLCanvasElement, seconds: F64
   graphics.resize_to_display(canvas, most_pixels)
   pointer.resize(F64(canvas.client_width), F64(canvas.client_height))
   scene.follow(study, if controls.pace == :paused { 0.0 } else { seconds })
+  scene.tint(if controls.showing == :difference { study.changes() } else { none })
   scene.fade_soil_map(controls.shows_soil, seconds)
   scene.draw(canvas, controls.showing, pointer.outlook.camera(), tool_marker())
 }

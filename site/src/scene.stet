@@ -17,6 +17,7 @@ import ./shrubs { Shrub }
 import ./sky { Sky }
 import ./soil_map
 import ./study { Ending, Study }
+import ./tints
 import ./tufts { Tuft }
 import ./world { Sight }
 
@@ -28,6 +29,7 @@ pub type Scene {
   mine: Picture,
   control: Picture? = none,
   start: Picture? = none,
+  changes: gpu.Buffer<u32>? = none,
   drops: gpu.Buffer<Drop>,
   soil_shown: F32 = 0,
 }
@@ -53,7 +55,14 @@ fn Picture.new() -> Picture {
 
 // A copy of the plants, the glints and the clouds. The rest comes when it next follows a plain.
 fn Picture.twin(self) -> Picture {
-  Picture { fields: Fields(), tufts: @tufts, shrubs: @shrubs, glints: @glints, day: @day, time: @time }
+  Picture {
+    fields: Fields(),
+    tufts: @tufts,
+    shrubs: @shrubs,
+    glints: @glints,
+    day: @day,
+    time: @time,
+  }
 }
 
 pub fn Scene.start_experiment(edit self) { (@control, @start) = (@mine.twin(), @mine.twin()) }
@@ -91,15 +100,31 @@ fn Picture.follow(edit self, sight: Sight, seconds: F64) {
   @rain = F32(conditions.rainfall) / 1000
 }
 
+// Takes the plots that are gained and lost, or none if they aren't to be tinted.
+pub fn Scene.tint(edit self, changes: List<u32>?) {
+  @changes = changes.map(plots => gpu.Buffer.of(plots))
+}
+
 pub fn Scene.fade_soil_map(edit self, is_wanted: Bool, seconds: F64) {
   @soil_shown = shading.saturate(@soil_shown + F32(seconds) * (if is_wanted { 4 } else { -4 }))
 }
 
 // The layers are drawn from the ground up.
-pub fn Scene.draw(self, canvas: HTMLCanvasElement, showing: Showing, camera: Camera2d, marker: Marker?) {
+pub fn Scene.draw(
+  self,
+  canvas: HTMLCanvasElement,
+  showing: Showing,
+  camera: Camera2d,
+  marker: Marker?,
+) {
   picture = if showing == :control and @control is some(control) { control } else { @mine }
   frame = Frame.new(canvas)
-  sky = Sky { time: F32(picture.time), rain: picture.rain, pixel: camera.size.y / F32(frame.height) }
+  sky = Sky {
+    time: F32(picture.time),
+    rain: picture.rain,
+    pixel: camera.size.y / F32(frame.height),
+  }
+
   (left, right) = span_of_plain(camera.top_left.x, camera.size.x, plain_size.x, frame.width)
   (top, bottom) = span_of_plain(camera.top_left.y, camera.size.y, plain_size.y, frame.height)
   frame.render_to_screen(margin_color, (edit pass) => {
@@ -112,6 +137,7 @@ pub fn Scene.draw(self, canvas: HTMLCanvasElement, showing: Showing, camera: Cam
     picture.draw_earthworks(edit pass, sky)
     picture.draw_shrubs(edit pass, sky)
     if @soil_shown > 0 { picture.draw_soil_map(edit pass, sky, @soil_shown) }
+    if @changes is some(changes) { draw_tints(edit pass, changes) }
     picture.draw_goats(edit pass, sky)
     @draw_rain(edit pass, sky, camera)
     if marker is some(shown) { draw_marker(edit pass, shown, sky) }
@@ -178,6 +204,10 @@ fn Picture.draw_soil_map(self, edit pass: RenderPass, sky: Sky, opacity: F32) {
     :alpha,
     pixel => soil_map.color_at(pixel.position_2d(), @fields, sky).with_alpha(opacity * 0.96),
   )
+}
+
+fn draw_tints(edit pass: RenderPass, changes: gpu.Buffer<u32>) {
+  pass.fill_with_alpha(:alpha, pixel => tints.color_at(pixel.position_2d(), changes))
 }
 
 fn Picture.draw_goats(self, edit pass: RenderPass, sky: Sky) {

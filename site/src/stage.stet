@@ -31,7 +31,9 @@ pub view Stage() {
     ></canvas>
     if trouble(play.graphics_card) is some(words) {
       <p class="notice" role="alert">{words}</p>
-    } else if controls.showing != :control and play.readings is some(readings) and advice(readings.life) is some(words) {
+    } else if controls.showing != :control
+        and play.readings is some(readings)
+        and advice(readings.life) is some(words) {
       <p class="notice" role="status">{words}</p>
     }
     if play.readings is some(readings) { <ClockBar year={readings.year}/> }

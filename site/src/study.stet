@@ -92,3 +92,9 @@ export fn Study.comparison(self) -> Comparison? {
 export fn Study.sight(self) -> Sight { @mine.sight() }
 
 export fn Study.sight_of_control(self) -> Sight? { (try @experiment).control.sight() }
+
+// The number of each plot's Change, which is quicker to pass to the GPU than the Change itself.
+export fn Study.changes(self) -> List<u32>? {
+  control = (try @experiment).control
+  difference.changes(@mine.plain.sward, control.plain.sward).map(change => u32(Int(change)))
+}

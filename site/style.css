@@ -97,10 +97,10 @@ input[type="range"] { width: 100%; }
 .segmented button { flex: 1; padding-inline: 0; }
 .notebook h2 { margin: 0; font-family: inherit; font-size: inherit; letter-spacing: 0; }
 
-.trace svg { width: 100%; max-width: 420px; font-size: 10.5px; }
-.trace line { stroke: var(--rule); }
-.trace text { fill: currentColor; }
-.trace polyline { fill: none; stroke: currentColor; stroke-width: 2; stroke-linejoin: round; stroke-linecap: round; }
+:is(.trace, .experiment) svg { width: 100%; max-width: 420px; font-size: 10.5px; }
+:is(.trace, .experiment) line { stroke: var(--rule); }
+:is(.trace, .experiment) text { fill: currentColor; }
+:is(.trace, .experiment) polyline { fill: none; stroke: currentColor; stroke-width: 2; stroke-linejoin: round; stroke-linecap: round; }
 .trace circle { fill: var(--sand); stroke: var(--earth); }
 .axes { color: var(--dust); }
 .decline { color: var(--drought); }
@@ -109,8 +109,10 @@ input[type="range"] { width: 100%; }
 .trace button:not(.primary) { background: var(--rule); }
 .finding { min-height: 2.8em; }
 
+/* The control's line is the wider, so that it shows where mine lies on it. */
+.experiment polyline.control { stroke-width: 4; }
 .mine { color: var(--grass); }
-.control { color: var(--sand); }
+.control { color: #a08d78; }
 .gained { color: var(--gained); }
 .lost { color: var(--lost); }
 .experiment button { flex: auto; background: var(--rule); }

@@ -1,6 +1,9 @@
 // The notebook's section that starts an experiment, measures it and ends it.
+import browser
 import widgets/dialog
 import ./controls
+import ./record
+import ./record_chart { RecordChart }
 import ./study { Comparison, Ending }
 
 pub view ExperimentPanel(comparison: Comparison?) {
@@ -14,11 +17,17 @@ pub view ExperimentPanel(comparison: Comparison?) {
   <section class="stack experiment" aria-label="Experiment">
     if comparison is some(now) {
       <Figures now={now}/>
+      <RecordChart rows={now.rows}/>
     } else {
       <p>"What does your work change? Compare your plain with a copy that's left alone."</p>
     }
-    // One button starts and ends it, so that the keyboard's focus isn't lost in between.
     <div class="row">
+      if comparison is some(now) {
+        <button on.click={Files.download(File([record.to_csv(now.rows)], "experiment.csv"))}>
+          "Download"
+        </button>
+      }
+      // One button starts and ends it, so that the keyboard's focus isn't lost in between.
       <button on.click={start_or_ask()}>
         if comparison is none { "Start an experiment" } else { "End the experiment" }
       </button>

@@ -6,7 +6,12 @@ import ./helpers {
 
 with test_tabs
 
-test "the figures follow a dig in a pause, and then the days" {
+fn drawn(tab: BrowserTab, line: Str) -> List<Text> {
+  drawing = tab.attribute(css("polyline.{line}"), "points") else panic("the line is on the page")
+  drawing.words().list().map(point => "{point}")
+}
+
+test "the figures follow a dig in a pause, and the chart and the download follow the days" {
   set_time_limit(15m)
   tab = open_paused()
   expect figures(tab) == [] and tab.texts(css(".ledger h2 span")) == ["753 mm"]
@@ -16,10 +21,30 @@ test "the figures follow a dig in a pause, and then the days" {
   use_tool(tab, "Dig", vec2(84, 28))
   wait(34ms)
   expect figures(tab) == ["Day 0", "40.6%", "40.7%", "0", "24"]
+  expect drawn(tab, "mine") == ["32.0,23.5", "32.0,23.5"]
 
   play_until(tab, 365)
   expect tab.texts(css(".experiment dl > div"))
     == ["My cover 40.4%", "The control's cover 40.6%", "Plots gained 22", "Plots lost 57"]
+
+  // Day 360 has 7,617 plots and 7,657, which are 40.48% and 40.69%.
+  expect tab.texts(css(".experiment text")) == ["40%", "41%", "0", "1 year"]
+  expect drawn(tab, "mine")[12..] == ["280.5,44.3"]
+    and drawn(tab, "control")[12..] == ["280.5,29.4"]
+
+  // The record doesn't need the GPU.
+  tab.lose_gpu()
+  wait(100ms)
+  tab.click("Download")
+  [file] = tab.downloads() else panic("there's one download")
+  lines = file.text().lines().map(line => "{line}")
+  expect file.name == "experiment.csv" and lines.size == 14
+  expect lines[..3] + lines[13..] == [
+    "day,rain_mm,slope_percent,green_mine,green_control,gained,lost",
+    "0,640,1.5,7673,7673,0,0",
+    "30,640,1.5,7655,7655,7,7",
+    "360,640,1.5,7617,7657,19,59",
+  ]
 }
 
 test "an experiment can be started, kept going and ended by the keyboard alone" {

@@ -1,6 +1,7 @@
 // An experiment's record. It thins itself as it grows, so that its rows stay evenly spaced and few.
 import csv
 import ./difference { Tally }
+import ./land { whole_plain }
 import ./plain { Conditions }
 import ./runoff
 
@@ -45,6 +46,21 @@ pub spec fn Record.has_gained(self, row: Row, earlier: Record) -> Bool {
     and @rows.size == 101
     and @rows[100] == row
     and every k in 0..100 { @rows[k] == earlier.rows[2 * k] }
+}
+
+// A chart's axes: the covers at its bottom and top, in percent, and the years across it.
+pub data Scale { least: Size, most: Size, years: Size }
+
+// The smallest scale in whole percents and years that has room for these rows.
+pub fn scale_of(rows: [Row]) -> Scale {
+  greens = rows.flat_map(row => [row.tally.green_mine, row.tally.green_control])
+  (fewest, most) = (greens.min() else 0, greens.max() else 0)
+  least = min(fewest * 100 / whole_plain.size(), 99)
+  Scale {
+    least,
+    most: max((most * 100).ceil_div(whole_plain.size()), least + 1),
+    years: max((rows.last()?.day else 0).ceil_div(runoff.days_in_year), 1),
+  }
 }
 
 pub fn to_csv(rows: [Row]) -> Text {

@@ -31,3 +31,20 @@ expect to_csv([row_for(0), row_for(12_000)]) == """
   12000,640,1.5,12003,12001,7,5
 
   """
+
+fn scale_for(day: Size, green_mine: Size, green_control: Size) -> (Int, Int, Int) {
+  scale = scale_of([
+    Row { ..row_for(day), tally: Tally { green_mine, green_control, gained: 0, lost: 0 } },
+  ])
+  (scale.least, scale.most, scale.years)
+}
+
+// The plain has 18,816 plots.
+test scale_for {
+  0, 7673, 7673     => (40, 41, 1)
+  365, 451, 7673    => (2, 41, 1)
+  366, 9408, 4704   => (25, 50, 2)
+  6000, 0, 0        => (0, 1, 17)
+  0, 9408, 9408     => (50, 51, 1)
+  0, 18_816, 18_816 => (99, 100, 1)
+}

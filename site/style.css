@@ -73,7 +73,8 @@ canvas:focus-visible { outline: 3px solid var(--sand); outline-offset: -3px; }
 /* The notice keeps below the switch and the legends. */
 @container (max-width: 620px) and (height > 270px) {
   .stage:has(.plain-switch) .notice { top: 122px; }
-  .stage:has(.tints) .notice { top: 162px; }
+  .stage:has(.tints) .notice { top: 136px; }
+  .stage:has(.tints):has(.legend) .notice { top: 162px; }
 }
 
 /* Here the notebook's dots have to serve as the tints' legend. */
@@ -124,7 +125,9 @@ input[type="range"] { width: 100%; }
 :is(.ledger, .experiment) dl { display: grid; gap: 1px; margin: 0; }
 :is(.ledger, .experiment) dl > div { display: flex; justify-content: space-between; }
 :is(.ledger, .experiment) :is(dt, dd) { margin: 0; color: var(--dust); font: inherit; font-variant-numeric: tabular-nums; }
+.ledger { container-type: inline-size; }
 .ledger dt { flex: 1; }
+.headings, .headings + dl { font-size: min(1em, 5.8cqi); }
 .headings { display: flex; justify-content: end; font-weight: 600; }
 .headings span, .headings + dl dd { position: relative; width: min(5.5em, 27%); text-align: right; }
 dt i, .tints i { display: inline-block; width: 8px; height: 8px; margin-right: 8px; border-radius: 50%; background: currentColor; }

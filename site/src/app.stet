@@ -15,6 +15,8 @@ const config = site.Config { wasm: ["site/src/study"] }
 view Page() {
   // Every order reaches the world by way of `play.run`, which has its own claim.
   claim never uses study.Study.obey except [play.run]
+  claim never uses study.Study.start_experiment except [play.run]
+  claim never uses study.Study.end_experiment except [play.run]
 
   <main class="dark" on.keydown={keys.press(event)}>
     <Stage/>

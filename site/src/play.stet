@@ -52,6 +52,17 @@ pub fn run(canvas: HTMLCanvasElement) {
       and any given in waiting { identical(given, Input.order(order)) }
   }
 
+  // An experiment starts, or ends in one way or the other, only when the student has asked.
+  claim before Study.start_experiment(_) {
+    last controls.take_inputs returned waiting
+      and any given in waiting { given is :start_experiment }
+  }
+
+  claim before Study.end_experiment(_, ending) {
+    last controls.take_inputs returned waiting
+      and any given in waiting { identical(given, Input.end_experiment(ending)) }
+  }
+
   var study = Study()
   take_readings(study)
   loop {

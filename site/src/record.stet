@@ -29,6 +29,7 @@ pub fn Record.next_day(self) -> Size { @rows.size * @gap }
 pub fn Record.add(edit self, row: Row) {
   proved require row.day == @next_day()
   claim @has_gained(row, old self)
+  claim @next_day() == row.day + @gap
 
   @rows.push(row)
   if @rows.size > most_rows {
@@ -51,8 +52,17 @@ pub spec fn Record.has_gained(self, row: Row, earlier: Record) -> Bool {
 // A chart's axes: the covers at its bottom and top, in percent, and the years across it.
 pub data Scale { least: Size, most: Size, years: Size }
 
+spec fn Scale.has_room_for(self, green: Int) -> Bool {
+  @least * whole_plain.size() <= green * 100 <= @most * whole_plain.size()
+}
+
 // The smallest scale in whole percents and years that has room for these rows.
 pub fn scale_of(rows: [Row]) -> Scale {
+  claim result.least < result.most and result.years > 0
+  claim every row in rows {
+    result.has_room_for(row.tally.green_mine) and result.has_room_for(row.tally.green_control)
+  }
+
   greens = rows.flat_map(row => [row.tally.green_mine, row.tally.green_control])
   (fewest, most) = (greens.min() else 0, greens.max() else 0)
   least = min(fewest * 100 / whole_plain.size(), 99)

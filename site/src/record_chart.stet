@@ -26,7 +26,9 @@ view Axes(scale: Scale) {
       <text x={left - 5.0} y={y + 3.5} text-anchor="end">"{percent}%"</text>
     }
     <text x={left} y={bottom + 15.0} text-anchor="middle">"0"</text>
-    <text x={right} y={bottom + 15.0} text-anchor="end">{scale.years.with_noun("year", "years")}</text>
+    <text x={right} y={bottom + 15.0} text-anchor="end">
+      {scale.years.with_noun("year", "years")}
+    </text>
   </g>
 }
 

@@ -136,6 +136,14 @@ pub fn World.pass_day(edit self) {
   @trace.record(@plain.day, dawn, @climate, @plain.sward.cover())
 }
 
+// Whether two worlds are on the same day, with the same weather, sliders and drought, and have had
+// the same rain.
+pub spec fn World.keeps_pace_with(self, other: World) -> Bool {
+  @plain.day == other.plain.day
+    and @climate == other.climate
+    and @plain.water.rained == other.plain.water.rained
+}
+
 // Whether this is a dig that would be refused, for being too close to a fresh hollow.
 pub fn World.is_too_close(self, order: Order) -> Bool {
   order is :dig(place) and @plain.hollows.is_too_close(place)

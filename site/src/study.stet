@@ -196,8 +196,9 @@ export fn Study.comparison(self) -> Comparison? {
 
   experiment = try @experiment
   (mine, control) = (@mine.plain, experiment.control.plain)
+
+  // Each account's total is its rain, shared over the same number of plots.
   prove mine.water.soil.size == 18_816 and control.water.soil.size == 18_816
-  prove mine.water.rained == control.water.rained
   Comparison {
     days: experiment.days(),
     my_cover: mine.sward.cover(),

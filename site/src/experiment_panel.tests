@@ -91,8 +91,34 @@ test "going back pauses, and puts the page and the picture as they were at the s
   pass_days(tab, 330)
   expect tab.texts(css(".year")) == ["Year 2"] and row_of_picture(tab) != picture
 
+  // The trace is my plain's, whichever is shown.
+  trace = (tab.texts(css(".trace")), drawn(tab, "decline"))
+  tab.click("Control")
+  expect (tab.texts(css(".trace")), drawn(tab, "decline")) == trace
+
   end_experiment(tab, "Go back to the start")
   wait(200ms)
   expect row_of_picture(tab) == picture
   expect tab.screen() == page and tab.is_visible("The rain is failing · Stop")
+}
+
+test "orders that pile up while the GPU is away are obeyed in turn, and a second press is ignored" {
+  set_time_limit(15m)
+  tab = open_paused()
+  tab.set_frame_rate(10)
+  tab.lose_gpu(missing_for: 1s)
+  wait(200ms)
+  tab.click("Start an experiment")
+  use_tool(tab, "Dig", vec2(84, 28))
+  tab.click("Start an experiment")
+  wait(2500ms)
+  expect figures(tab) == ["Day 0", "40.6%", "40.7%", "0", "24"]
+
+  tab.lose_gpu(missing_for: 1s)
+  wait(200ms)
+  for answer in ["Keep my plain", "Go back to the start"] { end_experiment(tab, answer) }
+  wait(2500ms)
+  tab.click("Start an experiment")
+  wait(200ms)
+  expect figures(tab) == ["Day 0", "40.6%", "40.6%", "0", "0"]
 }

@@ -20,7 +20,7 @@ A dry plain, seen from the air. Rain slides off its bare crust and sinks in besi
 ## An experiment
 "Start an experiment" makes the control, an exact copy of your plain at that moment. Both then pass the same days, with the same rain and slope, but Graze, Sow and Dig reach only yours. One experiment runs at a time.
 
-- **Look** at Mine, Control or Difference, by the switch over the plain or by C. On Control only Move works, and the line over the tools says "The control is left alone." whatever the tool. Difference tints a plot as gained if grass covers it only on your plain, and as lost if only on the control. The tints lie over the map of soil water, which is your plain's there.
+- **Look** at Mine, Control or Difference, by the switch over the plain or by C. On Control only Move works, and the line over the tools says "The control is left alone." whatever the tool. Difference tints a plot as gained if grass covers it only on your plain, and as lost if only on the control. The tints lie over the map of soil water, which is your plain's there. Where the plain is 270 pixels tall or less on a phone, their legend is left out, and the notebook's dots give the two colors.
 - **Measure.** The notebook has the days since the start, both covers rounded down to a tenth of a percent, the plots gained and lost, and the control's account of the rain. The trace, its dot, "Grass cover" and the account's bar stay with your plain.
 - **The record** has a row for the moment of the start and for the end of every 30th day. A dig later in the same pause doesn't change a row. The gap between rows doubles on days 6,000, 12,000, 24,000 and so on, so there are never more than 200. The chart draws it, between the nearest whole percents and up to the next whole year, and "Download" saves it as experiment.csv.
 - **End it** by keeping your plain, or by going back to the start, which pauses and puts the whole world as it was then. The zoom, the place, the tool and the soil map stay. Time goes on while the question is open.
@@ -28,6 +28,7 @@ A dry plain, seen from the air. Rain slides off its bare crust and sinks in besi
 
 ## Its limits
 - **A reload starts afresh.** Nothing is saved, so the plain, its trace and any experiment are lost without asking.
+- **An experiment doubles the work of each day,** so a slow machine may fast forward more slowly.
 - **Maze and Gaps keep some of the bands' grain.** Five years after the opening's bands, they have 1.7 and 2 times as many edges across the slope as along it. From spots they have no such grain.
 
 ## When a trace begins and ends
@@ -41,7 +42,7 @@ A trace is one fall of the rain and the rise that follows it, on one slope. "The
 The dot and the "Grass cover" figure always show the plain as it is now, even during a pause.
 
 ## Its rules
-Water and grass are counted in whole units, on 168 by 112 plots. These are **proved** of the world that the page runs, for any rain and slope, and whatever is grazed, sown or dug. Start reading the claims in site/src/world.stet, which leads to plain.stet, water.stet, climate.stet, ledger.stet and trace.stet.
+Water and grass are counted in whole units, on 168 by 112 plots. These are **proved** of the world that the page runs, for any rain and slope, and whatever is grazed, sown or dug. Start reading the claims in site/src/world.stet, which leads to plain.stet, water.stet, climate.stet, ledger.stet and trace.stet. Those on experiments start in study.stet.
 
 1. **Every unit of rain is on the surface, in the soil, used by plants, evaporated or gone downhill.** A day of the world is one day on the plain, and adds exactly a day's share of the rain that the dot is given, the same on each plot. The five figures that are worked out for the page add up to their total, and each is within a millimeter of the truth.
 2. **Water runs off or seeps only between plots that share a side.** Whatever code moves it, no plot ends a day with more than it and the eight around it had at dawn, together with their day's rain. **On a day without rain, a plot stays dry if it and the eight around it were dry at dawn.** Water goes downhill off the plain only from the surface of the last row.
@@ -54,11 +55,16 @@ Water and grass are counted in whole units, on 168 by 112 plots. These are **pro
 9. **A drought's settling, and the steady years after it, never change the marks that the trace holds.** The trace has ended once the settling starts, and only a later fall of the rain can change a trace that has ended.
 10. The lines that are worked out for the chart are exactly those marks, and the figures for its sentence are where the recovery falls furthest short, if that's by 2% of the plain or more. The rain and the cover for the dot and for "Grass cover" are those of the plain as it is now.
 11. The plain is reported as green exactly when grass covers at least one plot. Otherwise it's dormant exactly when it has seed, and dead exactly when it has no seed and no grass.
+12. **The control is always exactly what your plain would be if you hadn't grazed, sown or dug since the start.** It begins as a copy of your whole world, passes each day, and obeys every order but those three. So the two are identical until you use a tool, and always have the same day, weather and total of rain.
+13. **Your world goes exactly as it would with no experiment,** and each of the two keeps rules 1 to 11 by itself. Starting an experiment, or keeping your plain, changes nothing in it, and a second start is ignored.
+14. **Going back makes your world identical to what it was at the start,** including its goats and all that's left to chance. So the same orders on the same days give the same results. Those rules on what a day or an order can do don't apply to going back itself.
+15. The figures that are worked out for an experiment are those of both plains as they are now. The plots gained and lost are those that grass covers on just one, and make up the whole gap between the two counts of green plots.
+16. The record's rows are evenly spaced from day 0, and each holds the figures of its own day. None that's due is missing, and thinning keeps every other row as it was. The scale that's worked out for the chart has room for every cover. That it's no larger than it need be is only tested.
 
 The opening pattern keeps the plain's rules too. It's grown from a bare plain, from seed that was sown along the contours a few months before you arrive.
 
 ### Where the proofs stop
-- **They run from the orders to the readings.** The page is proved to give the world only the orders that its controls had waiting. A pixel is proved to have a place on the plain only if it's on the canvas, and between the margins. No claim says which place that is, how wide the margins are, which order a click or a key makes, how many days pass in a frame, or what the panels and the GPU draw.
+- **They run from the orders to the readings.** The page is proved to give the world only the orders that its controls had waiting, and the same goes for starting and ending an experiment. A pixel is proved to have a place on the plain only if it's on the canvas, and between the margins. No claim says which place that is, how wide the margins are, which order a click or a key makes, how many days pass in a frame, or what the panels and the GPU draw.
 - **They mostly say what can't happen.** A plain where no water moved and nothing grew, or a trace that made no marks, would satisfy them.
 - **They're about calls that return.** Some indexes and sums are checked at run time, and one that failed would stop the world. That none does is only tested, under generated orders on the plain and off it. The count of the rain would overflow after about four million years of the heaviest, which is two months of fast forward.
 - **They share a few definitions with the code:** where a plot's center is, which plots a hollow has, and how thick grass has to be to count as cover.
@@ -74,7 +80,8 @@ The opening pattern keeps the plain's rules too. It's grown from a bare plain, f
 - The picture and the page. Tests look in the picture for grass, straw, shrubs, earth, runoff, rain, seed, hollows, goats and the soil map, and read the figures back.
 - That a click, a tap or Enter is told when it's too close to a fresh hollow, and that a drag isn't.
 - That zooming out fits the whole plain in a canvas of any shape, and that nothing is drawn or done in its margins.
-- The keys do what the mouse does, with each tool. The buttons fit in windows from 360 by 320 pixels up. The world outlasts a lost GPU, and the page says that it's waiting.
+- That the switch shows the chosen plain at once, just as it would look with no experiment, that Control takes no tools, and that Difference tints the right plots. That going back pauses, and puts the picture back. Drawing the record's chart, and writing its file.
+- The keys do what the mouse does, with each tool. The buttons fit in windows from 360 by 320 pixels up. The world and an experiment outlast a lost GPU, and the page says that it's waiting.
 
 It has only been seen on Chromium's software GPU, so its frame rate on a real one hasn't been measured. The rates are chosen to be good to watch, after Rietkerk's and Klausmeier's models of such plains, and aren't field data.
 
@@ -84,8 +91,9 @@ It's all in site/src.
 | Part | Files |
 |-|-|
 | The rules | plain.stet passes a day. water.stet keeps the account, and runoff.stet decides what moves. sward.stet and roots.stet grow the grass. grid.stet, land.stet and hollows.stet are the ground |
-| The world | world.stet joins the plain to climate.stet, herd.stet, trace.stet and ledger.stet. It runs as Wasm, and samples.stet packs it for the GPU |
-| The picture | scene.stet draws the layers, each of which has a file: crust, rivulets, tufts, earthworks, shrubs, soil_map, goats, raindrops and marker. They read the plots through fields.stet, and are lit by sky.stet |
+| The world | world.stet joins the plain to climate.stet, herd.stet, trace.stet and ledger.stet, and samples.stet packs it for the GPU |
+| The experiment | study.stet holds the student's world and any control, and runs as Wasm. difference.stet compares the two, and record.stet keeps the record |
+| The picture | scene.stet draws the layers, each of which has a file: crust, rivulets, tufts, earthworks, shrubs, soil_map, tints, goats, raindrops and marker. They read the plots through fields.stet, and are lit by sky.stet |
 | The page | app.stet lays out stage.stet and the panels. play.stet runs the frames. pointer.stet, keys.stet and controls.stet take the student's input, and viewport.stet keeps the view |
 
-The page uses Stet's look, icons, tooltips, shortcuts, dialog and gestures, and extra/zoomable's rules and buttons. It leaves out the `Zoomable` view, which enlarges a finished picture and takes every drag for itself, where here the GPU draws finer detail and a drag uses a tool. It leaves out extra/data_table too, since the account of the rain is a bar's legend of five fixed lines, with nothing to sort or search.
+The page uses Stet's look, icons, tooltips, shortcuts, dialog and gestures, and extra/zoomable's rules and buttons. It leaves out the `Zoomable` view, which enlarges a finished picture and takes every drag for itself, where here the GPU draws finer detail and a drag uses a tool. It leaves out extra/data_table too, since the account of the rain is a bar's legend of five fixed lines, with nothing to sort or search, even with the control's column. The switch between the plains is a bar of buttons like the tools, and not widgets/tabs, since it has no panels and changes only what one canvas draws.

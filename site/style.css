@@ -75,13 +75,17 @@ canvas:focus-visible { outline: 3px solid var(--sand); outline-offset: -3px; }
   .stage:has(.plain-switch) .notice { top: 122px; }
   .stage:has(.tints) .notice { top: 136px; }
   .stage:has(.tints):has(.legend) .notice { top: 162px; }
+  @media (pointer: coarse) { .stage:has(.plain-switch) .notice { margin-top: 12px; } }
 }
 
-/* Here the notebook's dots have to serve as the tints' legend. */
+/* Here the notebook's dots have to serve as the tints' legend, and a finger gets a mouse's buttons. */
 @container (max-width: 620px) and (height <= 270px) {
   .tints { display: none; }
   .stage:has(.plain-switch) :is(.switches, .clock) { top: 4px; }
   .stage:has(.plain-switch) .tools { bottom: 4px; }
+  .stage:has(.plain-switch) .bar { font-size: 14px; }
+  .stage:has(.plain-switch) .bar > button { min-width: 32px; min-height: 32px; padding-block: 0; font-size: 14px; }
+  .stage:has(.plain-switch) .bar > .icon { width: 32px; }
 }
 
 /* The notebook. */

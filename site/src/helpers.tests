@@ -100,10 +100,11 @@ pub fn dig_twenty(tab: BrowserTab) {
 }
 
 // Opens the page paused on the opening's first day.
-pub fn open_paused(width: Size = 1170, height: Size = 560) -> BrowserTab {
+pub fn open_paused(has_touch_screen: Bool = false) -> BrowserTab {
   tab = open_blank_tab()
   tab.add_gpu()
-  tab.resize(width, height)
+  if has_touch_screen { tab.add_touch_screen() }
+  tab.resize(1170, 560)
   tab.visit("/")
   tab.set_gpu_drawing(false)
   tab.click("Pause")

@@ -29,6 +29,7 @@ A dry plain, seen from the air. Rain slides off its bare crust and sinks in besi
 ## Its limits
 - **A reload starts afresh.** Nothing is saved, so the plain, its trace and any experiment are lost without asking.
 - **An experiment doubles the work of each day,** so a slow machine may fast forward more slowly.
+- **A touch screen's buttons are larger,** so on one that's 360 pixels wide "Soil water" covers part of the year, and the tools run past the edge.
 - **Maze and Gaps keep some of the bands' grain.** Five years after the opening's bands, they have 1.7 and 2 times as many edges across the slope as along it. From spots they have no such grain.
 
 ## When a trace begins and ends
@@ -57,7 +58,7 @@ Water and grass are counted in whole units, on 168 by 112 plots. These are **pro
 11. The plain is reported as green exactly when grass covers at least one plot. Otherwise it's dormant exactly when it has seed, and dead exactly when it has no seed and no grass.
 12. **The control is always exactly what your plain would be if you hadn't grazed, sown or dug since the start.** It begins as a copy of your whole world, passes each day, and obeys every order but those three. So the two are identical until you use a tool, and always have the same day, weather and total of rain.
 13. **Your world goes exactly as it would with no experiment,** and each of the two keeps rules 1 to 11 by itself. Starting an experiment, or keeping your plain, changes nothing in it, and a second start is ignored.
-14. **Going back makes your world identical to what it was at the start,** including its goats and all that's left to chance. So the same orders on the same days give the same results. Those rules on what a day or an order can do don't apply to going back itself.
+14. **Going back makes your world identical to what it was at the start,** including its goats and all that's left to chance. So the same orders on the same days give the same results. Rules 1 to 11 then carry on from that moment.
 15. The figures that are worked out for an experiment are those of both plains as they are now. The plots gained and lost are those that grass covers on just one, and make up the whole gap between the two counts of green plots.
 16. The record's rows are evenly spaced from day 0, and each holds the figures of its own day. None that's due is missing, and thinning keeps every other row as it was. The scale that's worked out for the chart has room for every cover. That it's no larger than it need be is only tested.
 
@@ -81,7 +82,7 @@ The opening pattern keeps the plain's rules too. It's grown from a bare plain, f
 - That a click, a tap or Enter is told when it's too close to a fresh hollow, and that a drag isn't.
 - That zooming out fits the whole plain in a canvas of any shape, and that nothing is drawn or done in its margins.
 - That the switch shows the chosen plain at once, just as it would look with no experiment, that Control takes no tools, and that Difference tints the right plots. That going back pauses, and puts the picture back. Drawing the record's chart, and writing its file.
-- The keys do what the mouse does, with each tool. The buttons fit in windows from 360 by 320 pixels up. The world and an experiment outlast a lost GPU, and the page says that it's waiting.
+- The keys do what the mouse does, with each tool. With a mouse, the buttons fit in windows from 360 by 320 pixels up, and the switch has room on a touch screen too. The world and an experiment outlast a lost GPU, and the page says that it's waiting.
 
 It has only been seen on Chromium's software GPU, so its frame rate on a real one hasn't been measured. The rates are chosen to be good to watch, after Rietkerk's and Klausmeier's models of such plains, and aren't field data.
 

@@ -15,6 +15,7 @@ A dry plain, seen from the air. Rain slides off its bare crust and sinks in besi
 - **Look closer.** Scroll or pinch to zoom, lay a map of the soil's water over the plain, or pause and fast forward.
 - **See it all.** The plain fills the canvas at first. "Show all", or 0, fits the whole of it between dark margins, which is as far as any zoom goes, and a resize keeps it so. A margin has no ring, and nothing can be grazed, sown or dug there, though a drag with Move may start in one.
 - **Run an experiment** against an untouched copy of your plain, as the next section says.
+- **Count the rain** from a moment that you choose, as the section after that says.
 - **Do it all by keyboard.** Tab to the plain, move the tool's ring with the arrows, and press Enter. That ring stays on the plain however the view changes. With Move, the arrows move the view. `?` lists the keys.
 
 ## An experiment
@@ -26,8 +27,16 @@ A dry plain, seen from the air. Rain slides off its bare crust and sinks in besi
 - **End it** by keeping your plain, or by going back to the start, which pauses and puts the whole world as it was then. The zoom, the place, the tool and the soil map stay. Time goes on while the question is open.
 - **While the GPU is away** an experiment waits, and so does an order to start or end one. "Download" still works.
 
+## Counting the rain
+"Count from now", under the account of the rain, starts its total and its five figures again from 0 and empties its bar. The heading then gives the days since, as in "Rain over 1,200 days". Pressing it again starts a new count. "Stop counting" forgets the count, and the account is as if there had never been one. Neither changes anything on a plain, in the trace or in the record.
+
+- **The soil and the surface can go below 0.** In a count they show what they've gained since it began, so in a drying spell they have a minus sign, which a line under the buttons explains. The five figures still add up to the total, and so plants may use more than has fallen. The bar shares out just the figures that are above 0.
+- **It goes on** through the tools, the weather, a drought and a lost GPU. While the GPU is away, both buttons wait as other orders do.
+- **In an experiment** both columns count from the same moment, each for its own plain. Starting one, or keeping your plain, neither begins a count nor ends one. Going back puts the account as it was at the start, counting or not.
+- **"Stop counting" hands the keyboard's focus** to "Count from now" as it goes.
+
 ## Its limits
-- **A reload starts afresh.** Nothing is saved, so the plain, its trace and any experiment are lost without asking.
+- **A reload starts afresh.** Nothing is saved, so the plain, its trace and any count or experiment are lost without asking.
 - **An experiment doubles the work of each day,** so a slow machine may fast forward more slowly.
 - **A touch screen's buttons are larger,** so on one that's 360 pixels wide "Soil water" covers part of the year, and the tools run past the edge.
 - **Maze and Gaps keep some of the bands' grain.** Five years after the opening's bands, they have 1.7 and 2 times as many edges across the slope as along it. From spots they have no such grain.

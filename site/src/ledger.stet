@@ -1,42 +1,69 @@
 // The account of the rain that the page shows, in whole millimeters over the whole plain.
 import ./water { Water, millimeter }
 
+// The surface and the soil are below 0 if they hold less than when the account began.
 pub data Ledger {
   rained: Size,
-  surface: Size,
-  soil: Size,
+  surface: Int,
+  soil: Int,
   used: Size,
   evaporated: Size,
   gone_downhill: Size,
 }
 
+// Where all the rain was at one moment. It's kept in the water's own units, since the difference of
+// two rounded figures could be nearly two millimeters out.
+pub type Totals {
+  rained: Size = 0,
+  surface: Size = 0,
+  soil: Size = 0,
+  used: Size = 0,
+  evaporated: Size = 0,
+  gone_downhill: Size = 0,
+}
+  claim @rained == @surface + @soil + @used + @evaporated + @gone_downhill
+
+pub const before_any_rain = Totals {}
+
+pub fn totals_of(water: Water) -> Totals {
+  Totals {
+    rained: water.rained,
+    surface: water.surface.sum(),
+    soil: water.soil.sum(),
+    used: water.used,
+    evaporated: water.evaporated,
+    gone_downhill: water.gone_downhill,
+  }
+}
+
 // Five figures that were each rounded wouldn't add up to the total. So it's their running totals
 // that are rounded, and each figure is the step from one of those to the next.
-pub fn of(water: Water) -> Ledger {
+pub fn of(water: Water, since: Totals = before_any_rain) -> Ledger {
   require water.soil.size > 0
   spec scale = water.soil.size * millimeter
 
-  claim result.rained == water.rained / scale
+  claim result.rained == (water.rained - since.rained) / scale
   claim result.rained
     == result.surface + result.soil + result.used + result.evaporated + result.gone_downhill
-  claim is_rounded(result.surface, water.surface.sum(), scale)
-  claim is_rounded(result.soil, water.soil.sum(), scale)
-  claim is_rounded(result.used, water.used, scale)
-  claim is_rounded(result.evaporated, water.evaporated, scale)
-  claim is_rounded(result.gone_downhill, water.gone_downhill, scale)
+  claim is_rounded(result.surface, water.surface.sum() - since.surface, scale)
+  claim is_rounded(result.soil, water.soil.sum() - since.soil, scale)
+  claim is_rounded(result.used, water.used - since.used, scale)
+  claim is_rounded(result.evaporated, water.evaporated - since.evaporated, scale)
+  claim is_rounded(result.gone_downhill, water.gone_downhill - since.gone_downhill, scale)
 
   units = water.soil.size * millimeter
-  to_surface = water.surface.sum()
-  to_soil = to_surface + water.soil.sum()
-  to_used = to_soil + water.used
-  to_evaporated = to_used + water.evaporated
+  rained = water.rained - since.rained
+  to_surface = water.surface.sum() - since.surface
+  to_soil = to_surface + water.soil.sum() - since.soil
+  to_used = to_soil + water.used - since.used
+  to_evaporated = to_used + water.evaporated - since.evaporated
   Ledger {
-    rained: water.rained / units,
-    surface: to_surface / units,
-    soil: to_soil / units - to_surface / units,
-    used: to_used / units - to_soil / units,
-    evaporated: to_evaporated / units - to_used / units,
-    gone_downhill: water.rained / units - to_evaporated / units,
+    rained: rained.floor_div(units),
+    surface: to_surface.floor_div(units),
+    soil: to_soil.floor_div(units) - to_surface.floor_div(units),
+    used: to_used.floor_div(units) - to_soil.floor_div(units),
+    evaporated: to_evaporated.floor_div(units) - to_used.floor_div(units),
+    gone_downhill: rained.floor_div(units) - to_evaporated.floor_div(units),
   }
 }
 

@@ -167,7 +167,8 @@ spec fn Experiment.has_heard(self, order: Order, earlier: Experiment) -> Bool {
 
 table is_for_both(order: Order) -> Bool {
   :set_rainfall(_) or :set_slope(_) or :start_drought or :stop_drought => true
-  :graze(_) or :sow(_) or :dig(_)                                      => false
+  :start_count or :stop_count     => true
+  :graze(_) or :sow(_) or :dig(_) => false
 }
 
 export fn Study.is_too_close(self, order: Order) -> Bool { @mine.is_too_close(order) }
@@ -185,12 +186,12 @@ export fn Study.comparison(self) -> Comparison? {
       and shown.my_cover == @mine.plain.sward.cover()
       and shown.control_cover == running.control.plain.sward.cover()
       and shown.tally == difference.tally(@mine.plain.sward, running.control.plain.sward)
-      and shown.control_ledger == ledger.of(running.control.plain.water)
+      and shown.control_ledger == running.control.ledger()
       and shown.rows == running.record.rows
   }
 
   // Both accounts add up to the same total.
-  claim if ledger.of(@mine.plain.water) returns my_ledger {
+  claim if @mine.ledger() returns my_ledger {
     if result is some(shown) { shown.control_ledger.rained == my_ledger.rained }
   }
 
@@ -204,7 +205,7 @@ export fn Study.comparison(self) -> Comparison? {
     my_cover: mine.sward.cover(),
     control_cover: control.sward.cover(),
     tally: difference.tally(mine.sward, control.sward),
-    control_ledger: ledger.of(control.water),
+    control_ledger: experiment.control.ledger(),
     rows: experiment.record.rows,
   }
 }

@@ -157,7 +157,122 @@ test "after going back, the same steps give the same results, even those that ar
   expect is_same(outcomes[0], outcomes[1]) and not is_same(outcomes[0], study.mine)
 }
 
-type Step = start | keep | go_back | day | rain | slope | drought | stop | graze | sow | dig
+// Whether the total and the five figures, in the page's order, are each the whole number just below
+// or just above its amount, and add up.
+fn is_near(shown: Ledger, amounts: [F64]) -> Bool {
+  figures: List<Int> = [
+    shown.rained,
+    shown.used,
+    shown.evaporated,
+    shown.gone_downhill,
+    shown.soil,
+    shown.surface,
+  ]
+  for k, figure in figures {
+    if (F64(figure) - amounts[k]).abs() >= 1.0 { return false }
+  }
+
+  figures[0] == figures[1..].sum()
+}
+
+fn Study.has_counted(self, days: Size, amounts: [F64]) -> Bool {
+  @readings().days_counted == days and is_near(@readings().ledger, amounts)
+}
+
+test "each count starts from 0, and stopping brings back all the rain so far" {
+  set_time_limit(8m)
+  var study = Study()
+  study.obey(:start_count)
+  expect study.has_counted(0, [0.0; 6])
+  study.obey(:set_rainfall(1000))
+  study.pass_days(100)
+  expect study.has_counted(100, [202.96, 120.98, 64.30, 10.79, 1.34, 5.55])
+
+  study.obey(:start_count)
+  study.pass_days(60)
+  expect study.has_counted(60, [148.08, 97.46, 41.88, 7.25, 0.72, 0.76])
+
+  study.obey(:stop_count)
+  expect study.readings().days_counted is none
+  expect study.readings().ledger
+    == Ledger { rained: 1104, used: 607, evaporated: 383, gone_downhill: 49, soil: 14, surface: 51 }
+}
+
+test "a count shows one year of a recovery, and leaves the drought and the trace alone" {
+  set_time_limit(15m)
+  var study = Study()
+  study.obey(:start_drought)
+  study.pass_days(2000)
+  var uncounted = Study { mine: study.mine }
+  study.obey(:start_count)
+  study.pass_days(365)
+  expect study.has_counted(365, [287.15, 16.68, 176.87, 67.22, 4.01, 22.38])
+
+  uncounted.pass_days(365)
+  expect study.readings().chart == uncounted.readings().chart
+  study.obey(:stop_count)
+  expect is_same(study.mine, uncounted.mine) and study.readings().drought is not none
+}
+
+test "a count that began in an experiment is kept with my plain, and undone by going back" {
+  set_time_limit(15m)
+  for ending in Ending.all {
+    var study = started()
+    study.obey(:set_rainfall(1000))
+    study.dig_twenty()
+    study.pass_days(60)
+    study.obey(:start_count)
+    study.pass_days(100)
+    mine = [235.84, 154.56, 64.48, 11.95, 0.65, 4.20]
+    expect study.has_counted(100, mine) and study.compared().days == 160
+    expect is_near(study.compared().control_ledger, [235.84, 151.31, 68.57, 11.85, 1.37, 2.75])
+
+    study.end_experiment(ending)
+    expect match ending {
+      :keep_mine => study.has_counted(100, mine)
+      :go_back => study.readings().days_counted is none and study.readings().ledger.rained == 753
+    }
+  }
+}
+
+test "a count that began before an experiment is the control's too, and going back restores it" {
+  set_time_limit(15m)
+  var study = Study()
+  study.obey(:start_count)
+  study.obey(:set_rainfall(1000))
+  study.pass_days(60)
+  study.start_experiment()
+  at_start = [115.20, 67.14, 37.61, 6.20, 0.69, 3.57]
+  expect study.has_counted(60, at_start)
+  expect study.compared().control_ledger == study.readings().ledger
+
+  study.dig_twenty()
+  study.pass_days(100)
+  expect study.has_counted(160, [351.04, 223.09, 105.68, 18.00, 1.13, 3.14])
+  expect is_near(study.compared().control_ledger, [351.04, 218.44, 106.18, 18.04, 2.06, 6.32])
+
+  lines = study.lines()
+  study.obey(:stop_count)
+  expect study.compared().control_ledger.rained == 1104 and study.lines() == lines
+  study.end_experiment(:go_back)
+  expect study.has_counted(60, at_start)
+}
+
+type Step =
+  | start
+  | keep
+  | go_back
+  | day
+  | rain
+  | slope
+  | drought
+  | stop
+  | count
+  | stop_count
+  | graze
+  | sow
+  | dig
+
 type Steps = List<Step> where it.size <= 14
 
 // The model has no control. It keeps the steps since the start, and takes them again from there.
@@ -171,14 +286,16 @@ fn replay(from: World, steps: [Step]) -> World {
 }
 
 table Step.order(self) -> Order? {
-  :rain    => :set_rainfall(200)
-  :slope   => :set_slope(0)
-  :drought => :start_drought
-  :stop    => :stop_drought
-  :graze   => :graze(vec2(80, 53))
-  :sow     => :sow(vec2(110, 3))
-  :dig     => :dig(vec2(84, 28))
-  else     => none
+  :rain       => :set_rainfall(200)
+  :slope      => :set_slope(0)
+  :drought    => :start_drought
+  :stop       => :stop_drought
+  :count      => :start_count
+  :stop_count => :stop_count
+  :graze      => :graze(vec2(80, 53))
+  :sow        => :sow(vec2(110, 3))
+  :dig        => :dig(vec2(84, 28))
+  else        => none
 }
 
 test "the control is my plain without the tools, and mine goes as it would alone" (steps: Steps) {

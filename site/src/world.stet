@@ -6,7 +6,7 @@ import ./climate { Climate, Stage }
 import ./herd { Goat, Herd }
 import ./hollows { Hollow }
 import ./land { whole_plain }
-import ./ledger { Ledger }
+import ./ledger { Ledger, Totals }
 import ./plain { Conditions, Plain }
 import ./runoff { Rainfall, Slope }
 import ./samples
@@ -20,8 +20,12 @@ const soaking = Conditions { rainfall: 1000, slope: 0 }
 
 pub const sowing_reach: F32 = 5
 
+// The moment that the student is counting the rain from.
+data Count { day: Size, totals: Totals }
+
 pub type World {
   pub readonly plain: Plain,
+  count: Count? = none,
   trace: Trace = Trace(),
   climate: Climate = Climate(opening),
   herd: Herd = Herd(vec2(78, 56)),
@@ -47,6 +51,8 @@ pub type Order =
   | set_slope(Slope)
   | start_drought
   | stop_drought
+  | start_count
+  | stop_count
   | graze(Vec2)
   | sow(Vec2)
   | dig(Vec2)
@@ -62,6 +68,7 @@ pub data Readings {
   drought: Stage?,
   life: Life,
   ledger: Ledger,
+  days_counted: Size?,
   chart: Chart,
 }
 
@@ -187,6 +194,8 @@ pub fn World.obey(edit self, order: Order) {
     :set_slope(slope) => @climate.set_slope(slope)
     :start_drought => @climate.start_drought()
     :stop_drought => @climate.stop_drought()
+    :start_count => @count = Count { day: @plain.day, totals: ledger.totals_of(@plain.water) }
+    :stop_count => @count = none
     :graze(place) => @herd.call_to(place)
     :sow(place) => @scatter_seed(place)
     :dig(place) => @plain.dig(place)
@@ -217,7 +226,7 @@ pub fn World.readings(self) -> Readings {
   claim @trace.is_shown_by(result.chart)
 
   // The account, the sliders and the drought's button are this world's too.
-  claim result.ledger == ledger.of(@plain.water)
+  claim result.ledger == @ledger()
   claim result.aim == @climate.aim and result.drought == @climate.stage()
 
   // The student is told that rain alone can't help, that the grass has gone, or that seed is
@@ -233,9 +242,19 @@ pub fn World.readings(self) -> Readings {
     aim: @climate.aim,
     drought: @climate.stage(),
     life: @life(),
-    ledger: ledger.of(@plain.water),
+    ledger: @ledger(),
+    days_counted: @count.map(count => @plain.day - count.day),
     chart: @trace.chart(Mark { rainfall: @climate.now.rainfall, cover: @plain.sward.cover() }),
   }
+}
+
+pub fn World.ledger(self) -> Ledger {
+  claim result == match @count {
+    some(count) => ledger.of(@plain.water, since: count.totals)
+    none => ledger.of(@plain.water)
+  }
+
+  ledger.of(@plain.water, since: @count?.totals else ledger.before_any_rain)
 }
 
 fn World.life(self) -> Life {

@@ -148,6 +148,8 @@ type Step =
   | set_weather(Conditions)
   | start_drought
   | stop_drought
+  | start_count
+  | stop_count
   | graze(Across, Across)
   | sow(Across, Across)
   | dig(Across, Across)
@@ -159,6 +161,8 @@ fn Step.orders(self) -> List<Order> {
     :set_weather(weather) => [:set_rainfall(weather.rainfall), :set_slope(weather.slope)]
     :start_drought => [:start_drought]
     :stop_drought => [:stop_drought]
+    :start_count => [:start_count]
+    :stop_count => [:stop_count]
     :graze(x, y) => [:graze(vec2(columns[x], rows[y]))]
     :sow(x, y) => [:sow(vec2(columns[x], rows[y]))]
     :dig(x, y) => [:dig(vec2(columns[x], rows[y]))]
@@ -167,14 +171,62 @@ fn Step.orders(self) -> List<Order> {
 
 test "the world goes on, and accounts for the rain on its dot, whatever is ordered" (steps: Steps) {
   set_time_limit(8m)
-  var world = bare_world(), fallen = 0
+  var world = bare_world(), fallen = 0, left_out = 0
   for step in steps {
+    if step == :start_count { left_out = fallen }
+    if step == :stop_count { left_out = 0 }
     for order in step.orders() { world.obey(order) }
     world.pass_day()
     readings = world.readings()
     fallen += readings.chart.now.rainfall * 1000 / 365
-    expect readings.ledger.rained == fallen / 1000
+    expect readings.ledger.rained == (fallen - left_out) / 1000
   }
 
   expect world.day() == steps.size
+}
+
+// The true millimeters in each of the five places, since the first day.
+fn World.depths(self) -> List<F64> {
+  water = @plain.water
+  amounts: List<Int> = [
+    water.used,
+    water.evaporated,
+    water.gone_downhill,
+    water.soil.sum(),
+    water.surface.sum(),
+  ]
+  amounts.map(amount => F64(amount) / 18_816_000.0)
+}
+
+// The model is a twin that never counts, whose figures are copied out twice and subtracted.
+test "a count shows what has happened since, and changes nothing else" (steps: Steps) {
+  set_time_limit(15m)
+  var world = bare_world(), twin = bare_world(), copied: World? = none
+  for step in [Step.start_count] + steps + [Step.stop_count] {
+    for order in step.orders() {
+      world.obey(order)
+      match order {
+        :start_count => copied = twin
+        :stop_count => copied = none
+        else => twin.obey(order)
+      }
+    }
+
+    world.pass_day()
+    twin.pass_day()
+    (shown, uncounted) = (world.readings(), twin.readings())
+    expect Readings { ..shown, ledger: uncounted.ledger, days_counted: none } == uncounted
+    if copied is some(then) {
+      Ledger { used, evaporated, gone_downhill, soil, surface, .. } = shown.ledger
+      figures: List<Int> = [used, evaporated, gone_downhill, soil, surface]
+      expect shown.days_counted == twin.day() - then.day()
+      for k, figure in figures {
+        expect (F64(figure) - (twin.depths()[k] - then.depths()[k])).abs() < 1.0
+      }
+    } else {
+      expect shown == uncounted
+    }
+  }
+
+  expect world.sight() == twin.sight()
 }

@@ -126,6 +126,7 @@ input[type="range"] { width: 100%; }
 
 .shares { display: flex; gap: 1px; height: 10px; border-radius: 5px; overflow: hidden; }
 .shares div { min-width: 2px; }
+.shares:empty, .ledger button { background: var(--rule); }
 :is(.ledger, .experiment) dl { display: grid; gap: 1px; margin: 0; }
 :is(.ledger, .experiment) dl > div { display: flex; justify-content: space-between; }
 :is(.ledger, .experiment) :is(dt, dd) { margin: 0; color: var(--dust); font: inherit; font-variant-numeric: tabular-nums; }

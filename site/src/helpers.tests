@@ -123,21 +123,21 @@ pub fn end_experiment(tab: BrowserTab, answer: Str) {
   order(tab, answer)
 }
 
-fn day_of_experiment(tab: BrowserTab) -> Int {
-  tab.texts(css(".experiment h2 span"))[0].replace("Day ", "").replace(",", "").to_int()
-    else panic("that's a day")
+fn day_in(tab: BrowserTab, section: Str) -> Int {
+  heading = tab.texts(css(".{section} h2"))[0].replace(",", "")
+  heading.words().list().filter_map(word => word.to_int()).first() else panic("it gives a day")
 }
 
-// Plays until exactly this day of the experiment, and pauses.
-pub fn play_until(tab: BrowserTab, day: Size) {
-  while day_of_experiment(tab) < day {
-    left = day - day_of_experiment(tab)
+// Plays until this section's heading gives exactly this day, and pauses.
+pub fn play_until(tab: BrowserTab, day: Size, section: Str = "experiment") {
+  while day_in(tab, section) < day {
+    left = day - day_in(tab, section)
     if left > 30 { pass_days(tab, left - 20) } else { tab.click("Play") }
     wait(Duration.from_ms(if left > 30 { 0 } else { max(left - 2, 1) * 16 }))
     order(tab, "Pause")
   }
 
-  expect day_of_experiment(tab) == day
+  expect day_in(tab, section) == day
 }
 
 // The day, my cover and the control's, and the plots gained and lost.

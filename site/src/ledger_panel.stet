@@ -1,4 +1,5 @@
-// Where all the rain has gone.
+// Where the rain has gone, and the buttons that start and stop a count of it.
+import ./controls
 import ./ledger { Ledger }
 
 table Place     | label: Str       | color: Literal {
@@ -9,7 +10,7 @@ table Place     | label: Str       | color: Literal {
   surface       | "On the surface" | "var(--water)"
 }
 
-fn Place.depth_in(self, ledger: Ledger) -> Size {
+fn Place.depth_in(self, ledger: Ledger) -> Int {
   match self {
     :used => ledger.used
     :evaporated => ledger.evaporated
@@ -20,12 +21,21 @@ fn Place.depth_in(self, ledger: Ledger) -> Size {
 }
 
 // Both plains have had the same rain, so the control's column needs no total of its own.
-pub view LedgerPanel(ledger: Ledger, control: Ledger?) {
+pub view LedgerPanel(ledger: Ledger, days_counted: Size?, control: Ledger?) {
   <section class="stack ledger" aria-label="Where the rain has gone">
-    <h2 class="reading">"All the rain so far" <span>"{ledger.rained.with_commas()} mm"</span></h2>
+    <h2 class="reading">
+      match days_counted {
+        some(days) => "Rain over {days.with_noun("day")}"
+        none => "All the rain so far"
+      }
+      <span>"{ledger.rained.with_commas()} mm"</span>
+    </h2>
     <div class="shares" aria-hidden="true">
       for place in Place.all {
-        <div style.flex-grow={place.depth_in(ledger)} style.background-color={place.color}></div>
+        depth = place.depth_in(ledger)
+        if days_counted is none or depth > 0 {
+          <div style.flex-grow={depth} style.background-color={place.color}></div>
+        }
       }
     </div>
     if control is not none {
@@ -45,5 +55,22 @@ pub view LedgerPanel(ledger: Ledger, control: Ledger?) {
         </div>
       }
     </dl>
+    <CountButtons is_counting={days_counted is not none}/>
   </section>
+}
+
+view CountButtons(is_counting: Bool) {
+  // "Stop counting" is about to go, and would take the keyboard's focus with it.
+  fn stop() {
+    controls.give(:stop_count)
+    Window.focus("count-from-now")
+  }
+
+  <div class="row">
+    <button id="count-from-now" on.click={controls.give(:start_count)}>"Count from now"</button>
+    if is_counting { <button on.click={stop()}>"Stop counting"</button> }
+  </div>
+  if is_counting {
+    <p>"A minus means that the soil or the surface holds less than when the count began."</p>
+  }
 }

@@ -38,7 +38,7 @@ A dry plain, seen from the air. Rain slides off its bare crust and sinks in besi
 ## Its limits
 - **A reload starts afresh.** Nothing is saved, so the plain, its trace and any count or experiment are lost without asking.
 - **An experiment doubles the work of each day,** so a slow machine may fast forward more slowly.
-- **A touch screen's buttons are larger,** so on one that's 360 pixels wide "Soil water" covers part of the year, and the tools run past the edge.
+- **In a window that's only 320 pixels tall,** the advice to sow may lie under the line over the tools.
 - **Maze and Gaps keep some of the bands' grain.** Five years after the opening's bands, they have 1.7 and 2 times as many edges across the slope as along it. From spots they have no such grain.
 
 ## When a trace begins and ends
@@ -91,7 +91,7 @@ The opening pattern keeps the plain's rules too. It's grown from a bare plain, f
 - That a click, a tap or Enter is told when it's too close to a fresh hollow, and that a drag isn't.
 - That zooming out fits the whole plain in a canvas of any shape, and that nothing is drawn or done in its margins.
 - That the switch shows the chosen plain at once, just as it would look with no experiment, that Control takes no tools, and that Difference tints the right plots. That going back pauses, and puts the picture back. Drawing the record's chart, and writing its file.
-- The keys do what the mouse does, with each tool. With a mouse, the buttons fit in windows from 360 by 320 pixels up, and the switch has room on a touch screen too. The world and an experiment outlast a lost GPU, and the page says that it's waiting.
+- The keys do what the mouse does, with each tool. The buttons and the year fit in windows from 360 by 320 pixels up, with a mouse or on a touch screen. The world and an experiment outlast a lost GPU, and the page says that it's waiting.
 
 It has only been seen on Chromium's software GPU, so its frame rate on a real one hasn't been measured. The rates are chosen to be good to watch, after Rietkerk's and Klausmeier's models of such plains, and aren't field data.
 

@@ -70,6 +70,22 @@ canvas:focus-visible { outline: 3px solid var(--sand); outline-offset: -3px; }
   .plain-switch button { flex: auto; min-height: 28px; padding: 4px 8px; font-size: 12px; line-height: 20px; }
 }
 
+/* A finger's buttons are larger. They keep their height here, and give up some width to the year. */
+@media (pointer: coarse) {
+  @container (max-width: 700px) {
+    .bar { font-size: 14px; }
+    .bar > button { padding-inline: 8px; font-size: 14px; }
+    .bar > .icon { width: clamp(32px, (100cqw - 240px) / 3, 44px); min-width: 0; }
+  }
+
+  @container (max-width: 620px) and (height > 300px) { .zoom { top: 108px; } }
+
+  @container (max-width: 620px) and (height <= 300px) {
+    .switches, .clock { top: 4px; }
+    .tools { bottom: 4px; }
+  }
+}
+
 /* The notice keeps below the switch and the legends. */
 @container (max-width: 620px) and (height > 270px) {
   .stage:has(.plain-switch) .notice { top: 122px; }
@@ -131,6 +147,7 @@ input[type="range"] { width: 100%; }
 :is(.ledger, .experiment) dl > div { display: flex; justify-content: space-between; }
 :is(.ledger, .experiment) :is(dt, dd) { margin: 0; color: var(--dust); font: inherit; font-variant-numeric: tabular-nums; }
 .ledger { container-type: inline-size; }
+.ledger h2 span { white-space: nowrap; }
 .ledger dt { flex: 1; }
 .headings, .headings + dl { font-size: min(1em, 5.8cqi); }
 .headings { display: flex; justify-content: end; font-weight: 600; }

@@ -31,7 +31,11 @@ view Page() {
         <WeatherPanel aim={readings.aim}/>
         <TracePanel chart={readings.chart} drought={readings.drought}/>
         <ExperimentPanel comparison={play.comparison}/>
-        <LedgerPanel ledger={readings.ledger} days_counted={readings.days_counted} control={play.comparison?.control_ledger}/>
+        <LedgerPanel
+          ledger={readings.ledger}
+          days_counted={readings.days_counted}
+          control={play.comparison?.control_ledger}
+        />
       }
       <KeysButton/>
     </aside>

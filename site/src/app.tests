@@ -81,6 +81,39 @@ test "in any window, the buttons fit over the plain without covering each other"
   }
 }
 
+// Besides the phones, these put the plain on each side of every size where its layout changes.
+const widths = [360, 390, 560, 561, 568, 620, 621, 700, 701, 720, 950, 951, 1030, 1031]
+const heights = [320, 465, 466, 517, 518, 740, 844]
+
+test "the buttons fit for a finger or a mouse, in a count and then in an experiment" {
+  set_time_limit(15m)
+  tab = helpers.open_paused(has_touch_screen: each(true, false))
+  tab.click("Dig")
+  for button in [
+    "Count from now",
+    "Soil water",
+    "Start an experiment",
+    "Difference",
+    "Soil water",
+  ] {
+    helpers.order(tab, button)
+    for height in heights {
+      for width in widths {
+        tab.resize(width, height)
+        expect not tab.overflows_horizontally(css("html, .notebook, .bar, .year, button"))
+        helpers.expect_buttons_to_fit(tab, width)
+      }
+    }
+  }
+}
+
+test "on a narrow phone, the buttons are still tall enough for a finger" {
+  set_time_limit(15m)
+  tab = helpers.open_paused(has_touch_screen: true)
+  tab.resize(360, 740)
+  expect tab.bounding_boxes(css(".bar button")).all(box => box.height >= 44.0 and box.width >= 40.0)
+}
+
 test "a hollow is still there after the GPU has been lost and found" {
   set_time_limit(15m)
   tab = open_plain()

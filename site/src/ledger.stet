@@ -14,7 +14,7 @@ pub data Ledger {
 // Where all the rain was at one moment. It's kept in the water's own units, since the difference of
 // two rounded figures could be nearly two millimeters out.
 pub type Totals {
-  rained: Size = 0,
+  pub readonly rained: Size = 0,
   surface: Size = 0,
   soil: Size = 0,
   used: Size = 0,
@@ -26,6 +26,10 @@ pub type Totals {
 pub const before_any_rain = Totals {}
 
 pub fn totals_of(water: Water) -> Totals {
+  claim result.rained == water.rained and result.used == water.used
+  claim result.surface == water.surface.sum() and result.soil == water.soil.sum()
+  claim result.evaporated == water.evaporated and result.gone_downhill == water.gone_downhill
+
   Totals {
     rained: water.rained,
     surface: water.surface.sum(),

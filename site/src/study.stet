@@ -4,7 +4,7 @@ import ./difference { Tally }
 import ./ledger { Ledger }
 import ./plain { Plain }
 import ./record { Record, Row }
-import ./world { Order, Readings, Sight, World }
+import ./world { Order, Readings, Sight, World, after_a_day, after_order }
 
 // Nothing is sown but the opening pattern, and what the student orders.
 claim never uses Plain.sow except [World.new, World.obey]
@@ -31,18 +31,6 @@ pub unique type Study { mine: World, experiment: Experiment? = none }
     identical(@mine, old @mine)
       and (old @experiment is none or identical(@experiment, old @experiment))
   }
-
-// These two are what a world does by itself, with no experiment. Only the claims call them.
-
-fn after_a_day(take alone: World) -> World {
-  alone.pass_day()
-  alone
-}
-
-fn after_order(take alone: World, order: Order) -> World {
-  alone.obey(order)
-  alone
-}
 
 pub type Ending = keep_mine | go_back
 

@@ -41,6 +41,9 @@ pub type World {
   claim every method except [pass_day, obey] { identical(@climate, old @climate) }
   // Only an order or a day changes a hollow.
   claim every method except [pass_day, obey] { identical(@plain.hollows, old @plain.hollows) }
+  // Only an order starts or stops a count.
+  claim every method except [obey] { identical(@count, old @count) }
+  claim if @count is some(count) { count.day <= @plain.day }
   claim @trace.latest_day() <= @plain.day
   // A trace has ended by the time that a drought is settling.
   claim if @climate.stage() == :settling { not @trace.is_being_drawn() }
@@ -143,12 +146,14 @@ pub fn World.pass_day(edit self) {
   @trace.record(@plain.day, dawn, @climate, @plain.sward.cover())
 }
 
-// Whether two worlds are on the same day, with the same weather, sliders and drought, and have had
-// the same rain.
+// Whether two worlds are on the same day, with the same weather, sliders and drought, have had the
+// same rain, and count it from the same moment.
 pub spec fn World.keeps_pace_with(self, other: World) -> Bool {
   @plain.day == other.plain.day
     and @climate == other.climate
     and @plain.water.rained == other.plain.water.rained
+    and @count?.day == other.count?.day
+    and @count?.totals.rained == other.count?.totals.rained
 }
 
 // Whether this is a dig that would be refused, for being too close to a fresh hollow.
@@ -189,6 +194,21 @@ pub fn World.obey(edit self, order: Order) {
     else => identical(@plain.hollows, old @plain.hollows)
   }
 
+  // A count runs from the latest order to start one, until it's stopped.
+  claim match order {
+    :start_count => @count == Count { day: @plain.day, totals: ledger.totals_of(@plain.water) }
+    :stop_count => @count is none
+    else => identical(@count, old @count)
+  }
+
+  // Nothing from the past is left in a new count.
+  claim if order == :start_count and @ledger() returns shown {
+    shown == Ledger { rained: 0, surface: 0, soil: 0, used: 0, evaporated: 0, gone_downhill: 0 }
+  }
+
+  // Starting or stopping a count changes nothing else.
+  claim if order is :start_count | :stop_count { @differs_only_in_count_from(old self) }
+
   match order {
     :set_rainfall(rainfall) => @climate.set_rainfall(rainfall)
     :set_slope(slope) => @climate.set_slope(slope)
@@ -202,6 +222,35 @@ pub fn World.obey(edit self, order: Order) {
   }
 }
 
+spec fn World.differs_only_in_count_from(self, other: World) -> Bool {
+  identical(World { ..self, count: none }, World { ..other, count: none })
+}
+
+// Nor does a count make a difference later. So a world that has stopped counting is identical to
+// one that never began.
+pub proof fn counting_changes_nothing(counted: World, uncounted: World, order: Order) {
+  require counted.differs_only_in_count_from(uncounted)
+  claim if after_a_day(counted) returns one and after_a_day(uncounted) returns other {
+    one.differs_only_in_count_from(other)
+  }
+
+  claim if after_order(counted, order) returns one and after_order(uncounted, order) returns other {
+    one.differs_only_in_count_from(other)
+  }
+}
+
+// These two are what a world does by itself. Only the claims call them.
+
+pub fn after_a_day(take alone: World) -> World {
+  alone.pass_day()
+  alone
+}
+
+pub fn after_order(take alone: World, order: Order) -> World {
+  alone.obey(order)
+  alone
+}
+
 // The five plots are written out, so that a change to `sowing_reach` can't move the rule with it.
 spec fn World.is_sown_only_around(self, place: Vec2, earlier: World) -> Bool {
   every plot in 0..whole_plain.size() {
@@ -210,13 +259,18 @@ spec fn World.is_sown_only_around(self, place: Vec2, earlier: World) -> Bool {
   }
 }
 
-// A handful falls unevenly, and thins out toward its edge.
 fn World.scatter_seed(edit self, place: Vec2) {
   claim @is_sown_only_around(place, old self)
 
+  throw_handful(edit @plain, edit @chance, place)
+}
+
+// A handful falls unevenly, and thins out toward its edge. It's given just these parts of the
+// world, which shows the prover that a count can't affect it.
+fn throw_handful(edit plain: Plain, edit chance: random.Rng, place: Vec2) {
   for plot in land.plots_within(whole_plain, place, sowing_reach) {
     distance = (land.center_of(whole_plain, plot) - place).length() / sowing_reach
-    if F32(@chance.float()) > distance * distance { @plain.sow(plot, 4 + @chance.below(7)) }
+    if F32(chance.float()) > distance * distance { plain.sow(plot, 4 + chance.below(7)) }
   }
 }
 
@@ -227,6 +281,11 @@ pub fn World.readings(self) -> Readings {
 
   // The account, the sliders and the drought's button are this world's too.
   claim result.ledger == @ledger()
+  claim match @count {
+    some(count) => result.days_counted is some(days) and count.day + days == @plain.day
+    none => result.days_counted is none
+  }
+
   claim result.aim == @climate.aim and result.drought == @climate.stage()
 
   // The student is told that rain alone can't help, that the grass has gone, or that seed is

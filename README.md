@@ -70,6 +70,8 @@ Water and grass are counted in whole units, on 168 by 112 plots. These are **pro
 14. **Going back makes your world identical to what it was at the start,** including its goats and all that's left to chance. So the same orders on the same days give the same results. Rules 1 to 11 then carry on from that moment.
 15. The figures that are worked out for an experiment are those of both plains as they are now. The plots gained and lost are those that grass covers on just one, and make up the whole gap between the two counts of green plots.
 16. The record's rows are evenly spaced from day 0, and each holds the figures of its own day. None that's due is missing, and thinning keeps every other row as it was. The scale that's worked out for the chart has room for every cover. That it's no larger than it need be is only tested.
+17. **The figures that are worked out for a count hold only what has happened since it began.** All six start at 0. Each of the five is within a millimeter of the true change, they add up to the rain since, and the days are exact. Only an order to start or stop a count changes its moment, or going back as in rule 14. In an experiment, each plain counts its own water from the same day.
+18. **Counting changes nothing else.** A world that counts and one that doesn't stay identical in all but the count, through every day and every order. So once you stop, the plain, the trace and the account are just what they'd be if you had never counted.
 
 The opening pattern keeps the plain's rules too. It's grown from a bare plain, from seed that was sown along the contours a few months before you arrive.
 
@@ -91,6 +93,7 @@ The opening pattern keeps the plain's rules too. It's grown from a bare plain, f
 - That a click, a tap or Enter is told when it's too close to a fresh hollow, and that a drag isn't.
 - That zooming out fits the whole plain in a canvas of any shape, and that nothing is drawn or done in its margins.
 - That the switch shows the chosen plain at once, just as it would look with no experiment, that Control takes no tools, and that Difference tints the right plots. That going back pauses, and puts the picture back. Drawing the record's chart, and writing its file.
+- A count's heading, its bar and its two buttons, and that it outlasts a lost GPU but not a reload. That its total, and what's used, evaporated and gone downhill, are never below 0 is checked on every call.
 - The keys do what the mouse does, with each tool. The buttons and the year fit in windows from 360 by 320 pixels up, with a mouse or on a touch screen. The world and an experiment outlast a lost GPU, and the page says that it's waiting.
 
 It has only been seen on Chromium's software GPU, so its frame rate on a real one hasn't been measured. The rates are chosen to be good to watch, after Rietkerk's and Klausmeier's models of such plains, and aren't field data.

@@ -52,35 +52,45 @@ A trace is one fall of the rain and the rise that follows it, on one slope. "The
 The dot and the "Grass cover" figure always show the plain as it is now, even during a pause.
 
 ## Its rules
-Water and grass are counted in whole units, on 168 by 112 plots. These are **proved** of the world that the page runs, for any rain and slope, and whatever is grazed, sown or dug. Start reading the claims in site/src/world.stet, which leads to plain.stet, water.stet, climate.stet, ledger.stet and trace.stet. Those on experiments start in study.stet.
+Water and grass are counted in whole units, on 168 by 112 plots. These rules are **proved** of the world that the page runs, for any rain and slope, and whatever is grazed, sown or dug. Where a rule speaks of a figure or a line, it's proved to be worked out correctly. Showing it on the page is only tested.
 
-1. **Every unit of rain is on the surface, in the soil, used by plants, evaporated or gone downhill.** A day of the world is one day on the plain, and adds exactly a day's share of the rain that the dot is given, the same on each plot. The five figures that are worked out for the page add up to their total, and each is within a millimeter of the truth.
-2. **Water runs off or seeps only between plots that share a side.** Whatever code moves it, no plot ends a day with more than it and the eight around it had at dawn, together with their day's rain. **On a day without rain, a plot stays dry if it and the eight around it were dry at dawn.** Water goes downhill off the plain only from the surface of the last row.
-3. **Plants grow only by spending water within reach of their roots.** No plot gains more grass in a day than its own plants drank, and they drink only from the soil of that plot and the four beside it. Nor does it gain more than the water that was in that soil when the day began. All the grass that has ever grown equals the water that plants have used.
-4. **Bare ground greens only from seed or a neighbor.** A plot has grass at the end of a day only if it began the day with seed, with grass, or with grass beside it. After the opening, seed appears only under grass, or within five plots of an order to sow. So a plain with no grass and no seed stays bare in any rain.
-5. The goats and the orders move no water and add no grass, and only an order to sow adds seed. Only an order to dig takes grass at once, and only within nine plots. **A dig never takes away a hollow that it shares no plot with,** or moves it or changes its depth, and no other order touches one. Giving each plot its hollow's depth is only tested.
-6. Each day has the slope that was last ordered, and its rain comes 2 mm closer to the slider's, or reaches it. Only an order to set the rain, or a drought that's under way, moves that slider. A drought starts only when it's ordered, waits for just as long as the rain hasn't reached the slider, and stops when the rain is set. **The rain never rises on a day that a drought begins as failing or settling, or falls on one that it begins as returning.**
-7. **Each mark of the trace holds the cover that the plain had at the end of the day when it was made,** within 5 mm of that day's rain. The trace starts with no marks.
-8. **Every mark of recovery that the trace holds was measured after every mark of decline, and all on the same slope.**
-9. **A drought's settling, and the steady years after it, never change the marks that the trace holds.** The trace has ended once the settling starts, and only a later fall of the rain can change a trace that has ended.
-10. The lines that are worked out for the chart are exactly those marks, and the figures for its sentence are where the recovery falls furthest short, if that's by 2% of the plain or more. The rain and the cover for the dot and for "Grass cover" are those of the plain as it is now.
-11. The plain is reported as green exactly when grass covers at least one plot. Otherwise it's dormant exactly when it has seed, and dead exactly when it has no seed and no grass.
-12. **The control is always exactly what your plain would be if you hadn't grazed, sown or dug since the start.** It begins as a copy of your whole world, passes each day, and obeys every order but those three. So the two are identical until you use a tool, and always have the same day, weather and total of rain.
-13. **Your world goes exactly as it would with no experiment,** and each of the two keeps rules 1 to 11 by itself. Starting an experiment, or keeping your plain, changes nothing in it, and a second start is ignored.
-14. **Going back makes your world identical to what it was at the start,** including its goats and all that's left to chance. So the same orders on the same days give the same results. Rules 1 to 11 then carry on from that moment.
-15. The figures that are worked out for an experiment are those of both plains as they are now. The plots gained and lost are those that grass covers on just one, and make up the whole gap between the two counts of green plots.
-16. The record's rows are evenly spaced from day 0, and each holds the figures of its own day. None that's due is missing, and thinning keeps every other row as it was. The scale that's worked out for the chart has room for every cover. That it's no larger than it need be is only tested.
-17. **The figures that are worked out for a count hold only what has happened since it began.** All six start at 0. Each of the five is within a millimeter of the true change, they add up to the rain since, and the days are exact. Only an order to start or stop a count changes its moment, or going back as in rule 14. In an experiment, each plain counts its own water from the same day.
-18. **Counting changes nothing else.** A world that counts and one that doesn't stay identical in all but the count, through every day and every order. So once you stop, the plain, the trace and the account are just what they'd be if you had never counted.
+### The plain
+1. **Every unit of rain is on the surface, in the soil, used by plants, evaporated or gone downhill.** Each day, every plot gets a 365th of the yearly rainfall, rounded down to a thousandth of a millimeter. The account's five figures add up to its total, and each is within a millimeter of the truth.
+2. **Water runs off or seeps only between plots that share a side.** No plot ends a day with more water than it and the eight around it had at dawn, plus their rain. So on a day without rain, a plot stays dry if all nine were dry. Water runs off the plain only from the surface of the last row.
+3. **Plants grow only by spending water within reach of their roots,** which is the soil of their own plot and the four beside it. In a day, a plot gains no more grass than its plants drank, and no more than that soil held at dawn. All the grass that has ever grown equals the water that plants have used.
+4. **Bare ground greens only from seed or a neighbor.** A plot ends a day with grass only if it began with seed, with grass, or with grass beside it. After the opening, seed appears only under grass, or within five plots of where you sow. So a plain with no grass and no seed stays bare in any rain.
+5. **The goats and your tools move no water and add no grass.** Of those, only Sow adds seed. Dig is the only tool that takes grass at once, and it does so only within nine plots. A dig leaves an earlier hollow as it was, unless the new one shares a plot with it, and nothing else that you order touches a hollow. That each plot gets its hollow's depth is only tested.
 
 The opening pattern keeps the plain's rules too. It's grown from a bare plain, from seed that was sown along the contours a few months before you arrive.
 
+### The weather, the trace and the advice
+6. **The weather follows the sliders.** Each day has the slope that you last set, and the rain comes 2 mm closer to its slider, or reaches it. Only you or a drought moves that slider. A drought starts only when you order it, waits until the rain has reached the slider, and stops if you set the rain. If a day begins with the drought "failing" or "settling", the rain doesn't rise that day. If it begins with "returning", the rain doesn't fall.
+7. **Each mark of the trace is the cover at the end of the day when it was made,** placed within 5 mm of that day's rainfall. The trace starts with no marks.
+8. **Every mark of recovery was measured after every mark of decline, and all on the same slope.**
+9. **A drought's settling, and the steady years after it, never change the trace.** The trace ends when the settling starts, and after that only a new fall of the rain can change it.
+10. **The chart's lines are exactly those marks.** Its sentence gives the rainfall where the recovery falls furthest short of the decline, if that's by 2% of the plain or more. The dot and "Grass cover" are the plain as it is now.
+11. **The plain is judged green exactly when grass covers at least one plot.** Otherwise it's judged dormant if it has any seed, and dead if it has no seed and no grass. Choosing the advice to sow from that is only tested.
+
+### An experiment
+12. **The control is always exactly what your plain would be if you hadn't grazed, sown or dug since the start.** So the two are identical until you use a tool, and always have the same day, weather and total of rain.
+13. **Your world goes exactly as it would with no experiment.** Starting one, or keeping your plain, changes nothing in it, and a second start is ignored. Both plains keep rules 1 to 11.
+14. **Going back makes your world identical to what it was at the start,** including its goats and all that's left to chance. So the same orders on the same days give the same results. The other rules then carry on from that moment.
+15. **An experiment's figures are those of both plains as they are now.** A plot is gained or lost if grass covers it on just one of them, and those plots make up the whole difference in cover.
+16. **The record's rows are evenly spaced from day 0, and none is missing.** Each holds the figures of its own day, and thinning keeps every other row as it was. The chart's scale has room for every cover. That it's no larger than it need be is only tested.
+
+### A count
+17. **A count holds only what has happened since it began.** Its total and its five figures start at 0, and its days are exact. The five add up to the total, and each is within a millimeter of the true change. Only its two buttons, or going back, start or end a count. In an experiment, each plain counts its own water from the same day.
+18. **Counting changes nothing else.** Once you stop, the plain, the trace and the account are just what they'd be if you had never counted.
+
 ### Where the proofs stop
-- **They run from the orders to the readings.** The page is proved to give the world only the orders that its controls had waiting, and the same goes for starting and ending an experiment. A pixel is proved to have a place on the plain only if it's on the canvas, and between the margins. No claim says which place that is, how wide the margins are, which order a click or a key makes, how many days pass in a frame, or what the panels and the GPU draw.
-- **They mostly say what can't happen.** A plain where no water moved and nothing grew, or a trace that made no marks, would satisfy them.
-- **They're about calls that return.** Some indexes and sums are checked at run time, and one that failed would stop the world. That none does is only tested, under generated orders on the plain and off it. The count of the rain would overflow after about four million years of the heaviest, which is two months of fast forward.
-- **They share a few definitions with the code:** where a plot's center is, which plots a hollow has, and how thick grass has to be to count as cover.
-- **They cover a new method** of Water, Plain or World. A plain function in one of those types' own files could still change the fields. If a day or an order calls it, it's held to all that's claimed of those, including rule 2's limit on a plot's water. Otherwise only the totals in rules 1 and 3 would be sure to hold it.
+To read the claims, start in site/src/world.stet, which leads to plain.stet, water.stet, climate.stet, ledger.stet and trace.stet. Those on experiments start in study.stet.
+
+- **They begin with an order, such as "dig here", and not with your click.** The page is proved to give the world only orders that came from its controls, including those to start or end an experiment. That a click or a key makes the right order, and that each order arrives once and in turn, is only tested. So is how many days pass in a frame.
+- **They don't say which place you're pointing at.** A pixel is proved to have a place on the plain only if it's on the canvas and between the margins. Which place it is, and how wide the margins are, is only tested.
+- **They mostly say what can't happen.** A plain where no water moved and nothing grew would satisfy them, as would a tool that did nothing or a trace that made no marks.
+- **They don't rule out the world stopping.** Some indexes and sums are checked as it runs, and one that failed would stop it. That none does is only tested, under generated orders on the plain and off it. The total of the rain would overflow after about four million years of the heaviest, which is two months of fast forward.
+- **They take a few definitions on trust from the code:** where a plot's center is, which plots a hollow has, how thick grass has to be to count as cover, and that "All the rain so far" is counted from 0.
+- **They cover most new code, but not all.** A new method of Water, Plain or World is held to the rules, but a plain function in one of those types' own files could change their fields directly. If a day or an order calls it, it's held to what's claimed of that day or order as a whole, such as rule 2's limit on a plot's water. Otherwise only the totals in rules 1 and 3 would be sure to hold it.
 
 ### What's only tested
 - Water runs downhill, soaks in under grass, stays in a hollow, and is counted under the right heading. On bare ground, one plot's water makes no difference in a day beyond the eight around it, which is tried at every slope.

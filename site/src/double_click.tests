@@ -1,4 +1,4 @@
-import test_tabs { BrowserTab, css, wait }
+import test_tabs { BoundingBox, BrowserTab, css, wait }
 import ./helpers { figures, open_paused, order, play_until }
 
 with test_tabs
@@ -65,4 +65,65 @@ test "a double click on Close digs nothing, and a click a second later does" {
   tab.pointer_up()
   wait(34ms)
   expect figures(tab)[4] == "24"
+}
+
+type Hand = mouse | finger
+
+// Presses a point of the window, whatever is there, and drags this far to the right.
+fn Hand.press(self, tab: BrowserTab, x: F64, y: F64, drag: F64 = 0.0) {
+  top = if tab.is_visible(css("dialog")) { css("dialog") } else { css("main") }
+  corner = tab.bounding_box(top)
+  (across, down) = (x - corner.x, y - corner.y)
+  match self {
+    :mouse => {
+      tab.point_at(top, across, down)
+      tab.pointer_down()
+      if drag > 0.0 { tab.point_at(top, across + drag, down) }
+      tab.pointer_up()
+    }
+    :finger => {
+      tab.finger_down(top, across, down)
+      if drag > 0.0 { tab.finger_move(top, across + drag, down) }
+      tab.finger_up()
+    }
+  }
+}
+
+fn middle(box: BoundingBox) -> (F64, F64) { (box.x + box.width / 2.0, box.y + box.height / 2.0) }
+
+// The middles of the dialog's buttons, and of all that's in the window beside the dialog.
+fn places_that_close(tab: BrowserTab) -> List<(F64, F64)> {
+  (page, dialog) = (tab.bounding_box(css("main")), tab.bounding_box(css("dialog")))
+  behind = tab.bounding_boxes(css("input, button:not(dialog *), .hint"))
+    .filter(box => box.y >= 0.0 and middle(box).1 < page.height and not box.overlaps(dialog))
+  (tab.bounding_boxes(css("dialog button")) + behind).map(middle)
+}
+
+fn open_dialog(tab: BrowserTab, opener: Str) {
+  if tab.is_visible("Start an experiment") { tab.press_in("Start an experiment", "enter") }
+  wait(600ms)
+  tab.press_in(opener, "enter")
+}
+
+test "wherever a press closes a dialog, a second one straight after it changes nothing" {
+  set_time_limit(15m)
+  hand = each(Hand.mouse, :finger)
+  (opener, width, height) =
+    each(("Keyboard shortcuts", 1280, 800), ("End the experiment", 667, 331))
+  tab = open_paused(width: width, height: height)
+  tab.set_frame_rate(5)
+  tab.click("Dig")
+  open_dialog(tab, opener)
+  for k, (x, y) in places_that_close(tab) {
+    hand.press(tab, x, y)
+    wait(200ms)
+    after_one = (tab.screen(), tab.texts(css(":focus")))
+    expect not tab.is_visible(css("dialog"))
+
+    // A hand is never quite still, and some of these slip as they lift.
+    hand.press(tab, x + 2.0, y - 2.0, drag: if k % 3 == 2 { 12.0 } else { 0.0 })
+    wait(200ms)
+    expect (tab.screen(), tab.texts(css(":focus"))) == after_one
+    open_dialog(tab, opener)
+  }
 }

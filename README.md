@@ -14,9 +14,12 @@ A dry plain, seen from the air. Rain slides off its bare crust and sinks in besi
 - **Dig** crescent-shaped hollows. They catch runoff, so seed takes there in very little rain. They silt up in eight years. A dig within 11.5 plots of a hollow that's under four years old is refused. If it was a click, a tap or Enter, the line over the tools says so for three seconds from the latest one. A drag is silent, even at its start. A dig replaces an older one that's as near only if the two share a plot. Two that are further apart may share one at their horns, and it's as deep as the deeper.
 - **Look closer.** Scroll or pinch to zoom, lay a map of the soil's water over the plain, or pause and fast forward.
 - **See it all.** The plain fills the canvas at first. "Show all", or 0, fits the whole of it between dark margins, which is as far as any zoom goes, and a resize keeps it so. A margin has no ring, and nothing can be grazed, sown or dug there, though a drag with Move may start in one.
-- **Run an experiment** against an untouched copy of your plain, as the next section says.
-- **Count the rain** from a moment that you choose, as the section after that says.
+- **Run an experiment** against an untouched copy of your plain, as "An experiment" says.
+- **Count the rain** from a moment that you choose, as "Counting the rain" says.
 - **Do it all by keyboard.** Tab to the plain, move the tool's ring with the arrows, and press Enter. That ring stays on the plain however the view changes. With Move, the arrows move the view. `?` lists the keys.
+
+## When a press isn't meant for the plain
+- **A double click or double tap that closes a dialog** does only what a single one does. A press is ignored, wherever it lands, if it's within half a second and 40 pixels of the end of the click that closed the dialog. Any other press works as usual.
 
 ## An experiment
 "Start an experiment" makes the control, an exact copy of your plain at that moment. Both then pass the same days, with the same rain and slope, but Graze, Sow and Dig reach only yours. One experiment runs at a time.
@@ -101,6 +104,7 @@ To read the claims, start in site/src/world.stet, which leads to plain.stet, wat
 - That the trace begins, draws and empties when it should, which is compared with a slow model. Drawing its lines, and wording its sentence.
 - The picture and the page. Tests look in the picture for grass, straw, shrubs, earth, runoff, rain, seed, hollows, goats and the soil map, and read the figures back.
 - That a click, a tap or Enter is told when it's too close to a fresh hollow, and that a drag isn't.
+- That the second press of a double click does nothing behind a dialog, on the plain or on any control.
 - That zooming out fits the whole plain in a canvas of any shape, and that nothing is drawn or done in its margins.
 - That the switch shows the chosen plain at once, just as it would look with no experiment, that Control takes no tools, and that Difference tints the right plots. That going back pauses, and puts the picture back. Drawing the record's chart, and writing its file.
 - A count's heading, its bar and its two buttons, and that it outlasts a lost GPU but not a reload. That its total, and what's used, evaporated and gone downhill, are never below 0 is checked on every call.
@@ -117,6 +121,6 @@ It's all in site/src.
 | The world | world.stet joins the plain to climate.stet, herd.stet, trace.stet and ledger.stet, and samples.stet packs it for the GPU |
 | The experiment | study.stet holds the student's world and any control, and runs as Wasm. difference.stet compares the two, and record.stet keeps the record |
 | The picture | scene.stet draws the layers, each of which has a file: crust, rivulets, tufts, earthworks, shrubs, soil_map, tints, goats, raindrops and marker. They read the plots through fields.stet, and are lit by sky.stet |
-| The page | app.stet lays out stage.stet and the panels. play.stet runs the frames. pointer.stet, keys.stet and controls.stet take the student's input, and viewport.stet keeps the view |
+| The page | app.stet lays out stage.stet and the panels. play.stet runs the frames. pointer.stet, keys.stet and controls.stet take the student's input, double_click.stet drops a press that was meant for a dialog, and viewport.stet keeps the view |
 
 The page uses Stet's look, icons, tooltips, shortcuts, dialog and gestures, and extra/zoomable's rules and buttons. It leaves out the `Zoomable` view, which enlarges a finished picture and takes every drag for itself, where here the GPU draws finer detail and a drag uses a tool. It leaves out extra/data_table too, since the account of the rain is a bar's legend of five fixed lines, with nothing to sort or search, even with the control's column. The switch between the plains is a bar of buttons like the tools, and not widgets/tabs, since it has no panels and changes only what one canvas draws.

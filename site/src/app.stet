@@ -1,6 +1,7 @@
 // The page: the plain with its buttons over it, and the student's notebook beside it.
 import site
 import widgets/tooltips
+import ./double_click
 import ./experiment_panel { ExperimentPanel }
 import ./keys { KeysButton }
 import ./ledger_panel { LedgerPanel }
@@ -18,7 +19,12 @@ view Page() {
   claim never uses study.Study.start_experiment except [play.run]
   claim never uses study.Study.end_experiment except [play.run]
 
-  <main class="dark" on.keydown={keys.press(event)}>
+  <main
+    class="dark"
+    on.keydown={keys.press(event)}
+    on.pointerdown={double_click.press(event)}
+    on.pointerup={double_click.lift(event)}
+  >
     <Stage/>
     <aside class="notebook">
       <hgroup>

@@ -127,3 +127,28 @@ test "wherever a press closes a dialog, a second one straight after it changes n
     open_dialog(tab, opener)
   }
 }
+
+test "a press is a separate one if it's over half a second later, or over 40 pixels away" {
+  set_time_limit(15m)
+  hand = each(Hand.mouse, :finger)
+  tab = open_experiment("Dig")
+  tab.set_frame_rate(10)
+  open_dialog(tab, "Keyboard shortcuts")
+  (x, y) = middle(tab.bounding_box("Close"))
+  for (gap, slip, is_separate) in [
+    (490ms, 0.0, false),
+    (0ms, 38.0, false),
+    (510ms, 0.0, true),
+    (0ms, -42.0, true),
+  ] {
+    hand.press(tab, x, y)
+    wait(gap)
+    hand.press(tab, x + slip, y)
+    wait(200ms)
+    expect (figures(tab)[4] != "0") == is_separate
+    tab.press_in("End the experiment", "enter")
+    tab.press_in("Go back to the start", "enter")
+    wait(200ms)
+    open_dialog(tab, "Keyboard shortcuts")
+  }
+}

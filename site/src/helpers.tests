@@ -100,7 +100,11 @@ pub fn dig_twenty(tab: BrowserTab) {
 }
 
 // Opens the page paused on the opening's first day.
-pub fn open_paused(has_touch_screen: Bool = false, width: Size = 1170, height: Size = 560) -> BrowserTab {
+pub fn open_paused(
+  has_touch_screen: Bool = false,
+  width: Size = 1170,
+  height: Size = 560,
+) -> BrowserTab {
   tab = open_blank_tab()
   tab.add_gpu()
   if has_touch_screen { tab.add_touch_screen() }

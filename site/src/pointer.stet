@@ -3,6 +3,7 @@
 import shading { Vec2 }
 import extra/gestures { Motion }
 import ./controls
+import ./double_click
 import ./viewport { Viewport }
 
 // A drag uses its tool at least this often, in pixels, so that a quick one leaves no gaps.
@@ -36,6 +37,7 @@ pub fn zoom_by(scale: F64) { @outlook.zoom_by(scale) }
 
 // A finger may be the first of a pinch, so it does nothing until it moves or lifts.
 pub fn press(event: PointerEvent) {
+  if double_click.is_second_press(event) { return }
   @pointers.press(event)
   @is_using_tool = @pointers.count() == 1 and event.button == 0 and controls.tool != :look
   @has_press_given_order = @is_using_tool and not event.touch and use_tool(event.x, event.y)

@@ -1,5 +1,5 @@
-import test_tabs { BoundingBox, BrowserTab, css, wait }
-import ./helpers { figures, open_paused, order, play_until }
+import test_tabs { BrowserTab, css, wait }
+import ./helpers { figures, middle, open_paused, order, play_until }
 
 with test_tabs
 
@@ -88,8 +88,6 @@ fn Hand.press(self, tab: BrowserTab, x: F64, y: F64, drag: F64 = 0.0) {
     }
   }
 }
-
-fn middle(box: BoundingBox) -> (F64, F64) { (box.x + box.width / 2.0, box.y + box.height / 2.0) }
 
 // The middles of the dialog's buttons, and of all that's in the window beside the dialog.
 fn places_that_close(tab: BrowserTab) -> List<(F64, F64)> {

@@ -1,6 +1,6 @@
 // Helpers for the tests that open the page and look at its picture.
 import shading { Rgba, Vec2, vec2 }
-import test_tabs { BrowserTab, TestColor, css, open_blank_tab, wait }
+import test_tabs { BoundingBox, BrowserTab, TestColor, css, open_blank_tab, wait }
 import ./fields { plain_size }
 import ./land { whole_plain }
 import ./samples { Sample }
@@ -146,6 +146,8 @@ pub fn play_until(tab: BrowserTab, day: Size, section: Str = "experiment") {
 
 // The day, my cover and the control's, and the plots gained and lost.
 pub fn figures(tab: BrowserTab) -> List<Text> { tab.texts(css(".experiment :is(h2 span, dd)")) }
+
+pub fn middle(box: BoundingBox) -> (F64, F64) { (box.x + box.width / 2.0, box.y + box.height / 2.0) }
 
 // All that floats over the plain has to be inside it, and clear of the rest.
 pub fn expect_buttons_to_fit(tab: BrowserTab, window_width: Int) {

@@ -1,6 +1,9 @@
 import shading { vec2 }
-import test_tabs { BrowserTab, TestColor, css }
-import ./helpers { colors_along, look, on_canvas, open_plain, pass_days, point_at, wait_for_beat }
+import test_tabs { BrowserTab, TestColor, css, wait }
+import ./helpers {
+  colors_along, figures, look, on_canvas, open_paused, open_plain, order, pass_days, point_at,
+  wait_for_beat,
+}
 import ./tools { Tool }
 
 with test_tabs
@@ -128,4 +131,36 @@ test "the keys do just what the mouse does, with every tool" {
     expect by_mouse != untouched
     expect by_keys == by_mouse
   }
+}
+
+// A phone that shows the whole plain in an experiment, where a dig shows as plots that are lost.
+fn open_phone_to_dig() -> BrowserTab {
+  tab = open_paused(has_touch_screen: true, width: 390, height: 664)
+  for button in ["Show all", "Start an experiment", "Dig"] { order(tab, button) }
+  tab.set_frame_rate(10)
+  tab
+}
+
+fn plots_lost(tab: BrowserTab) -> Text {
+  wait(100ms)
+  figures(tab)[4]
+}
+
+test "a pinch with one finger on Sow digs nothing, and a drag afterward does" {
+  set_time_limit(15m)
+  tab = open_phone_to_dig()
+  stage = css(".stage")
+  (x, y) = helpers.middle(tab.bounding_box("Sow"))
+  for finger in each([1, 2], [2, 1]) {
+    tab.finger_down(stage, x, if finger == 1 { y } else { y - 70.0 }, finger: finger)
+  }
+
+  tab.finger_move(stage, x, y - 240.0, finger: 2)
+  for finger in [1, 2] { tab.finger_up(finger: finger) }
+  expect plots_lost(tab) == "0"
+
+  tab.finger_down(stage, x, y - 70.0)
+  tab.finger_move(stage, x, y - 240.0)
+  tab.finger_up()
+  expect plots_lost(tab) == "101"
 }

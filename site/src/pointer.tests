@@ -164,3 +164,76 @@ test "a pinch with one finger on Sow digs nothing, and a drag afterward does" {
   tab.finger_up()
   expect plots_lost(tab) == "101"
 }
+
+// Each finger is down at some time, and the two overlap. The one on the plain moves whenever it has
+// been joined, or else it only taps.
+fn pinch(tab: BrowserTab, other: (F64, F64), lands_first: Int, lifts_first: Int, moves: Bool) {
+  stage = css(".stage")
+  for finger in [lands_first, 3 - lands_first] {
+    (x, y) = if finger == 1 { (195.0, 240.0) } else { other }
+    tab.finger_down(stage, x, y, finger: finger)
+  }
+
+  if moves {
+    tab.finger_move(stage, other.0, other.1 + 20.0, finger: 2)
+    tab.finger_move(stage, 165.0, 240.0)
+  }
+
+  tab.finger_up(finger: lifts_first)
+  if moves {
+    tab.finger_move(stage, 135.0, 240.0, finger: 3 - lifts_first)
+  }
+
+  tab.finger_up(finger: 3 - lifts_first)
+}
+
+test "two fingers use no tool, wherever they are over the plain and however they land and lift" {
+  set_time_limit(15m)
+  tab = open_phone_to_dig()
+  for button in ["Soil water", "Difference"] { tab.click(button) }
+
+  // One of each kind of thing. "Show all" is disabled, and the line over the tools lets a finger
+  // by.
+  things = [
+    "Move", "Play", "Control", "Soil water", "Zoom in", "Show all", css(".year"), css(".legend"),
+    css(".tints"), css(".hint"),
+  ]
+  for k, thing in things {
+    other = helpers.middle(tab.bounding_box(thing))
+    for lands_first in [1, 2] {
+      pinch(tab, other, lands_first, 1 + k % 2, moves: true)
+      pinch(tab, other, lands_first, 2 - k % 2, moves: false)
+    }
+
+    expect (thing, plots_lost(tab)) == (thing, "0")
+  }
+
+  // Fingers that the browser takes away aren't left in the count.
+  for finger in [1, 2] {
+    tab.finger_down("Sow", 10.0 * F64(finger), 10.0, finger: finger)
+  }
+
+  tab.cancel_touch()
+  tab.finger_down(css(".stage"), 195.0, 240.0)
+  tab.finger_up()
+  expect plots_lost(tab) != "0"
+}
+
+test "two fingers on the buttons stop the mouse too, and one on the notebook stops nothing" {
+  set_time_limit(15m)
+  tab = open_phone_to_dig()
+  for finger in [1, 2] {
+    tab.finger_down("Sow", 10.0 * F64(finger), 10.0, finger: finger)
+  }
+
+  tab.point_at(css("canvas"), 195.0, 240.0)
+  tab.pointer_down()
+  tab.pointer_up()
+  for finger in [1, 2] { tab.finger_up(finger: finger) }
+  expect plots_lost(tab) == "0"
+
+  tab.finger_down(css(".notebook"), 5.0, 5.0, finger: 2)
+  tab.finger_down(css(".stage"), 195.0, 240.0)
+  tab.finger_up()
+  expect plots_lost(tab) != "0"
+}

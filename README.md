@@ -20,6 +20,7 @@ A dry plain, seen from the air. Rain slides off its bare crust and sinks in besi
 
 ## When a press isn't meant for the plain
 - **A double click or double tap that closes a dialog** does only what a single one does. A press is ignored, wherever it lands, if it's within half a second and 40 pixels of the end of the click that closed the dialog. Any other press works as usual.
+- **No tool is used while two fingers are down over the plain,** its buttons and legends included, nor until both have lifted. A pinch zooms only if both are on the plain itself.
 
 ## An experiment
 "Start an experiment" makes the control, an exact copy of your plain at that moment. Both then pass the same days, with the same rain and slope, but Graze, Sow and Dig reach only yours. One experiment runs at a time.
@@ -104,7 +105,7 @@ To read the claims, start in site/src/world.stet, which leads to plain.stet, wat
 - That the trace begins, draws and empties when it should, which is compared with a slow model. Drawing its lines, and wording its sentence.
 - The picture and the page. Tests look in the picture for grass, straw, shrubs, earth, runoff, rain, seed, hollows, goats and the soil map, and read the figures back.
 - That a click, a tap or Enter is told when it's too close to a fresh hollow, and that a drag isn't.
-- That the second press of a double click does nothing behind a dialog, on the plain or on any control.
+- That the second press of a double click does nothing behind a dialog, on the plain or on any control, and that two fingers use no tool.
 - That zooming out fits the whole plain in a canvas of any shape, and that nothing is drawn or done in its margins.
 - That the switch shows the chosen plain at once, just as it would look with no experiment, that Control takes no tools, and that Difference tints the right plots. That going back pauses, and puts the picture back. Drawing the record's chart, and writing its file.
 - A count's heading, its bar and its two buttons, and that it outlasts a lost GPU but not a reload. That its total, and what's used, evaporated and gone downhill, are never below 0 is checked on every call.

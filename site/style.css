@@ -27,8 +27,9 @@ main {
 
 /* The plain, and what floats over it. */
 
-.stage { position: relative; overflow: hidden; container-type: size; background: #c99566; }
-canvas { position: absolute; inset: 0; width: 100%; height: 100%; touch-action: none; cursor: crosshair; }
+/* The browser takes no finger for itself, even on a button, since that one couldn't then be counted. */
+.stage { position: relative; overflow: hidden; container-type: size; touch-action: none; background: #c99566; }
+canvas { position: absolute; inset: 0; width: 100%; height: 100%; cursor: crosshair; }
 canvas.movable { cursor: grab; }
 canvas:focus-visible { outline: 3px solid var(--sand); outline-offset: -3px; }
 

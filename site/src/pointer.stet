@@ -1,5 +1,6 @@
 // What a mouse, fingers or the keys do on the canvas. One pointer uses the chosen tool. Two
 // fingers, the wheel or another mouse button move the view instead.
+import browser
 import shading { Vec2 }
 import extra/gestures { Motion }
 import ./controls
@@ -31,6 +32,10 @@ var pointers = gestures.Pointers()
 var is_using_tool = false
 var has_press_given_order = false
 
+// The fingers that are over the plain, its buttons included. A pinch lasts until they've all gone.
+var fingers = Set<Int>()
+var is_pinching = false
+
 pub fn resize(width: F64, height: F64) { @outlook.resize(width, height) }
 
 pub fn zoom_by(scale: F64) { @outlook.zoom_by(scale) }
@@ -56,6 +61,21 @@ pub fn lift(event: PointerEvent) {
 }
 
 pub fn cancel(event: PointerEvent) { @pointers.cancel(event) }
+
+pub fn count_finger(event: PointerEvent) {
+  if not event.touch { return }
+
+  // A finger that lifts from a button that has gone may not be heard, so a lone one starts afresh.
+  is_alone = browser.event_of(event.handle)?.as<browser.PointerEvent>()?.is_primary == true
+  if is_alone { @fingers.clear() }
+  @fingers.add(event.id)
+  @is_pinching = @fingers.size > 1
+}
+
+pub fn forget_finger(event: PointerEvent) {
+  @fingers.swap_remove(event.id)
+  if @fingers.is_empty() { @is_pinching = false }
+}
 
 pub fn leave() { @aim = none }
 
@@ -102,7 +122,7 @@ fn click_tool(x: F64, y: F64) {
 
 // Returns whether that gave an order.
 fn use_tool(x: F64, y: F64) -> ignorable Bool {
-  if not controls.is_tool_in_hand { return false }
+  if @is_pinching or not controls.is_tool_in_hand { return false }
   target = @outlook.place_at(x, y) else return false
   order = controls.tool.order_at(target) else return false
   controls.give(order)

@@ -165,8 +165,7 @@ test "a pinch with one finger on Sow digs nothing, and a drag afterward does" {
   expect plots_lost(tab) == "101"
 }
 
-// Each finger is down at some time, and the two overlap. The one on the plain moves whenever it has
-// been joined, or else it only taps.
+// Finger 1 lands on the plain, and finger 2 on `other`. If they move, so does the one that's left.
 fn pinch(tab: BrowserTab, other: (F64, F64), lands_first: Int, lifts_first: Int, moves: Bool) {
   stage = css(".stage")
   for finger in [lands_first, 3 - lands_first] {
@@ -232,7 +231,20 @@ test "two fingers on the buttons stop the mouse too, and one on the notebook sto
   for finger in [1, 2] { tab.finger_up(finger: finger) }
   expect plots_lost(tab) == "0"
 
-  tab.finger_down(css(".notebook"), 5.0, 5.0, finger: 2)
+  tab.finger_down(css(".notebook"), 5.0, 100.0, finger: 2)
+  tab.finger_down(css(".stage"), 195.0, 240.0)
+  tab.finger_up()
+  expect plots_lost(tab) != "0"
+}
+
+test "a finger that slides away from a legend that has gone doesn't stop the next one" {
+  set_time_limit(15m)
+  tab = open_phone_to_dig()
+  tab.press("w")
+  tab.finger_down(css(".legend"), 20.0, 10.0, finger: 2)
+  tab.press("w")
+  tab.finger_move(css(".notebook"), 5.0, 50.0, finger: 2)
+  tab.finger_up(finger: 2)
   tab.finger_down(css(".stage"), 195.0, 240.0)
   tab.finger_up()
   expect plots_lost(tab) != "0"

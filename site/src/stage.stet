@@ -11,7 +11,12 @@ import ./tool_bar { ToolBar }
 import ./world { Life }
 
 pub view Stage() {
-  <div class="stage">
+  <div
+    class="stage"
+    on.pointerdown={pointer.count_finger(event)}
+    on.pointerup={pointer.forget_finger(event)}
+    on.pointercancel={pointer.forget_finger(event)}
+  >
     <canvas
       role="application"
       tabindex="0"

@@ -147,7 +147,9 @@ pub fn play_until(tab: BrowserTab, day: Size, section: Str = "experiment") {
 // The day, my cover and the control's, and the plots gained and lost.
 pub fn figures(tab: BrowserTab) -> List<Text> { tab.texts(css(".experiment :is(h2 span, dd)")) }
 
-pub fn middle(box: BoundingBox) -> (F64, F64) { (box.x + box.width / 2.0, box.y + box.height / 2.0) }
+pub fn middle(box: BoundingBox) -> (F64, F64) {
+  (box.x + box.width / 2.0, box.y + box.height / 2.0)
+}
 
 // All that floats over the plain has to be inside it, and clear of the rest.
 pub fn expect_buttons_to_fit(tab: BrowserTab, window_width: Int) {

@@ -1,5 +1,5 @@
-import test_tabs { BrowserTab, TestColor, css }
-import ./helpers { is_water, look, open_plain, pass_days, wait_for_beat }
+import test_tabs { BrowserTab, TestColor, css, open_blank_tab, wait }
+import ./helpers { is_water, look, open_paused, open_plain, order, pass_days, wait_for_beat }
 
 with test_tabs
 
@@ -101,4 +101,51 @@ test "a ring is never drawn in a margin, and the arrows keep it on the plain" {
   by_mouse = rows_at_edge(tab)
   tab.hover("Graze")
   expect by_mouse == rows_at_edge(tab) and by_mouse.0 != with_ring
+}
+
+// The notice has to be inside the plain, whole, and clear of all else that floats over it.
+fn expect_clear_notice(tab: BrowserTab, width: Int, height: Int) {
+  tab.resize(width, height)
+  (stage, notice) = (tab.bounding_box(css(".stage")), tab.bounding_box(css(".notice")))
+  expect 0.0 <= notice.x and notice.x + notice.width <= stage.width <= F64(width)
+  expect 0.0 <= notice.y and notice.y + notice.height <= stage.height <= F64(height)
+  covered = tab.bounding_boxes(css(".bar, .hint, .zoom button")).filter(box => box.overlaps(notice))
+  expect (width, height, covered) == (width, height, [])
+}
+
+fn open_without_gpu(has_touch_screen: Bool) -> BrowserTab {
+  tab = open_blank_tab()
+  if has_touch_screen { tab.add_touch_screen() }
+  tab.visit("/")
+  wait(100ms)
+  expect tab.has_text(css(".notice"), "needs a browser")
+  tab
+}
+
+test "on the smallest phone, the notice that there's no WebGPU can be read" {
+  set_time_limit(15m)
+  expect_clear_notice(open_without_gpu(true), 360, 320)
+}
+
+test "on the smallest phone, the notice of a lost GPU can be read" {
+  set_time_limit(15m)
+  tab = open_paused(has_touch_screen: true, width: 360, height: 320)
+  tab.lose_gpu()
+  wait(100ms)
+  expect tab.has_text(css(".notice"), "taken its GPU away")
+  expect_clear_notice(tab, 360, 320)
+}
+
+test "on small phones the advice to sow can be read, in an experiment too" {
+  set_time_limit(15m)
+  tab = open_paused(has_touch_screen: true)
+  tab.type("Rainfall", "0")
+  pass_days(tab, 900)
+  for buttons in [["Pause"][..], ["Start an experiment", "Difference", "Soil water"][..]] {
+    for button in buttons { order(tab, button) }
+    expect tab.has_text(css(".notice"), "Sow")
+    for (width, height) in [(360, 320), (360, 400), (568, 320), (375, 553), (667, 331)] {
+      expect_clear_notice(tab, width, height)
+    }
+  }
 }

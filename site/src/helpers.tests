@@ -154,7 +154,7 @@ pub fn middle(box: BoundingBox) -> (F64, F64) {
 // All that floats over the plain has to be inside it, and clear of the rest.
 pub fn expect_buttons_to_fit(tab: BrowserTab, window_width: Int) {
   stage = tab.bounding_box(css(".stage"))
-  boxes = tab.bounding_boxes(css(".bar, .hint, .zoom button"))
+  boxes = tab.bounding_boxes(css(".bar, .hint, .zoom button, .notice"))
   for i, box in boxes {
     expect box.x >= 0.0 and box.x + box.width <= stage.width <= F64(window_width)
     expect box.y >= 0.0 and box.y + box.height <= stage.height

@@ -22,6 +22,9 @@ A dry plain, seen from the air. Rain slides off its bare crust and sinks in besi
 - **A double click or double tap that closes a dialog** does only what a single one does. A press is ignored, wherever it lands, if it's within half a second and 40 pixels of the end of the click that closed the dialog. Any other press works as usual.
 - **No tool is used while two fingers are down over the plain,** its buttons and legends included, nor until both have lifted. A pinch zooms only if both are on the plain itself.
 
+## Notices
+A notice over the plain says that there's no WebGPU or that the GPU is away, or else gives the advice to sow. It's clear of the buttons, the legends and the year in any window from 360 by 320 pixels up. Where the plain is 620 by 420 or less, it's smaller, and stands on the line over the tools. If that plain is 270 tall or less, or 340 in an experiment, it takes the line's place for as long as it shows.
+
 ## An experiment
 "Start an experiment" makes the control, an exact copy of your plain at that moment. Both then pass the same days, with the same rain and slope, but Graze, Sow and Dig reach only yours. One experiment runs at a time.
 
@@ -42,7 +45,6 @@ A dry plain, seen from the air. Rain slides off its bare crust and sinks in besi
 ## Its limits
 - **A reload starts afresh.** Nothing is saved, so the plain, its trace and any count or experiment are lost without asking.
 - **An experiment doubles the work of each day,** so a slow machine may fast forward more slowly.
-- **In a window that's only 320 pixels tall,** the advice to sow may lie under the line over the tools.
 - **Maze and Gaps keep some of the bands' grain.** Five years after the opening's bands, they have 1.7 and 2 times as many edges across the slope as along it. From spots they have no such grain.
 
 ## When a trace begins and ends
@@ -109,7 +111,7 @@ To read the claims, start in site/src/world.stet, which leads to plain.stet, wat
 - That zooming out fits the whole plain in a canvas of any shape, and that nothing is drawn or done in its margins.
 - That the switch shows the chosen plain at once, just as it would look with no experiment, that Control takes no tools, and that Difference tints the right plots. That going back pauses, and puts the picture back. Drawing the record's chart, and writing its file.
 - A count's heading, its bar and its two buttons, and that it outlasts a lost GPU but not a reload. That its total, and what's used, evaporated and gone downhill, are never below 0 is checked on every call.
-- The keys do what the mouse does, with each tool. The buttons and the year fit in windows from 360 by 320 pixels up, with a mouse or on a touch screen. The world and an experiment outlast a lost GPU, and the page says that it's waiting.
+- The keys do what the mouse does, with each tool. The buttons, the year and the notices fit in windows from 360 by 320 pixels up, with a mouse or on a touch screen. The world and an experiment outlast a lost GPU, and the page says that it's waiting.
 
 It has only been seen on Chromium's software GPU, so its frame rate on a real one hasn't been measured. The rates are chosen to be good to watch, after Rietkerk's and Klausmeier's models of such plains, and aren't field data.
 

@@ -28,7 +28,17 @@ main {
 /* The plain, and what floats over it. */
 
 /* The browser takes no finger for itself, even on a button, since that one couldn't then be counted. */
-.stage { position: relative; overflow: hidden; container-type: size; touch-action: none; background: #c99566; }
+.stage {
+  position: relative;
+  display: flex;
+  flex-direction: column;
+  justify-content: end;
+  overflow: hidden;
+  container-type: size;
+  touch-action: none;
+  background: #c99566;
+}
+
 canvas { position: absolute; inset: 0; width: 100%; height: 100%; cursor: crosshair; }
 canvas.movable { cursor: grab; }
 canvas:focus-visible { outline: 3px solid var(--sand); outline-offset: -3px; }
@@ -50,8 +60,8 @@ canvas:focus-visible { outline: 3px solid var(--sand); outline-offset: -3px; }
 .legend i { flex: 1; height: 8px; border-radius: 5px; background: linear-gradient(90deg, #2a1712, #4b3a5c, #2596b0, #dcfaf4); }
 .year { min-width: 5.5em; padding-inline: 10px 4px; font-variant-numeric: tabular-nums; }
 .tools {
-  position: absolute;
-  inset: auto 12px 12px;
+  position: relative;
+  margin: 0 12px 12px;
   display: grid;
   justify-items: center;
   gap: 6px;
@@ -83,23 +93,30 @@ canvas:focus-visible { outline: 3px solid var(--sand); outline-offset: -3px; }
 
   @container (max-width: 620px) and (height <= 300px) {
     .switches, .clock { top: 4px; }
-    .tools { bottom: 4px; }
+    .tools { margin-bottom: 4px; }
   }
 }
 
 /* The notice keeps below the switch and the legends. */
-@container (max-width: 620px) and (height > 270px) {
+@container (max-width: 620px) and (height > 420px) {
   .stage:has(.plain-switch) .notice { top: 122px; }
   .stage:has(.tints) .notice { top: 136px; }
   .stage:has(.tints):has(.legend) .notice { top: 162px; }
   @media (pointer: coarse) { .stage:has(.plain-switch) .notice { margin-top: 12px; } }
 }
 
+/* With less room it's as small as the line over the tools, and stands on that line or in its place. */
+@container (max-width: 620px) and (height <= 420px) {
+  .notice { position: relative; inset: auto; align-self: center; max-width: calc(100% - 24px); margin-bottom: 6px; padding: 3px 12px; translate: none; font-size: 12px; }
+  @container (height <= 340px) { .stage:has(.notice):has(.plain-switch) .hint { display: none; } }
+  @container (height <= 270px) { .stage:has(.notice) .hint { display: none; } }
+}
+
 /* Here the notebook's dots have to serve as the tints' legend, and a finger gets a mouse's buttons. */
 @container (max-width: 620px) and (height <= 270px) {
   .tints { display: none; }
   .stage:has(.plain-switch) :is(.switches, .clock) { top: 4px; }
-  .stage:has(.plain-switch) .tools { bottom: 4px; }
+  .stage:has(.plain-switch) .tools { margin-bottom: 4px; }
   .stage:has(.plain-switch) .bar { font-size: 14px; }
   .stage:has(.plain-switch) .bar > button { min-width: 32px; min-height: 32px; padding-block: 0; font-size: 14px; }
   .stage:has(.plain-switch) .bar > .icon { width: 32px; }

@@ -1,6 +1,6 @@
 import shading { vec2 }
 import test_tabs { BrowserTab, css, wait }
-import ./helpers { open_plain, pass_days, use_tool }
+import ./helpers { open_paused, open_plain, pass_days, use_tool }
 import ./world { Order, World }
 
 const opening_question =
@@ -236,4 +236,35 @@ test "the button says that the rain is on its way, and stops a drought that's wa
   tab.click("The rain is on its way · Stop")
   wait(50ms)
   expect tab.texts(css(".trace button")) == ["Run a drought"] and tab.value("Rainfall") == "1000"
+}
+
+test "a key starts and stops a drought, and its button keeps the focus" with test_tabs {
+  set_time_limit(8m)
+  tab = open_paused()
+  tab.focus("Bands")
+  tab.press("tab")
+  for key in ["enter", "space"] {
+    for label in ["The rain is failing · Stop", "Run a drought"] {
+      tab.press(key)
+      wait(34ms)
+      expect tab.is_focused(label)
+    }
+  }
+}
+
+test "a drought that ends by itself leaves the focus where it is" with test_tabs {
+  set_time_limit(15m)
+  tab = open_paused()
+  has_tabbed_on = each(false, true)
+  tab.press_in("Run a drought", "enter")
+  if has_tabbed_on { tab.press("tab") }
+  tab.press("f")
+  tab.set_frame_rate(40)
+  wait(50ms)
+  expect not tab.is_visible("Run a drought")
+
+  // The whole of it takes 4,800 days, at six a frame.
+  wait(25ms * 810)
+  expect tab.is_visible("Run a drought")
+  expect tab.is_focused(if has_tabbed_on { "Start an experiment" } else { "Run a drought" })
 }

@@ -158,3 +158,30 @@ test "on a small phone that's held sideways, Move is on the screen" {
   button = tab.bounding_box("Move")
   expect button.x + button.width <= tab.bounding_box(css(".stage")).width
 }
+
+test "no button drops the keyboard's focus when it's pressed, and pressed again" {
+  set_time_limit(15m)
+  tab = helpers.open_paused()
+  tab.set_frame_rate(10)
+  tab.focus(css("canvas"))
+  focused = css("button:focus")
+  var tried = Set<Text>()
+  for _ in 0..40 {
+    tab.press("tab")
+    if tab.count(focused) == 0 { continue }
+    name = tab.name_of(focused)
+
+    // "Stop counting" hands the focus back, so Tab comes to it twice.
+    if tried.has(name) { continue }
+    tried.add(name)
+    for _ in 0..3 {
+      tab.press("enter")
+      wait(100ms)
+      expect (name, tab.count(focused)) == (name, 1)
+    }
+
+    if name == "Keyboard shortcuts" { return }
+  }
+
+  panic("Tab never reached the last button")
+}

@@ -8,7 +8,7 @@ A dry plain, seen from the air. Rain slides off its bare crust and sinks in besi
 
 ## What you can do
 - **Set the rainfall and the slope,** or pick the conditions for spots, a maze, gaps or bands. The rain takes a few seconds to follow your hand.
-- **Run a drought.** The trace plots cover against rainfall, with one line for the decline and one for the recovery. The grass holds on in rain that's too light to bring it back. If the rain hasn't reached the slider yet, the drought waits for it, and then goes as if it had been ordered that day. Stop, or setting the rain, cancels a drought, waiting or not, and changing the slope doesn't.
+- **Run a drought.** The trace plots cover against rainfall, with one line for the decline and one for the recovery. The grass holds on in rain that's too light to bring it back. If the rain hasn't reached the slider yet, the drought waits for it, and then goes as if it had been ordered that day. Stop, or setting the rain, cancels a drought, waiting or not, and changing the slope doesn't. Its button keeps the keyboard's focus throughout.
 - **Graze** a patch, by calling the goats to it. Runoff pours through the gap, and the band below bulges to meet it.
 - **Sow** seed, which lies dormant until the soil is wet enough. Thickly sown seed sprouts sooner, and seed in bare ground slowly rots.
 - **Dig** crescent-shaped hollows. They catch runoff, so seed takes there in very little rain. They silt up in eight years. A dig within 11.5 plots of a hollow that's under four years old is refused. If it was a click, a tap or Enter, the line over the tools says so for three seconds from the latest one. A drag is silent, even at its start. A dig replaces an older one that's as near only if the two share a plot. Two that are further apart may share one at their horns, and it's as deep as the deeper.
@@ -111,7 +111,7 @@ To read the claims, start in site/src/world.stet, which leads to plain.stet, wat
 - That zooming out fits the whole plain in a canvas of any shape, and that nothing is drawn or done in its margins.
 - That the switch shows the chosen plain at once, just as it would look with no experiment, that Control takes no tools, and that Difference tints the right plots. That going back pauses, and puts the picture back. Drawing the record's chart, and writing its file.
 - A count's heading, its bar and its two buttons, and that it outlasts a lost GPU but not a reload. That its total, and what's used, evaporated and gone downhill, are never below 0 is checked on every call.
-- The keys do what the mouse does, with each tool. The buttons, the year and the notices fit in windows from 360 by 320 pixels up, with a mouse or on a touch screen. The world and an experiment outlast a lost GPU, and the page says that it's waiting.
+- The keys do what the mouse does, with each tool, and pressing a button never drops their focus. The buttons, the year and the notices fit in windows from 360 by 320 pixels up, with a mouse or on a touch screen. The world and an experiment outlast a lost GPU, and the page says that it's waiting.
 
 It has only been seen on Chromium's software GPU, so its frame rate on a real one hasn't been measured. The rates are chosen to be good to watch, after Rietkerk's and Klausmeier's models of such plains, and aren't field data.
 

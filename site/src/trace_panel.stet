@@ -19,11 +19,13 @@ pub view TracePanel(chart: Chart, drought: Stage?) {
       <circle cx={x_of(chart.now.rainfall)} cy={y_of(chart.now.cover)} r="3.5"/>
     </svg>
     <p class="finding">{finding(chart.widest_gap)}</p>
-    if drought is some(stage) {
-      <button on.click={controls.give(:stop_drought)}>"{describe(stage)} · Stop"</button>
-    } else {
-      <button class="primary" on.click={controls.give(:start_drought)}>"Run a drought"</button>
-    }
+    // One button starts and stops it, so that the keyboard's focus isn't lost in between.
+    <button
+      class.primary={drought is none}
+      on.click={controls.give(if drought is none { :start_drought } else { :stop_drought })}
+    >
+      if drought is some(stage) { "{describe(stage)} · Stop" } else { "Run a drought" }
+    </button>
   </section>
 }
 

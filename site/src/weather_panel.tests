@@ -1,6 +1,6 @@
 import test_tabs { css, wait }
 import ./aerial { Aerial }
-import ./helpers { open_plain }
+import ./helpers { open_paused, open_plain }
 import ./world { World }
 
 test "the sliders and the patterns set the rain and the slope" with test_tabs {
@@ -25,6 +25,25 @@ test "the sliders and the patterns set the rain and the slope" with test_tabs {
     wait(50ms)
     expect tab.texts(css("output")) == ["{rain} mm a year", slope]
   }
+}
+
+test "each press of an arrow on a slider counts while the GPU is away" with test_tabs {
+  set_time_limit(8m)
+  tab = open_paused()
+  tab.set_frame_rate(10)
+  tab.type("Rainfall", "540")
+  wait(100ms)
+  tab.lose_gpu(missing_for: 3s)
+  for slider in ["Rainfall", "Slope"] {
+    for _ in 0..5 {
+      wait(100ms)
+      tab.press_in(slider, "left")
+    }
+  }
+
+  wait(4s)
+  expect not tab.is_visible(css(".notice"))
+  expect tab.texts(css("output")) == ["490 mm a year", "1.0%"]
 }
 
 // Chooses a pattern as its button does, and looks at the real plain five years later.

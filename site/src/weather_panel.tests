@@ -1,3 +1,4 @@
+import random
 import test_tabs { css, wait }
 import ./aerial { Aerial }
 import ./helpers { open_paused, open_plain }
@@ -44,6 +45,71 @@ test "each press of an arrow on a slider counts while the GPU is away" with test
   wait(4s)
   expect not tab.is_visible(css(".notice"))
   expect tab.texts(css("output")) == ["490 mm a year", "1.0%"]
+}
+
+table after_key(key: Str, steps: Int, most: Int) -> Int {
+  "left" or "down" | _ | _ => max(steps - 1, 0)
+  "right" or "up"  | _ | _ => min(steps + 1, most)
+  "home"           | _ | _ => 0
+  else                     => most
+}
+
+test "the sliders are where the keys and the patterns left them, whenever the world obeys"
+    with test_tabs {
+  set_time_limit(15m)
+  tab = open_paused()
+  tab.set_frame_rate(2)
+  keys = ["left", "left", "down", "right", "right", "up", "home", "end"]
+  var chance = random.new(5), rainfall = 640, slope = 75
+  for round in 0..6 {
+    if round % 2 == 1 { tab.lose_gpu(missing_for: 1s) }
+    for _ in 0..15 {
+      key = keys[chance.below(keys.size)]
+      match chance.below(9) {
+        0..=3 => {
+          tab.press_in("Rainfall", key)
+          rainfall = 10 * after_key(key, rainfall / 10, 100)
+        }
+        4..=7 => {
+          tab.press_in("Slope", key)
+          slope = 5 * after_key(key, slope / 5, 20)
+        }
+        else => {
+          pattern = Pattern.all[chance.below(4)]
+          tab.press_in(pattern.label, "enter")
+          (rainfall, slope) = (pattern.rainfall, pattern.slope)
+        }
+      }
+
+      wait(50ms * chance.below(5))
+      expect (tab.value("Rainfall"), tab.value("Slope")) == ("{rainfall}", "{slope}")
+    }
+
+    wait(4s)
+    expect not tab.is_visible(css(".notice"))
+    expect (tab.value("Rainfall"), tab.value("Slope")) == ("{rainfall}", "{slope}")
+    expect tab.texts(css("output"))[0] == "{rainfall} mm a year"
+  }
+}
+
+test "a drought and going back still move a slider that the keys have moved" with test_tabs {
+  set_time_limit(8m)
+  tab = open_paused()
+  helpers.order(tab, "Start an experiment")
+  for slider in ["Slope", "Rainfall"] { tab.press_in(slider, "left") }
+  helpers.order(tab, "Run a drought")
+
+  // It waits five days for the rain, and then takes 1 mm in every three.
+  helpers.play_until(tab, 65)
+  expect (tab.value("Rainfall"), tab.value("Slope")) == ("610", "70")
+
+  tab.lose_gpu(missing_for: 1s)
+  wait(100ms)
+  tab.press_in("Slope", "left")
+  helpers.end_experiment(tab, "Go back to the start")
+  tab.set_frame_rate(10)
+  wait(2500ms)
+  expect (tab.value("Rainfall"), tab.value("Slope")) == ("640", "75")
 }
 
 // Chooses a pattern as its button does, and looks at the real plain five years later.

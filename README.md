@@ -7,7 +7,7 @@ A dry plain, seen from the air. Rain slides off its bare crust and sinks in besi
     stet test    # runs the tests, which takes some minutes, since the GPU is drawn in software
 
 ## What you can do
-- **Set the rainfall and the slope,** or pick the conditions for spots, a maze, gaps or bands. The rain takes a few seconds to follow your hand.
+- **Set the rainfall and the slope,** or pick the conditions for spots, a maze, gaps or bands. The rain takes a few seconds to follow your hand. A slider and its figure move at once, even while the GPU is away, so each press of a key goes on from the one before.
 - **Run a drought.** The trace plots cover against rainfall, with one line for the decline and one for the recovery. The grass holds on in rain that's too light to bring it back. If the rain hasn't reached the slider yet, the drought waits for it, and then goes as if it had been ordered that day. Stop, or setting the rain, cancels a drought, waiting or not, and changing the slope doesn't. Its button keeps the keyboard's focus throughout.
 - **Graze** a patch, by calling the goats to it. Runoff pours through the gap, and the band below bulges to meet it.
 - **Sow** seed, which lies dormant until the soil is wet enough. Thickly sown seed sprouts sooner, and seed in bare ground slowly rots.
@@ -108,6 +108,7 @@ To read the claims, start in site/src/world.stet, which leads to plain.stet, wat
 - The picture and the page. Tests look in the picture for grass, straw, shrubs, earth, runoff, rain, seed, hollows, goats and the soil map, and read the figures back.
 - That a click, a tap or Enter is told when it's too close to a fresh hollow, and that a drag isn't.
 - That the second press of a double click does nothing behind a dialog, on the plain or on any control, and that two fingers use no tool.
+- That the sliders show the orders that are still waiting, and so lose no press of a key, which is compared with a model.
 - That zooming out fits the whole plain in a canvas of any shape, and that nothing is drawn or done in its margins.
 - That the switch shows the chosen plain at once, just as it would look with no experiment, that Control takes no tools, and that Difference tints the right plots. That going back pauses, and puts the picture back. Drawing the record's chart, and writing its file.
 - A count's heading, its bar and its two buttons, and that it outlasts a lost GPU but not a reload. That its total, and what's used, evaporated and gone downhill, are never below 0 is checked on every call.

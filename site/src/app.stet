@@ -34,7 +34,7 @@ view Page() {
         </p>
       </hgroup>
       if play.readings is some(readings) {
-        <WeatherPanel aim={readings.aim}/>
+        <WeatherPanel obeyed={readings.aim}/>
         <TracePanel chart={readings.chart} drought={readings.drought}/>
         <ExperimentPanel comparison={play.comparison}/>
         <LedgerPanel

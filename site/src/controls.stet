@@ -1,4 +1,5 @@
 // What the student has chosen, and the orders that are waiting for the world's next frame.
+import ./plain { Conditions }
 import ./study { Ending }
 import ./tools { Tool }
 import ./world { Order }
@@ -57,6 +58,17 @@ pub fn start_experiment() { @inputs.push(:start_experiment) }
 pub fn end_experiment(ending: Ending) { @inputs.push(:end_experiment(ending)) }
 
 pub fn take_inputs() -> List<Input> { replace(edit @inputs, []) }
+
+// Where the sliders will be once the world has obeyed the orders that are waiting. They're shown
+// there at once, since a key moves a slider on from where it's shown.
+pub fn aim_as_ordered(take aim: Conditions) -> Conditions {
+  for input in @inputs {
+    if input is :order(:set_rainfall(rainfall)) { aim.rainfall = rainfall }
+    if input is :order(:set_slope(slope)) { aim.slope = slope }
+  }
+
+  aim
+}
 
 pub action say_too_close() {
   restart if running

@@ -150,3 +150,19 @@ test "a press is a separate one if it's over half a second later, or over 40 pix
     open_dialog(tab, "Keyboard shortcuts")
   }
 }
+
+test "a second press that slides along a slider doesn't move it" {
+  set_time_limit(15m)
+  hand = each(Hand.mouse, :finger)
+  tab = open_paused()
+  tab.set_frame_rate(10)
+  (x, y) = middle(tab.bounding_box("Rainfall"))
+  tab.press("?")
+  hand.press(tab, x, y)
+  hand.press(tab, x, y, drag: 80.0)
+  wait(600ms)
+  expect tab.value("Rainfall") == "640"
+
+  hand.press(tab, x, y, drag: 80.0)
+  expect tab.value("Rainfall") != "640"
+}

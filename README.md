@@ -127,4 +127,4 @@ It's all in site/src.
 | The picture | scene.stet draws the layers, each of which has a file: crust, rivulets, tufts, earthworks, shrubs, soil_map, tints, goats, raindrops and marker. They read the plots through fields.stet, and are lit by sky.stet |
 | The page | app.stet lays out stage.stet and the panels. play.stet runs the frames. pointer.stet, keys.stet and controls.stet take the student's input, double_click.stet drops a press that was meant for a dialog, and viewport.stet keeps the view |
 
-The page uses Stet's look, icons, tooltips, shortcuts, dialog and gestures, and extra/zoomable's rules and buttons. It leaves out the `Zoomable` view, which enlarges a finished picture and takes every drag for itself, where here the GPU draws finer detail and a drag uses a tool. It leaves out extra/data_table too, since the account of the rain is a bar's legend of five fixed lines, with nothing to sort or search, even with the control's column. The switch between the plains is a bar of buttons like the tools, and not widgets/tabs, since it has no panels and changes only what one canvas draws.
+The page uses Stet's look, icons, tooltips, shortcuts, dialog and gestures, and extra/zoomable's rules and buttons. It leaves out the `Zoomable` view, which enlarges a finished picture and takes every drag for itself, where here the GPU draws finer detail and a drag uses a tool. It leaves out extra/data_table too, since the account of the rain is a bar's legend of five fixed lines, with nothing to sort or search, even with the control's column. The switch between the plains is a bar of buttons like the tools, and not widgets/tabs, since it has no panels and changes only what one canvas draws. It leaves out gestures' `Taps`, which knows a double click only once the second press has lifted, and a mouse uses its tool as it goes down.

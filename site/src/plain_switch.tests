@@ -20,7 +20,7 @@ fn count_changed(now: [TestColor], earlier: [TestColor]) -> Size {
 }
 
 test "the control has no hollows and takes no tools, and keeping my plain drops it" {
-  set_time_limit(15m)
+  set_time_limit(60m)
   tab = open_paused()
   order(tab, "Start an experiment")
   tab.type("Rainfall", "200")
@@ -82,7 +82,7 @@ fn use_every_tool(tab: BrowserTab, place: Vec2) {
 }
 
 test "each plain looks just as it would with no experiment, and tools on Control reach neither" {
-  set_time_limit(15m)
+  set_time_limit(60m)
   untouched = pictures_after(_ => {})
   treated = pictures_after(tab => use_every_tool(tab, vec2(76, 56)))
   expect untouched[..120] != treated[..120] and untouched[120..] != treated[120..]

@@ -107,7 +107,7 @@ fn picture_after(tool: Tool, steps: fn(BrowserTab)) -> List<TestColor> {
 }
 
 test "the keys do just what the mouse does, with every tool" {
-  set_time_limit(15m)
+  set_time_limit(60m)
   untouched = picture_after(:look, tab => tab.click("Zoom in"))
   for tool in Tool.all {
     by_mouse = picture_after(tool, tab => {

@@ -46,6 +46,11 @@ A notice over the plain says that there's no WebGPU or that the GPU is away, or 
 - **A reload starts afresh.** Nothing is saved, so the plain, its trace and any count or experiment are lost without asking.
 - **An experiment doubles the work of each day,** so a slow machine may fast forward more slowly.
 - **Maze and Gaps keep some of the bands' grain.** Five years after the opening's bands, they have 1.7 and 2 times as many edges across the slope as along it. From spots they have no such grain.
+- **Rounding can take a figure that only grows back by 1 mm,** and a year's count can be 1 mm short of the slider.
+- **The key 0 works only while the plain has the focus.**
+- **A screen reader is given 75 for a slope of 1.5%,** and the legends lose their colors in a browser's forced colors.
+- **While a notice has the place of the line over the tools,** a refused dig isn't told.
+- **While the GPU is away, the drought's button doesn't change,** so a second press doesn't stop the drought.
 
 ## When a trace begins and ends
 A trace is one fall of the rain and the rise that follows it, on one slope. "The rain" is what's falling on the plain that day, which may still be on its way to where the slider is.

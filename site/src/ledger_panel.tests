@@ -86,6 +86,31 @@ test "ground that dries in a count has a minus, and no share of the bar" with te
   expect tab.count(css(".shares div")) == 3 and tab.has_text(css(".ledger"), "A minus means")
 }
 
+test "a year's count can be 1 mm short of the slider" with test_tabs {
+  set_time_limit(15m)
+  tab = open_paused()
+
+  // The first count only tells the days until the rain has reached the slider.
+  order(tab, "Count from now")
+  tab.type("Rainfall", "1000")
+  play_until(tab, 180, section: "ledger")
+  order(tab, "Count from now")
+  play_until(tab, 365, section: "ledger")
+  expect account(tab)
+    == ["Rain over 365 days 999 mm", "715 mm", "258 mm", "39 mm", "0 mm", "-13 mm"]
+}
+
+test "rounding can take what has gone downhill back by 1 mm" with test_tabs {
+  set_time_limit(15m)
+  tab = open_paused()
+  order(tab, "Count from now")
+  tab.type("Rainfall", "0")
+  play_until(tab, 3, section: "ledger")
+  expect account(tab) == ["Rain over 3 days 5 mm", "4 mm", "1 mm", "1 mm", "0 mm", "-1 mm"]
+  play_until(tab, 4, section: "ledger")
+  expect account(tab) == ["Rain over 4 days 6 mm", "5 mm", "2 mm", "0 mm", "0 mm", "-1 mm"]
+}
+
 test "both columns follow one count, and going back brings it back" with test_tabs {
   set_time_limit(15m)
   tab = open_paused()

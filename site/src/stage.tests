@@ -1,5 +1,8 @@
+import shading { vec2 }
 import test_tabs { BrowserTab, TestColor, css, open_blank_tab, wait }
-import ./helpers { is_water, look, open_paused, open_plain, order, pass_days, wait_for_beat }
+import ./helpers {
+  colors_along, is_water, look, open_paused, open_plain, order, pass_days, wait_for_beat,
+}
 
 with test_tabs
 
@@ -38,6 +41,21 @@ test "Show all fits the whole plain on a phone, and still does in a larger windo
   tab.resize(1440, 780)
   look(tab)
   expect is_between_margins(tab, 20, 760) and not can_zoom_out(tab)
+}
+
+test "the key 0 shows all only while the plain has the focus" {
+  set_time_limit(15m)
+  tab = open_paused(width: 390, height: 844)
+  look(tab)
+  top_row = colors_along(tab, vec2(70, 0), 40)
+  tab.click("Move")
+  tab.press("0")
+  look(tab)
+  expect can_zoom_out(tab) and colors_along(tab, vec2(70, 0), 40) == top_row
+
+  tab.press_in(css("canvas"), "0")
+  look(tab)
+  expect is_between_margins(tab, 115, 375) and not can_zoom_out(tab)
 }
 
 fn click_at(tab: BrowserTab, tool: Str, x: F64, y: F64) {

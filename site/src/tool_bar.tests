@@ -1,6 +1,8 @@
 import shading { Vec2, vec2 }
 import test_tabs { BrowserTab, css, wait }
-import ./helpers { color_of, look, on_canvas, open_plain, point_at, use_tool }
+import ./helpers {
+  color_of, look, on_canvas, open_paused, open_plain, order, pass_days, point_at, use_tool,
+}
 
 with test_tabs
 
@@ -94,4 +96,52 @@ test "a click, a tap or Enter is only told when it's refused, and each refusal g
   tab.click("Sow")
   way.use_on(tab)
   expect hint(tab) == Tool.sow.hint
+}
+
+fn click_pixel(tab: BrowserTab, x: F64, y: F64) {
+  tab.point_at(css("canvas"), x, y)
+  tab.pointer_down()
+  tab.pointer_up()
+}
+
+test "a click in a margin or on Control isn't told that an earlier dig was too close" {
+  set_time_limit(15m)
+  tab = open_paused(width: 390, height: 844)
+  tab.set_frame_rate(25)
+  for button in ["Show all", "Dig"] { tab.click(button) }
+  for _ in 0..2 { click_pixel(tab, 195.0, 180.0) }
+  expect hint(tab) == too_close
+
+  wait(4s)
+  click_pixel(tab, 195.0, 105.0)
+  expect hint(tab) == usual
+
+  tab.click("Start an experiment")
+  wait(50ms)
+  tab.click("Control")
+  click_pixel(tab, 195.0, 180.0)
+  tab.click("Mine")
+  expect hint(tab) == usual
+
+  click_pixel(tab, 195.0, 180.0)
+  expect hint(tab) == too_close
+}
+
+test "a dig that's refused while a notice has the line's place is told once there's room" {
+  set_time_limit(15m)
+  tab = open_paused(has_touch_screen: true)
+  tab.type("Rainfall", "0")
+  pass_days(tab, 480)
+  tab.click("Pause")
+  tab.resize(360, 320)
+  order(tab, "Dig")
+  for _ in 0..2 {
+    tab.finger_down(css("canvas"), 100.0, 75.0)
+    tab.finger_up()
+  }
+
+  wait(50ms)
+  expect tab.has_text(css(".notice"), "Sow") and not tab.is_visible(css(".hint"))
+  tab.resize(390, 664)
+  expect tab.has_text(css(".notice"), "Sow") and hint(tab) == too_close
 }

@@ -47,6 +47,28 @@ test "each press of an arrow on a slider counts while the GPU is away" with test
   expect tab.texts(css("output")) == ["490 mm a year", "1.0%"]
 }
 
+test "while the GPU is away a pattern shows at once, but the drought's button waits"
+    with test_tabs {
+  set_time_limit(8m)
+  tab = open_paused()
+  tab.set_frame_rate(10)
+  tab.lose_gpu(missing_for: 3s)
+  wait(200ms)
+  tab.click("Spots")
+  expect tab.texts(css("output")) == ["380 mm a year", "level"]
+  expect tab.attribute("Spots", "aria-pressed") == "true"
+
+  for _ in 0..2 {
+    tab.click("Run a drought")
+    wait(1s)
+    expect tab.texts(css(".trace button")) == ["Run a drought"]
+  }
+
+  wait(2500ms)
+  expect not tab.is_visible(css(".notice"))
+  expect tab.texts(css(".trace button")) == ["The rain is on its way · Stop"]
+}
+
 table after_key(key: Str, steps: Int, most: Int) -> Int {
   "left" or "down" | _ | _ => max(steps - 1, 0)
   "right" or "up"  | _ | _ => min(steps + 1, most)

@@ -38,6 +38,25 @@ fn World.pass_days(edit self, days: Size) {
   for _ in 0..days { @pass_day() }
 }
 
+test "twenty dry years rot the last seed, and then only sowing brings the grass back" {
+  set_time_limit(15m)
+  var world = World()
+  world.obey(:set_rainfall(0))
+  world.pass_days(7400)
+  expect world.readings().life == :dormant
+  world.pass_days(100)
+  expect world.readings().life == :dead
+
+  world.obey(:set_rainfall(1000))
+  world.pass_days(1000)
+  expect world.readings().life == :dead
+
+  world.obey(:sow(vec2(84, 56)))
+  expect world.readings().life == :dormant
+  world.pass_days(365)
+  expect world.readings().life == :green
+}
+
 test "grass that takes in a hollow isn't said to have gone" {
   set_time_limit(8m)
   var world = bare_world()

@@ -1,8 +1,8 @@
 import shading { vec2 }
 import test_tabs { TestColor, css, open_tab, role, wait }
 import ./helpers {
-  color_of, colors_along, every_place_where, is_earth, is_green, is_water, look, open_plain,
-  pass_days, places_where, use_tool,
+  color_of, colors_along, every_place_where, is_earth, is_green, is_water, look, middle, open_page,
+  order, pass_days, places_where, use_tool,
 }
 
 with test_tabs
@@ -13,7 +13,7 @@ fn is_straw(color: TestColor) -> Bool {
 
 test "the picture is green where the world has grass, and earth where it has none" {
   set_time_limit(15m)
-  tab = open_plain()
+  tab = open_page()
   look(tab)
   grassy = places_where(here => here.grass > 3).map(at => color_of(tab, at))
   expect grassy.count(is_green) >= 18
@@ -33,7 +33,7 @@ test "a browser that has no GPU is told so" {
 
 test "runoff glints on the bare ground above a band" {
   set_time_limit(15m)
-  tab = open_plain()
+  tab = open_page()
   wait(1s)
   look(tab)
   expect colors_along(tab, vec2(20, 32)).count(is_water) >= 3
@@ -41,7 +41,7 @@ test "runoff glints on the bare ground above a band" {
 
 test "with no rain the grass turns to straw, and the runoff stops" {
   set_time_limit(15m)
-  tab = open_plain()
+  tab = open_page()
   tab.type("Rainfall", "0")
   pass_days(tab, 420)
   look(tab)
@@ -56,7 +56,7 @@ test "with no rain the grass turns to straw, and the runoff stops" {
 
 test "the wheel zooms in on the place under the pointer" {
   set_time_limit(15m)
-  tab = open_plain()
+  tab = open_page()
   tab.point_at(css("canvas"), 420.0, 280.0)
   for _ in 0..12 { tab.scroll_by(css("canvas"), 0.0, -400.0) }
   expect tab.is_disabled("Zoom in")
@@ -87,7 +87,7 @@ const heights = [320, 465, 466, 517, 518, 740, 844]
 
 test "the buttons fit for a finger or a mouse, in a count and then in an experiment" {
   set_time_limit(15m)
-  tab = helpers.open_paused(has_touch_screen: each(true, false))
+  tab = open_page(is_paused: true, has_touch_screen: each(true, false))
   tab.click("Dig")
   for button in [
     "Count from now",
@@ -96,7 +96,7 @@ test "the buttons fit for a finger or a mouse, in a count and then in an experim
     "Difference",
     "Soil water",
   ] {
-    helpers.order(tab, button)
+    order(tab, button)
     for height in heights {
       for width in widths {
         tab.resize(width, height)
@@ -109,14 +109,14 @@ test "the buttons fit for a finger or a mouse, in a count and then in an experim
 
 test "on a narrow phone, the buttons are still tall enough for a finger" {
   set_time_limit(15m)
-  tab = helpers.open_paused(has_touch_screen: true)
+  tab = open_page(is_paused: true, has_touch_screen: true)
   tab.resize(360, 740)
   expect tab.bounding_boxes(css(".bar button")).all(box => box.height >= 44.0 and box.width >= 40.0)
 }
 
 test "a hollow is still there after the GPU has been lost and found" {
   set_time_limit(15m)
-  tab = open_plain()
+  tab = open_page()
   use_tool(tab, "Dig", vec2(14, 33))
   wait(300ms)
   tab.lose_gpu(missing_for: 1s)
@@ -127,7 +127,7 @@ test "a hollow is still there after the GPU has been lost and found" {
 
 test "a browser that has lost its GPU for a while isn't told that it has no WebGPU" {
   set_time_limit(15m)
-  tab = open_plain()
+  tab = open_page()
   tab.lose_gpu(missing_for: 5s)
   wait(3s)
   expect tab.texts(role(:alert)) != ["This page needs a browser that has WebGPU."]
@@ -135,7 +135,7 @@ test "a browser that has lost its GPU for a while isn't told that it has no WebG
 
 test "the student is told to wait for just as long as the GPU is away, each time that it goes" {
   set_time_limit(15m)
-  tab = open_plain()
+  tab = open_page()
   tab.click("Pause")
   tab.set_frame_rate(4)
   for seconds in [1, 7, 3] {
@@ -161,7 +161,7 @@ test "on a small phone that's held sideways, Move is on the screen" {
 
 test "no button drops the keyboard's focus when it's pressed, and pressed again" {
   set_time_limit(15m)
-  tab = helpers.open_paused()
+  tab = open_page(is_paused: true)
   tab.set_frame_rate(10)
   tab.focus(css("canvas"))
   focused = css("button:focus")

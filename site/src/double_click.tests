@@ -1,11 +1,11 @@
 import test_tabs { BrowserTab, css, wait }
-import ./helpers { figures, middle, open_paused, order, play_until }
+import ./helpers { figures, middle, open_page, order, play_until, wait_for_frame }
 
 with test_tabs
 
 // An experiment on its first day, in a window of 1280 by 800 that shows the whole plain.
 fn open_experiment(tool: Str) -> BrowserTab {
-  tab = open_paused(width: 1280, height: 800)
+  tab = open_page(width: 1280, height: 800, is_paused: true)
   for button in ["Show all", tool, "Start an experiment"] { order(tab, button) }
   tab
 }
@@ -63,7 +63,7 @@ test "a double click on Close digs nothing, and a click a second later does" {
   tab.point_at(css("canvas"), 475.0, 400.0 - 28.0 * 950.0 / 168.0)
   tab.pointer_down()
   tab.pointer_up()
-  wait(34ms)
+  wait_for_frame()
   expect figures(tab)[4] == "24"
 }
 
@@ -108,7 +108,7 @@ test "wherever a press closes a dialog, a second one straight after it changes n
   hand = each(Hand.mouse, :finger)
   (opener, width, height) =
     each(("Keyboard shortcuts", 1280, 800), ("End the experiment", 667, 331))
-  tab = open_paused(width: width, height: height)
+  tab = open_page(width: width, height: height, is_paused: true)
   tab.set_frame_rate(5)
   tab.click("Dig")
   open_dialog(tab, opener)
@@ -154,7 +154,7 @@ test "a press is a separate one if it's over half a second later, or over 40 pix
 test "a second press that slides along a slider doesn't move it" {
   set_time_limit(15m)
   hand = each(Hand.mouse, :finger)
-  tab = open_paused()
+  tab = open_page(is_paused: true)
   tab.set_frame_rate(10)
   (x, y) = middle(tab.bounding_box("Rainfall"))
   tab.press("?")

@@ -1,9 +1,9 @@
 import test_tabs { wait }
-import ./helpers { color_of, every_place_where, is_earth, is_water, look, open_plain, use_tool }
+import ./helpers { color_of, every_place_where, is_earth, is_water, look, open_page, use_tool }
 
 test "a new hollow is dark mud behind a bank, and then it fills with runoff" with test_tabs {
   set_time_limit(15m)
-  tab = open_plain()
+  tab = open_page()
   (bottom, above, below) = (vec2(14, 34.2), vec2(14, 29), vec2(14, 38.5))
   tab.click("Pause")
   use_tool(tab, "Dig", vec2(14, 33))

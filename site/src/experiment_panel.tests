@@ -1,25 +1,21 @@
 import shading { vec2 }
 import test_tabs { BrowserTab, TestColor, css, role, wait }
 import ./helpers {
-  colors_along, end_experiment, figures, look, open_paused, order, pass_days, play_until, use_tool,
+  colors_along, drawn, end_experiment, figures, look, open_page, order, pass_days, play_until,
+  use_tool, wait_for_frame,
 }
 
 with test_tabs
 
-fn drawn(tab: BrowserTab, line: Str) -> List<Text> {
-  drawing = tab.attribute(css("polyline.{line}"), "points") else panic("the line is on the page")
-  drawing.words().list().map(point => "{point}")
-}
-
 test "the figures follow a dig in a pause, and the chart and the download follow the days" {
   set_time_limit(15m)
-  tab = open_paused()
+  tab = open_page(is_paused: true)
   expect figures(tab) == [] and tab.texts(css(".ledger h2 span")) == ["753 mm"]
   order(tab, "Start an experiment")
   expect figures(tab) == ["Day 0", "40.7%", "40.7%", "0", "0"]
 
   use_tool(tab, "Dig", vec2(84, 28))
-  wait(34ms)
+  wait_for_frame()
   expect figures(tab) == ["Day 0", "40.6%", "40.7%", "0", "24"]
   expect drawn(tab, "mine") == ["32.0,23.5", "32.0,23.5"]
 
@@ -49,10 +45,10 @@ test "the figures follow a dig in a pause, and the chart and the download follow
 
 test "an experiment can be started, kept going and ended by the keyboard alone" {
   set_time_limit(15m)
-  tab = open_paused()
+  tab = open_page(is_paused: true)
   tab.focus("Run a drought")
   for key in ["tab", "enter"] { tab.press(key) }
-  wait(34ms)
+  wait_for_frame()
   running = tab.screen()
 
   // The focus starts on Cancel, so Enter twice ends nothing.
@@ -60,12 +56,12 @@ test "an experiment can be started, kept going and ended by the keyboard alone" 
     tab.press("enter")
     expect tab.texts(css("dialog button")) == ["Keep my plain", "Go back to the start", "Cancel"]
     tab.press(answer)
-    wait(34ms)
+    wait_for_frame()
     expect not tab.is_visible(role(:dialog)) and tab.screen() == running
   }
 
   for key in ["p", "enter", "shift+tab", "shift+tab", "enter"] { tab.press(key) }
-  wait(34ms)
+  wait_for_frame()
   expect figures(tab) == [] and tab.is_focused("Start an experiment")
   expect tab.attribute("Play", "aria-pressed") == "true"
 }
@@ -79,7 +75,7 @@ fn row_of_picture(tab: BrowserTab) -> List<TestColor> {
 
 test "going back pauses, and puts the page and the picture as they were at the start" {
   set_time_limit(15m)
-  tab = open_paused()
+  tab = open_page(is_paused: true)
   tab.click("Run a drought")
   pass_days(tab, 60)
   for button in ["Dig", "Zoom in", "Pause"] { order(tab, button) }
@@ -104,7 +100,7 @@ test "going back pauses, and puts the page and the picture as they were at the s
 
 test "orders that pile up while the GPU is away are obeyed in turn, and a second press is ignored" {
   set_time_limit(15m)
-  tab = open_paused()
+  tab = open_page(is_paused: true)
   tab.set_frame_rate(10)
   tab.lose_gpu(missing_for: 1s)
   wait(200ms)

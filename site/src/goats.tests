@@ -1,6 +1,6 @@
 import test_tabs { TestColor }
 import ./helpers {
-  color_of, colors_along, every_place_where, is_green, look, open_plain, pass_days, use_tool,
+  color_of, colors_along, every_place_where, is_green, look, open_page, pass_days, use_tool,
 }
 
 fn is_white_coat(color: TestColor) -> Bool {
@@ -9,7 +9,7 @@ fn is_white_coat(color: TestColor) -> Bool {
 
 test "the goats come to where they're called, and the grass there goes" with test_tabs {
   set_time_limit(15m)
-  tab = open_plain()
+  tab = open_page()
   patch = vec2(30, 71)
   use_tool(tab, "Graze", patch)
   pass_days(tab, 180)

@@ -6,13 +6,23 @@ import ./land { whole_plain }
 import ./samples { Sample }
 import ./world { World }
 
-// The GPU is drawn in software, so nothing is drawn until a test calls `look`.
-pub fn open_plain(width: Size = 1170, height: Size = 560) -> BrowserTab {
+// The usual window gives the canvas the plain's own shape, so it shows all, at five pixels a plot.
+// A page that opens paused is on the opening's first day. The GPU is drawn in software, so nothing
+// is drawn until a test calls `look`.
+pub fn open_page(
+  width: Size = 1170,
+  height: Size = 560,
+  is_paused: Bool = false,
+  has_touch_screen: Bool = false,
+  has_gpu: Bool = true,
+) -> BrowserTab {
   tab = open_blank_tab()
-  tab.add_gpu()
+  if has_gpu { tab.add_gpu() }
+  if has_touch_screen { tab.add_touch_screen() }
   tab.resize(width, height)
   tab.visit("/")
-  tab.set_gpu_drawing(false)
+  if has_gpu { tab.set_gpu_drawing(false) }
+  if is_paused { tab.click("Pause") }
   wait(50ms)
   tab
 }
@@ -20,9 +30,13 @@ pub fn open_plain(width: Size = 1170, height: Size = 560) -> BrowserTab {
 // Frames come at fixed times, so two tabs get the same ones only if they open on the same beat.
 pub fn wait_for_beat() { wait(Duration.from_ms(2000 - Clock.now().ms() % 2000)) }
 
+// Long enough for the world to obey, and for the page to show it. That's two frames at the usual
+// rate.
+pub fn wait_for_frame() { wait(34ms) }
+
 pub fn look(tab: BrowserTab) {
   tab.set_gpu_drawing(true)
-  wait(34ms)
+  wait_for_frame()
   tab.set_gpu_drawing(false)
 }
 
@@ -90,7 +104,7 @@ pub fn use_tool(tab: BrowserTab, tool: Str, place: Vec2) {
   tab.hover(tool)
 }
 
-// Where the ticket's cases dig their twenty hollows.
+// Four rows of five, which are too far apart for one hollow to crowd another.
 pub fn twenty_places() -> List<Vec2> {
   List.filled_by(20, k => vec2(F32(20 + 30 * (k % 5)), F32(30 + 20 * (k / 5))))
 }
@@ -99,27 +113,10 @@ pub fn dig_twenty(tab: BrowserTab) {
   for place in twenty_places() { use_tool(tab, "Dig", place) }
 }
 
-// Opens the page paused on the opening's first day.
-pub fn open_paused(
-  has_touch_screen: Bool = false,
-  width: Size = 1170,
-  height: Size = 560,
-) -> BrowserTab {
-  tab = open_blank_tab()
-  tab.add_gpu()
-  if has_touch_screen { tab.add_touch_screen() }
-  tab.resize(width, height)
-  tab.visit("/")
-  tab.set_gpu_drawing(false)
-  tab.click("Pause")
-  wait(50ms)
-  tab
-}
-
 // Presses a button, and gives the world a frame to obey.
 pub fn order(tab: BrowserTab, button: Str) {
   tab.click(button)
-  wait(34ms)
+  wait_for_frame()
 }
 
 pub fn end_experiment(tab: BrowserTab, answer: Str) {
@@ -146,6 +143,12 @@ pub fn play_until(tab: BrowserTab, day: Size, section: Str = "experiment") {
 
 // The day, my cover and the control's, and the plots gained and lost.
 pub fn figures(tab: BrowserTab) -> List<Text> { tab.texts(css(".experiment :is(h2 span, dd)")) }
+
+// The points of a line of the trace, or of the record's chart.
+pub fn drawn(tab: BrowserTab, line: Str) -> List<Text> {
+  drawing = tab.attribute(css("polyline.{line}"), "points") else panic("the line is on the page")
+  drawing.words().list().map(point => "{point}")
+}
 
 pub fn middle(box: BoundingBox) -> (F64, F64) {
   (box.x + box.width / 2.0, box.y + box.height / 2.0)

@@ -1,5 +1,7 @@
 import test_tabs { BrowserTab, css, open_tab, wait }
-import ./helpers { dig_twenty, end_experiment, figures, open_paused, order, play_until }
+import ./helpers {
+  dig_twenty, end_experiment, figures, open_page, order, play_until, wait_for_frame,
+}
 import ./world { World }
 
 test "each place is listed with its own share of the rain" with test_tabs {
@@ -20,7 +22,7 @@ test "each place is listed with its own share of the rain" with test_tabs {
 
 test "during an experiment, the control's account is beside mine" with test_tabs {
   set_time_limit(15m)
-  tab = open_paused()
+  tab = open_page(is_paused: true)
   order(tab, "Start an experiment")
   tab.type("Rainfall", "200")
   dig_twenty(tab)
@@ -51,7 +53,7 @@ const nothing_yet: List<Text> = ["Rain over 0 days 0 mm", "0 mm", "0 mm", "0 mm"
 
 test "a count starts the account from 0, each time, until it's stopped" with test_tabs {
   set_time_limit(15m)
-  tab = open_paused()
+  tab = open_page(is_paused: true)
   order(tab, "Count from now")
   expect account(tab) == nothing_yet and tab.count(css(".shares div")) == 0
 
@@ -75,7 +77,7 @@ test "a count starts the account from 0, each time, until it's stopped" with tes
 
 test "ground that dries in a count has a minus, and no share of the bar" with test_tabs {
   set_time_limit(15m)
-  tab = open_paused()
+  tab = open_page(is_paused: true)
   order(tab, "Count from now")
   tab.type("Rainfall", "0")
   play_until(tab, 1200, section: "ledger")
@@ -88,7 +90,7 @@ test "ground that dries in a count has a minus, and no share of the bar" with te
 
 test "a year's count can be 1 mm short of the slider" with test_tabs {
   set_time_limit(15m)
-  tab = open_paused()
+  tab = open_page(is_paused: true)
 
   // The first count only tells the days until the rain has reached the slider.
   order(tab, "Count from now")
@@ -102,7 +104,7 @@ test "a year's count can be 1 mm short of the slider" with test_tabs {
 
 test "rounding can take what has gone downhill back by 1 mm" with test_tabs {
   set_time_limit(15m)
-  tab = open_paused()
+  tab = open_page(is_paused: true)
   order(tab, "Count from now")
   tab.type("Rainfall", "0")
   play_until(tab, 3, section: "ledger")
@@ -113,7 +115,7 @@ test "rounding can take what has gone downhill back by 1 mm" with test_tabs {
 
 test "both columns follow one count, and going back brings it back" with test_tabs {
   set_time_limit(15m)
-  tab = open_paused()
+  tab = open_page(is_paused: true)
   order(tab, "Count from now")
   tab.type("Rainfall", "1000")
   play_until(tab, 60, section: "ledger")
@@ -135,23 +137,23 @@ test "both columns follow one count, and going back brings it back" with test_ta
 
 test "the keyboard starts and stops a count in a drought, and keeps its place" with test_tabs {
   set_time_limit(15m)
-  tab = open_paused()
+  tab = open_page(is_paused: true)
   order(tab, "Run a drought")
   page = tab.screen()
   tab.focus("Start an experiment")
   for key in ["tab", "enter"] { tab.press(key) }
-  wait(34ms)
+  wait_for_frame()
   expect account(tab) == nothing_yet and tab.is_focused("Count from now")
 
   for key in ["tab", "space"] { tab.press(key) }
-  wait(34ms)
+  wait_for_frame()
   expect tab.screen() == page and tab.is_focused("Count from now")
 }
 
 test "a count outlasts a lost GPU, and its buttons wait for it, but a reload ends it"
     with test_tabs {
   set_time_limit(15m)
-  tab = open_paused()
+  tab = open_page(is_paused: true)
   order(tab, "Count from now")
   play_until(tab, 10, section: "ledger")
   counted = account(tab)

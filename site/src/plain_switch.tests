@@ -1,7 +1,7 @@
 import shading { Vec2, vec2 }
 import test_tabs { BrowserTab, TestColor, css, wait }
 import ./helpers {
-  color_of, colors_along, dig_twenty, end_experiment, figures, is_water, look, open_paused, order,
+  color_of, colors_along, dig_twenty, end_experiment, figures, is_water, look, open_page, order,
   pass_days, play_until, point_at, twenty_places, use_tool, wait_for_beat,
 }
 
@@ -21,7 +21,7 @@ fn count_changed(now: [TestColor], earlier: [TestColor]) -> Size {
 
 test "the control has no hollows and takes no tools, and keeping my plain drops it" {
   set_time_limit(60m)
-  tab = open_paused()
+  tab = open_page(is_paused: true)
   order(tab, "Start an experiment")
   tab.type("Rainfall", "200")
   dig_twenty(tab)
@@ -61,7 +61,7 @@ test "the control has no hollows and takes no tools, and keeping my plain drops 
 // with the map of soil water. If a plain is named, that's the one shown in an experiment.
 fn pictures_after(steps: fn(BrowserTab), plain: Str? = none) -> List<TestColor> {
   wait_for_beat()
-  tab = open_paused()
+  tab = open_page(is_paused: true)
   order(tab, if plain is none { "Pause" } else { "Start an experiment" })
   steps(tab)
   pass_days(tab, 120)
@@ -99,7 +99,7 @@ test "each plain looks just as it would with no experiment, and tools on Control
 
 test "C steps round the three, but only during an experiment" {
   set_time_limit(15m)
-  tab = open_paused()
+  tab = open_page(is_paused: true)
   tab.press("c")
   order(tab, "Start an experiment")
   for label in ["Mine", "Control", "Difference", "Mine"] {
@@ -110,7 +110,7 @@ test "C steps round the three, but only during an experiment" {
 
 test "in any window, the switch fits over the plain without covering anything" {
   set_time_limit(15m)
-  tab = open_paused()
+  tab = open_page(is_paused: true)
   order(tab, "Start an experiment")
   for button in ["Difference", "Soil water", "Dig"] { tab.click(button) }
   for height in [320, 480, 700, 844] {
@@ -130,7 +130,7 @@ test "in any window, the switch fits over the plain without covering anything" {
 
 test "a touch screen has larger buttons, and the switch still has room on a phone" {
   set_time_limit(15m)
-  tab = open_paused(has_touch_screen: true)
+  tab = open_page(is_paused: true, has_touch_screen: true)
   order(tab, "Start an experiment")
   for button in ["Difference", "Soil water", "Dig"] { tab.tap(button) }
   for (width, height) in [(390, 844), (568, 320), (360, 320)] {
@@ -146,7 +146,7 @@ test "a touch screen has larger buttons, and the switch still has room on a phon
 
 test "Move works on Control, and the advice to sow is hidden there" {
   set_time_limit(15m)
-  tab = open_paused()
+  tab = open_page(is_paused: true)
   order(tab, "Start an experiment")
   tab.type("Rainfall", "0")
   play_until(tab, 480)
@@ -168,7 +168,7 @@ test "Move works on Control, and the advice to sow is hidden there" {
 
 test "an experiment outlasts a lost GPU, and can still go back" {
   set_time_limit(15m)
-  tab = open_paused()
+  tab = open_page(is_paused: true)
   order(tab, "Start an experiment")
   use_tool(tab, "Dig", vec2(14, 33))
   play_until(tab, 30)

@@ -1,7 +1,7 @@
 import shading { vec2 }
 import test_tabs { BrowserTab, TestColor, css, wait }
 import ./helpers {
-  colors_along, figures, look, on_canvas, open_paused, open_plain, order, pass_days, point_at,
+  colors_along, figures, look, middle, on_canvas, open_page, order, pass_days, point_at,
   wait_for_beat,
 }
 import ./tools { Tool }
@@ -17,7 +17,7 @@ fn seed_near(tab: BrowserTab, x: F32) -> Size {
 
 test "a quick drag sows all along its way, and the mouse has a ring around it" {
   set_time_limit(15m)
-  tab = open_plain()
+  tab = open_page()
   tab.click("Pause")
   tab.click("Sow")
   point_at(tab, vec2(85, 3))
@@ -36,7 +36,7 @@ test "a quick drag sows all along its way, and the mouse has a ring around it" {
 
 test "a tap sows, but a pinch only zooms" {
   set_time_limit(15m)
-  tab = open_plain()
+  tab = open_page()
   tab.click("Pause")
   tab.click("Sow")
   canvas = css("canvas")
@@ -57,7 +57,7 @@ test "a tap sows, but a pinch only zooms" {
 
 test "a drag that runs off the canvas digs nothing out of sight" {
   set_time_limit(15m)
-  tab = open_plain()
+  tab = open_page()
   tab.click("Pause")
   look(tab)
   (in_view, out_of_view) = (vec2(118, 60), vec2(135, 60))
@@ -78,7 +78,7 @@ test "a drag that runs off the canvas digs nothing out of sight" {
 
 test "a student who has only a keyboard can sow" {
   set_time_limit(15m)
-  tab = open_plain()
+  tab = open_page()
   for key in ["p", "s", "tab"] { tab.press(key) }
   expect tab.is_focused(css("canvas"))
 
@@ -94,7 +94,7 @@ test "a student who has only a keyboard can sow" {
 // of the picture that runs through the pixel at (504, 224).
 fn picture_after(tool: Tool, steps: fn(BrowserTab)) -> List<TestColor> {
   wait_for_beat()
-  tab = open_plain()
+  tab = open_page()
   tab.click("Pause")
   tab.click(tool.label)
   steps(tab)
@@ -135,7 +135,7 @@ test "the keys do just what the mouse does, with every tool" {
 
 // A phone that shows the whole plain in an experiment, where a dig shows as plots that are lost.
 fn open_phone_to_dig() -> BrowserTab {
-  tab = open_paused(has_touch_screen: true, width: 390, height: 664)
+  tab = open_page(width: 390, height: 664, is_paused: true, has_touch_screen: true)
   for button in ["Show all", "Start an experiment", "Dig"] { order(tab, button) }
   tab.set_frame_rate(10)
   tab
@@ -150,7 +150,7 @@ test "a pinch with one finger on Sow digs nothing, and a drag afterward does" {
   set_time_limit(15m)
   tab = open_phone_to_dig()
   stage = css(".stage")
-  (x, y) = helpers.middle(tab.bounding_box("Sow"))
+  (x, y) = middle(tab.bounding_box("Sow"))
   for finger in each([1, 2], [2, 1]) {
     tab.finger_down(stage, x, if finger == 1 { y } else { y - 70.0 }, finger: finger)
   }
@@ -198,7 +198,7 @@ test "two fingers use no tool, wherever they are over the plain and however they
     css(".tints"), css(".hint"),
   ]
   for k, thing in things {
-    other = helpers.middle(tab.bounding_box(thing))
+    other = middle(tab.bounding_box(thing))
     for lands_first in [1, 2] {
       pinch(tab, other, lands_first, 1 + k % 2, moves: true)
       pinch(tab, other, lands_first, 2 - k % 2, moves: false)

@@ -1,9 +1,9 @@
 import test_tabs
-import ./helpers { color_of, every_place_where, look, open_plain }
+import ./helpers { color_of, every_place_where, look, open_page }
 
 test "shrubs stand dark against the grass where it's thickest" with test_tabs {
   set_time_limit(15m)
-  tab = open_plain()
+  tab = open_page()
   look(tab)
 
   // A shrub's far side from the sun is darker than any tuft.

@@ -1,9 +1,9 @@
 import test_tabs { css, wait }
-import ./helpers { color_of, look, open_plain, places_where }
+import ./helpers { color_of, look, open_page, places_where }
 
 test "the map is blue where the soil is moist, and dark where it's dry" with test_tabs {
   set_time_limit(15m)
-  tab = open_plain()
+  tab = open_page()
   tab.click("Pause")
   tab.click("Soil water")
   wait(1s)

@@ -1,8 +1,6 @@
 import shading { vec2 }
-import test_tabs { BrowserTab, TestColor, css, open_blank_tab, wait }
-import ./helpers {
-  colors_along, is_water, look, open_paused, open_plain, order, pass_days, wait_for_beat,
-}
+import test_tabs { BrowserTab, TestColor, css, wait }
+import ./helpers { colors_along, is_water, look, open_page, order, pass_days, wait_for_beat }
 
 with test_tabs
 
@@ -27,7 +25,7 @@ fn is_between_margins(tab: BrowserTab, top: Size, bottom: Size) -> Bool {
 
 test "Show all fits the whole plain on a phone, and still does in a larger window" {
   set_time_limit(15m)
-  tab = open_plain(width: 390, height: 844)
+  tab = open_page(width: 390, height: 844)
   expect can_zoom_out(tab)
   look(tab)
   expect [0.0, 488.0].all(y => not is_dark(tab.color_at(css("canvas"), 195.0, y)))
@@ -45,7 +43,7 @@ test "Show all fits the whole plain on a phone, and still does in a larger windo
 
 test "the key 0 shows all only while the plain has the focus" {
   set_time_limit(15m)
-  tab = open_paused(width: 390, height: 844)
+  tab = open_page(width: 390, height: 844, is_paused: true)
   look(tab)
   top_row = colors_along(tab, vec2(70, 0), 40)
   tab.click("Move")
@@ -69,7 +67,7 @@ fn click_at(tab: BrowserTab, tool: Str, x: F64, y: F64) {
 // every third pixel down the middle of the canvas, from the top margin to the middle of the plain.
 fn phone_after(steps: fn(BrowserTab)) -> List<TestColor> {
   wait_for_beat()
-  tab = open_plain(width: 390, height: 844)
+  tab = open_page(width: 390, height: 844)
   for button in ["Pause", "Show all"] { tab.click(button) }
   steps(tab)
   pass_days(tab, 60)
@@ -102,7 +100,7 @@ fn rows_at_edge(tab: BrowserTab) -> (List<TestColor>, List<TestColor>) {
 
 test "a ring is never drawn in a margin, and the arrows keep it on the plain" {
   set_time_limit(15m)
-  tab = open_plain(width: 390, height: 844)
+  tab = open_page(width: 390, height: 844)
   for key in ["p", "tab"] { tab.press(key) }
 
   // The ring is at the top of the canvas when the margin opens under it.
@@ -127,23 +125,16 @@ fn expect_clear_notice(tab: BrowserTab, width: Int, height: Int) {
   helpers.expect_buttons_to_fit(tab, width)
 }
 
-fn open_without_gpu(has_touch_screen: Bool) -> BrowserTab {
-  tab = open_blank_tab()
-  if has_touch_screen { tab.add_touch_screen() }
-  tab.visit("/")
-  wait(100ms)
-  expect tab.has_text(css(".notice"), "needs a browser")
-  tab
-}
-
 test "on the smallest phone, the notice that there's no WebGPU can be read" {
   set_time_limit(15m)
-  expect_clear_notice(open_without_gpu(true), 360, 320)
+  tab = open_page(has_touch_screen: true, has_gpu: false)
+  expect tab.has_text(css(".notice"), "needs a browser")
+  expect_clear_notice(tab, 360, 320)
 }
 
 test "on the smallest phone, the notice of a lost GPU can be read" {
   set_time_limit(15m)
-  tab = open_paused(has_touch_screen: true, width: 360, height: 320)
+  tab = open_page(width: 360, height: 320, is_paused: true, has_touch_screen: true)
   tab.lose_gpu()
   wait(100ms)
   expect tab.has_text(css(".notice"), "taken its GPU away")
@@ -152,7 +143,7 @@ test "on the smallest phone, the notice of a lost GPU can be read" {
 
 test "on small phones the advice to sow can be read, in an experiment too" {
   set_time_limit(15m)
-  tab = open_paused(has_touch_screen: true)
+  tab = open_page(is_paused: true, has_touch_screen: true)
   tab.type("Rainfall", "0")
   pass_days(tab, 900)
   for buttons in [["Pause"][..], ["Start an experiment", "Difference", "Soil water"][..]] {
@@ -184,7 +175,8 @@ fn expect_clear_notice_in_any_window(tab: BrowserTab) {
 
 test "the notice that there's no WebGPU is clear in any window" {
   set_time_limit(15m)
-  tab = open_without_gpu(each(true, false))
+  tab = open_page(has_touch_screen: each(true, false), has_gpu: false)
+  expect tab.has_text(css(".notice"), "needs a browser")
   for button in ["Sow", "Soil water"] {
     tab.click(button)
     expect_clear_notice_in_any_window(tab)
@@ -196,7 +188,7 @@ expect Life.all.all(life => (advice(life) else "").size <= (advice(:dormant) els
 
 test "the longest advice, and a lost GPU's notice, are clear in any window with any legends" {
   set_time_limit(15m)
-  tab = open_paused(has_touch_screen: each(true, false))
+  tab = open_page(is_paused: true, has_touch_screen: each(true, false))
   tab.type("Rainfall", "0")
   pass_days(tab, 480)
   tab.click("Pause")

@@ -1,6 +1,6 @@
 import shading { vec2 }
 import test_tabs { TestColor, css }
-import ./helpers { color_of, look, open_paused, order, play_until, use_tool }
+import ./helpers { color_of, look, open_page, order, play_until, use_tool }
 
 // What the legend would have a student make of a color.
 fn read_tint(color: TestColor) -> Change {
@@ -10,7 +10,7 @@ fn read_tint(color: TestColor) -> Change {
 
 test "Difference tints the plots that are gained and lost, and leaves the rest" with test_tabs {
   set_time_limit(15m)
-  tab = open_paused()
+  tab = open_page(is_paused: true)
   order(tab, "Start an experiment")
   tab.click("Difference")
   use_tool(tab, "Dig", vec2(84, 28))

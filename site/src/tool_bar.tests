@@ -1,8 +1,6 @@
 import shading { Vec2, vec2 }
 import test_tabs { BrowserTab, css, wait }
-import ./helpers {
-  color_of, look, on_canvas, open_paused, open_plain, order, pass_days, point_at, use_tool,
-}
+import ./helpers { color_of, look, on_canvas, open_page, order, pass_days, point_at, use_tool }
 
 with test_tabs
 
@@ -26,7 +24,7 @@ fn drag(tab: BrowserTab, from: Vec2, to: Vec2) {
 
 test "a click that's too close to a fresh hollow is told so for three seconds, but a drag isn't" {
   set_time_limit(15m)
-  tab = open_plain()
+  tab = open_page()
   tab.click("Pause")
   look(tab)
   bottoms = [vec2(30, 71.2), vec2(30, 79.2), vec2(30, 83.2), vec2(36, 83.2)]
@@ -78,7 +76,7 @@ fn Way.use_on(self, tab: BrowserTab) {
 test "a click, a tap or Enter is only told when it's refused, and each refusal gets its full time" {
   set_time_limit(15m)
   way = each(Way.slow_click, :tap, :enter)
-  tab = open_plain()
+  tab = open_page()
   tab.set_frame_rate(25)
   tab.click("Pause")
   tab.click("Dig")
@@ -106,7 +104,7 @@ fn click_pixel(tab: BrowserTab, x: F64, y: F64) {
 
 test "a click in a margin or on Control isn't told that an earlier dig was too close" {
   set_time_limit(15m)
-  tab = open_paused(width: 390, height: 844)
+  tab = open_page(width: 390, height: 844, is_paused: true)
   tab.set_frame_rate(25)
   for button in ["Show all", "Dig"] { tab.click(button) }
   for _ in 0..2 { click_pixel(tab, 195.0, 180.0) }
@@ -129,7 +127,7 @@ test "a click in a margin or on Control isn't told that an earlier dig was too c
 
 test "a dig that's refused while a notice has the line's place is told once there's room" {
   set_time_limit(15m)
-  tab = open_paused(has_touch_screen: true)
+  tab = open_page(is_paused: true, has_touch_screen: true)
   tab.type("Rainfall", "0")
   pass_days(tab, 480)
   tab.click("Pause")

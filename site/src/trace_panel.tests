@@ -1,6 +1,6 @@
 import shading { vec2 }
-import test_tabs { BrowserTab, css, wait }
-import ./helpers { open_paused, open_plain, pass_days, use_tool }
+import test_tabs { css, wait }
+import ./helpers { drawn, open_page, pass_days, use_tool, wait_for_frame }
 import ./world { Order, World }
 
 const opening_question =
@@ -22,16 +22,10 @@ fn spans(line: [Mark], least: Int, most: Int) -> Bool {
 // A mark's millimeters, and its cover as the page rounds it.
 fn figures(mark: Mark) -> (Int, Int) { (mark.rainfall, percent(mark.cover)) }
 
-// The points of one of the lines on the page.
-fn drawn(tab: BrowserTab, line: Str) -> List<Text> {
-  drawing = tab.attribute(css("polyline.{line}"), "points") else panic("the line is on the page")
-  drawing.words().list().map(point => "{point}")
-}
-
 test "a drought lowers the rain and draws the decline, and more rain draws the recovery"
     with test_tabs {
   set_time_limit(8m)
-  tab = open_plain()
+  tab = open_page()
   expect tab.texts(css(".trace h2 span")) == ["41%"]
 
   tab.click("Run a drought")
@@ -41,12 +35,12 @@ test "a drought lowers the rain and draws the decline, and more rain draws the r
   expect tab.is_visible("Run a drought") and tab.value("Rainfall") == "590"
 
   // There's a mark for each 10 mm from 590 to 640.
-  expect (tab.attribute(css("polyline.decline"), "points") else "").words().list().size == 6
-  expect tab.attribute(css("polyline.recovery"), "points") == ""
+  expect drawn(tab, "decline").size == 6
+  expect drawn(tab, "recovery") == []
 
   tab.type("Rainfall", "620")
   pass_days(tab, 30)
-  expect (tab.attribute(css("polyline.recovery"), "points") else "").words().list().size == 4
+  expect drawn(tab, "recovery").size == 4
 }
 
 test "the finding compares the two lines where they're furthest apart" {
@@ -139,7 +133,7 @@ test "a drought carries on a decline that was begun by hand" {
 
 test "grass that's dug up during a pause leaves the dot and the figure at once" with test_tabs {
   set_time_limit(8m)
-  tab = open_plain()
+  tab = open_page()
   tab.click("Pause")
   expect tab.texts(css(".trace h2 span")) == ["41%"]
 
@@ -158,7 +152,7 @@ test "grass that's dug up during a pause leaves the dot and the figure at once" 
 test "the page keeps the lines when the slope changes, and empties them at the next fall"
     with test_tabs {
   set_time_limit(8m)
-  tab = open_plain()
+  tab = open_page()
   for rainfall in ["600", "620"] {
     tab.type("Rainfall", rainfall)
     pass_days(tab, 30)
@@ -227,7 +221,7 @@ test "a drought that's stopped while it waits leaves the slider and the trace al
 test "the button says that the rain is on its way, and stops a drought that's waiting"
     with test_tabs {
   set_time_limit(8m)
-  tab = open_plain()
+  tab = open_page()
   tab.type("Rainfall", "1000")
   tab.click("Run a drought")
   pass_days(tab, 30)
@@ -240,13 +234,13 @@ test "the button says that the rain is on its way, and stops a drought that's wa
 
 test "a key starts and stops a drought, and its button keeps the focus" with test_tabs {
   set_time_limit(8m)
-  tab = open_paused()
+  tab = open_page(is_paused: true)
   tab.focus("Bands")
   tab.press("tab")
   for key in ["enter", "space"] {
     for label in ["The rain is failing · Stop", "Run a drought"] {
       tab.press(key)
-      wait(34ms)
+      wait_for_frame()
       expect tab.is_focused(label)
     }
   }
@@ -254,7 +248,7 @@ test "a key starts and stops a drought, and its button keeps the focus" with tes
 
 test "a drought that ends by itself leaves the focus where it is" with test_tabs {
   set_time_limit(15m)
-  tab = open_paused()
+  tab = open_page(is_paused: true)
   has_tabbed_on = each(false, true)
   tab.press_in("Run a drought", "enter")
   if has_tabbed_on { tab.press("tab") }

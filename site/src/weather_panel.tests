@@ -1,12 +1,12 @@
 import random
 import test_tabs { css, wait }
 import ./aerial { Aerial }
-import ./helpers { open_paused, open_plain }
+import ./helpers { end_experiment, open_page, order, play_until }
 import ./world { World }
 
 test "the sliders and the patterns set the rain and the slope" with test_tabs {
   set_time_limit(8m)
-  tab = open_plain()
+  tab = open_page()
   expect tab.texts(css("output")) == ["640 mm a year", "1.5%"]
 
   tab.click("Spots")
@@ -30,7 +30,7 @@ test "the sliders and the patterns set the rain and the slope" with test_tabs {
 
 test "each press of an arrow on a slider counts while the GPU is away" with test_tabs {
   set_time_limit(8m)
-  tab = open_paused()
+  tab = open_page(is_paused: true)
   tab.set_frame_rate(10)
   tab.type("Rainfall", "540")
   wait(100ms)
@@ -50,7 +50,7 @@ test "each press of an arrow on a slider counts while the GPU is away" with test
 test "while the GPU is away a pattern shows at once, but the drought's button waits"
     with test_tabs {
   set_time_limit(8m)
-  tab = open_paused()
+  tab = open_page(is_paused: true)
   tab.set_frame_rate(10)
   tab.lose_gpu(missing_for: 3s)
   wait(200ms)
@@ -79,7 +79,7 @@ table after_key(key: Str, steps: Int, most: Int) -> Int {
 test "the sliders are where the keys and the patterns left them, whenever the world obeys"
     with test_tabs {
   set_time_limit(15m)
-  tab = open_paused()
+  tab = open_page(is_paused: true)
   tab.set_frame_rate(2)
   keys = ["left", "left", "down", "right", "right", "up", "home", "end"]
   var chance = random.new(5), rainfall = 640, slope = 75
@@ -116,19 +116,19 @@ test "the sliders are where the keys and the patterns left them, whenever the wo
 
 test "a drought and going back still move a slider that the keys have moved" with test_tabs {
   set_time_limit(8m)
-  tab = open_paused()
-  helpers.order(tab, "Start an experiment")
+  tab = open_page(is_paused: true)
+  order(tab, "Start an experiment")
   for slider in ["Slope", "Rainfall"] { tab.press_in(slider, "left") }
-  helpers.order(tab, "Run a drought")
+  order(tab, "Run a drought")
 
   // It waits five days for the rain, and then takes 1 mm in every three.
-  helpers.play_until(tab, 65)
+  play_until(tab, 65)
   expect (tab.value("Rainfall"), tab.value("Slope")) == ("610", "70")
 
   tab.lose_gpu(missing_for: 1s)
   wait(100ms)
   tab.press_in("Slope", "left")
-  helpers.end_experiment(tab, "Go back to the start")
+  end_experiment(tab, "Go back to the start")
   tab.set_frame_rate(10)
   wait(2500ms)
   expect (tab.value("Rainfall"), tab.value("Slope")) == ("640", "75")

@@ -65,7 +65,8 @@ test "the wheel zooms in on the place under the pointer" {
   // It's now six times closer, so each of these places is six times as far from the middle.
   middle = vec2(84, 56)
   near = every_place_where(here => here.grass > 3).filter(at => (at - middle).length() < 7)
-  expect near.count(at => is_green(color_of(tab, middle + (at - middle) * 6))) * 10 > near.size * 8
+  pixels = near.map(at => (vec2(420, 280) + (at - middle) * 5 * 6).to_f64())
+  expect pixels.count(at => is_green(tab.color_at(css("canvas"), at.x, at.y))) * 10 > near.size * 8
 }
 
 test "in any window, the buttons fit over the plain without covering each other" {

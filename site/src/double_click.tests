@@ -1,5 +1,6 @@
+import shading { vec2 }
 import test_tabs { BrowserTab, css, wait }
-import ./helpers { figures, middle, open_page, order, play_until, wait_for_frame }
+import ./helpers { Hand, figures, middle, on_canvas, open_page, order, play_until, wait_for_frame }
 
 with test_tabs
 
@@ -58,35 +59,18 @@ test "a double click on Close digs nothing, and a click a second later does" {
   double_click(tab, "Close")
   expect figures(tab)[4] == "0"
 
-  // The plain is 950 pixels wide, and the margin above it is 83 tall.
   wait(1s)
-  tab.point_at(css("canvas"), 475.0, 400.0 - 28.0 * 950.0 / 168.0)
-  tab.pointer_down()
-  tab.pointer_up()
+  Hand.mouse.press(tab, on_canvas(tab, vec2(84, 28)))
   wait_for_frame()
   expect figures(tab)[4] == "24"
 }
 
-type Hand = mouse | finger
-
 // Presses a point of the window, whatever is there, and drags this far to the right.
-fn Hand.press(self, tab: BrowserTab, x: F64, y: F64, drag: F64 = 0.0) {
+fn press_window(tab: BrowserTab, hand: Hand, x: F64, y: F64, drag: F64? = none) {
   top = if tab.is_visible(css("dialog")) { css("dialog") } else { css("main") }
   corner = tab.bounding_box(top)
   (across, down) = (x - corner.x, y - corner.y)
-  match self {
-    :mouse => {
-      tab.point_at(top, across, down)
-      tab.pointer_down()
-      if drag > 0.0 { tab.point_at(top, across + drag, down) }
-      tab.pointer_up()
-    }
-    :finger => {
-      tab.finger_down(top, across, down)
-      if drag > 0.0 { tab.finger_move(top, across + drag, down) }
-      tab.finger_up()
-    }
-  }
+  hand.press(tab, (across, down), on: top, drag_to: drag.map(pixels => (across + pixels, down)))
 }
 
 // The middles of the dialog's buttons, and of all that's in the window beside the dialog.
@@ -113,13 +97,13 @@ test "wherever a press closes a dialog, a second one straight after it changes n
   tab.click("Dig")
   open_dialog(tab, opener)
   for k, (x, y) in places_that_close(tab) {
-    hand.press(tab, x, y)
+    press_window(tab, hand, x, y)
     wait(200ms)
     after_one = (tab.screen(), tab.texts(css(":focus")))
     expect not tab.is_visible(css("dialog"))
 
     // A hand is never quite still, and some of these slip as they lift.
-    hand.press(tab, x + 2.0, y - 2.0, drag: if k % 3 == 2 { 12.0 } else { 0.0 })
+    press_window(tab, hand, x + 2.0, y - 2.0, drag: if k % 3 == 2 { 12.0 } else { none })
     wait(200ms)
     expect (tab.screen(), tab.texts(css(":focus"))) == after_one
     open_dialog(tab, opener)
@@ -139,9 +123,9 @@ test "a press is a separate one if it's over half a second later, or over 40 pix
     (510ms, 0.0, true),
     (0ms, -42.0, true),
   ] {
-    hand.press(tab, x, y)
+    press_window(tab, hand, x, y)
     wait(gap)
-    hand.press(tab, x + slip, y)
+    press_window(tab, hand, x + slip, y)
     wait(200ms)
     expect (figures(tab)[4] != "0") == is_separate
     tab.press_in("End the experiment", "enter")
@@ -158,11 +142,11 @@ test "a second press that slides along a slider doesn't move it" {
   tab.set_frame_rate(10)
   (x, y) = middle(tab.bounding_box("Rainfall"))
   tab.press("?")
-  hand.press(tab, x, y)
-  hand.press(tab, x, y, drag: 80.0)
+  press_window(tab, hand, x, y)
+  press_window(tab, hand, x, y, drag: 80.0)
   wait(600ms)
   expect tab.value("Rainfall") == "640"
 
-  hand.press(tab, x, y, drag: 80.0)
+  press_window(tab, hand, x, y, drag: 80.0)
   expect tab.value("Rainfall") != "640"
 }

@@ -1,7 +1,7 @@
 import shading { vec2 }
 import test_tabs { BrowserTab, TestColor, css, role, wait }
 import ./helpers {
-  colors_along, drawn, end_experiment, figures, look, open_page, order, pass_days, play_until,
+  Hand, colors_from, drawn, end_experiment, figures, look, open_page, order, pass_days, play_until,
   use_tool, wait_for_frame,
 }
 
@@ -66,11 +66,11 @@ test "an experiment can be started, kept going and ended by the keyboard alone" 
   expect tab.attribute("Play", "aria-pressed") == "true"
 }
 
-// A row of the picture, through the place where these tests dig.
+// A row of the picture, through the hollow that a click at (420, 140) digs.
 fn row_of_picture(tab: BrowserTab) -> List<TestColor> {
   tab.hover("Pause")
   look(tab)
-  colors_along(tab, vec2(74, 29.5), 100)
+  colors_from(tab, (370.0, 147.5), 100)
 }
 
 test "going back pauses, and puts the page and the picture as they were at the start" {
@@ -83,7 +83,7 @@ test "going back pauses, and puts the page and the picture as they were at the s
 
   order(tab, "Start an experiment")
   tab.click("Spots")
-  use_tool(tab, "Dig", vec2(84, 28))
+  Hand.mouse.press(tab, (420.0, 140.0))
   pass_days(tab, 330)
   expect tab.texts(css(".year")) == ["Year 2"] and row_of_picture(tab) != picture
 

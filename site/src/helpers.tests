@@ -40,10 +40,19 @@ pub fn look(tab: BrowserTab) {
   tab.set_gpu_drawing(false)
 }
 
-// Where a place on the plain is on the canvas, which shows exactly the whole plain in these tests.
-pub fn on_canvas(tab: BrowserTab, place: Vec2) -> (F64, F64) {
-  scale = tab.bounding_box(css("canvas")).width / F64(plain_size.x)
-  (F64(place.x) * scale, F64(place.y) * scale)
+// From the top left corner of the canvas, unless a helper names something else.
+pub type Pixel = (F64, F64)
+
+// Where a place on the plain is drawn, in a view that shows all. A test of any other view has to
+// give its own pixels.
+pub fn on_canvas(tab: BrowserTab, place: Vec2) -> Pixel {
+  expect tab.is_disabled("Show all")
+  (canvas, plain) = (tab.bounding_box(css("canvas")), plain_size.to_f64())
+  scale = min(canvas.width / plain.x, canvas.height / plain.y)
+  (
+    (canvas.width - plain.x * scale) / 2.0 + F64(place.x) * scale,
+    (canvas.height - plain.y * scale) / 2.0 + F64(place.y) * scale,
+  )
 }
 
 pub fn color_of(tab: BrowserTab, place: Vec2) -> TestColor {
@@ -51,9 +60,20 @@ pub fn color_of(tab: BrowserTab, place: Vec2) -> TestColor {
   tab.color_at(css("canvas"), x, y)
 }
 
+// The colors of a row of pixels, going east.
+pub fn colors_from(tab: BrowserTab, first: Pixel, pixels: Size) -> List<TestColor> {
+  List.filled_by(pixels, k => tab.color_at(css("canvas"), first.0 + F64(k), first.1))
+}
+
+pub fn colors_along(tab: BrowserTab, from: Vec2, pixels: Size = 150) -> List<TestColor> {
+  colors_from(tab, on_canvas(tab, from), pixels)
+}
+
 pub fn is_green(color: TestColor) -> Bool { color.g > color.r and color.g > color.b + 15 }
 
 pub fn is_earth(color: TestColor) -> Bool { color.r > 130 and color.r > color.g > color.b }
+
+pub fn is_water(color: TestColor) -> Bool { color.b > color.r + 8 and color.b > 120 }
 
 // The places in the opening world that meet a condition.
 pub fn every_place_where(is_wanted: fn(Sample) -> Bool) -> List<Vec2> {
@@ -73,14 +93,6 @@ pub fn places_where(is_wanted: fn(Sample) -> Bool) -> List<Vec2> {
   List.filled_by(20, k => places[(2 * k + 1) * places.size / 40])
 }
 
-pub fn is_water(color: TestColor) -> Bool { color.b > color.r + 8 and color.b > 120 }
-
-// The colors of a row of pixels, going east from a place.
-pub fn colors_along(tab: BrowserTab, from: Vec2, pixels: Size = 150) -> List<TestColor> {
-  (x, y) = on_canvas(tab, from)
-  List.filled_by(pixels, k => tab.color_at(css("canvas"), x + F64(k), y))
-}
-
 // Lets about this many days pass, in as few frames as the page allows.
 pub fn pass_days(tab: BrowserTab, days: Size) {
   tab.click("Fast forward")
@@ -95,12 +107,39 @@ pub fn point_at(tab: BrowserTab, place: Vec2) {
   tab.point_at(css("canvas"), x, y)
 }
 
+pub type Hand = mouse | finger
+
+// Presses a pixel of the canvas, or of the element `on`, and lets go.
+pub fn Hand.press(
+  self,
+  tab: BrowserTab,
+  at: Pixel,
+  on: Str? = none,
+  hold: Duration? = none,
+  drag_to: Pixel? = none,
+) {
+  target = on else css("canvas")
+  match self {
+    :mouse => {
+      tab.point_at(target, at.0, at.1)
+      tab.pointer_down()
+      if hold is some(time) { wait(time) }
+      if drag_to is some((x, y)) { tab.point_at(target, x, y) }
+      tab.pointer_up()
+    }
+    :finger => {
+      tab.finger_down(target, at.0, at.1)
+      if hold is some(time) { wait(time) }
+      if drag_to is some((x, y)) { tab.finger_move(target, x, y) }
+      tab.finger_up()
+    }
+  }
+}
+
 // Clicks a place with a tool, and then takes the mouse away so that its ring isn't in the picture.
 pub fn use_tool(tab: BrowserTab, tool: Str, place: Vec2) {
   tab.click(tool)
-  point_at(tab, place)
-  tab.pointer_down()
-  tab.pointer_up()
+  Hand.mouse.press(tab, on_canvas(tab, place))
   tab.hover(tool)
 }
 
@@ -150,9 +189,7 @@ pub fn drawn(tab: BrowserTab, line: Str) -> List<Text> {
   drawing.words().list().map(point => "{point}")
 }
 
-pub fn middle(box: BoundingBox) -> (F64, F64) {
-  (box.x + box.width / 2.0, box.y + box.height / 2.0)
-}
+pub fn middle(box: BoundingBox) -> Pixel { (box.x + box.width / 2.0, box.y + box.height / 2.0) }
 
 // All that floats over the plain has to be inside it, and clear of the rest.
 pub fn expect_buttons_to_fit(tab: BrowserTab, window_width: Int) {

@@ -1,8 +1,8 @@
 import shading { Vec2, vec2 }
 import test_tabs { BrowserTab, TestColor, css, wait }
 import ./helpers {
-  color_of, colors_along, dig_twenty, end_experiment, figures, is_water, look, open_page, order,
-  pass_days, play_until, point_at, twenty_places, use_tool, wait_for_beat,
+  Hand, color_of, colors_along, colors_from, dig_twenty, end_experiment, figures, is_water, look,
+  open_page, order, pass_days, play_until, point_at, twenty_places, use_tool, wait_for_beat,
 }
 
 with test_tabs
@@ -68,11 +68,11 @@ fn pictures_after(steps: fn(BrowserTab), plain: Str? = none) -> List<TestColor> 
   for button in ["Pause", "Zoom in"] { order(tab, button) }
   if plain is some(button) { tab.click(button) }
   look(tab)
-  ground = colors_along(tab, vec2(70, 58), 120)
+  ground = colors_from(tab, (350.0, 290.0), 120)
   tab.click("Soil water")
   wait(300ms)
   look(tab)
-  soil = colors_along(tab, vec2(70, 58), 120)
+  soil = colors_from(tab, (350.0, 290.0), 120)
   tab.close()
   ground + soil
 }
@@ -155,15 +155,14 @@ test "Move works on Control, and the advice to sow is hidden there" {
   for button in ["Control", "Zoom in", "Move"] { tab.click(button) }
   expect not tab.is_visible(css(".notice"))
   look(tab)
-  under_pointer = color_of(tab, vec2(84, 56))
-  expect color_of(tab, vec2(104, 66)) != under_pointer
+  from = (420.0, 280.0)
+  to = (520.0, 330.0)
+  under_pointer = colors_from(tab, from, 1)
+  expect colors_from(tab, to, 1) != under_pointer
 
-  point_at(tab, vec2(84, 56))
-  tab.pointer_down()
-  point_at(tab, vec2(104, 66))
-  tab.pointer_up()
+  Hand.mouse.press(tab, from, drag_to: to)
   look(tab)
-  expect color_of(tab, vec2(104, 66)) == under_pointer
+  expect colors_from(tab, to, 1) == under_pointer
 }
 
 test "an experiment outlasts a lost GPU, and can still go back" {

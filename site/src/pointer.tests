@@ -1,8 +1,8 @@
 import shading { vec2 }
 import test_tabs { BrowserTab, TestColor, css, wait }
 import ./helpers {
-  colors_along, figures, look, middle, on_canvas, open_page, order, pass_days, point_at,
-  wait_for_beat,
+  Hand, Pixel, colors_along, colors_from, figures, look, middle, on_canvas, open_page, order,
+  pass_days, point_at, wait_for_beat,
 }
 import ./tools { Tool }
 
@@ -20,10 +20,7 @@ test "a quick drag sows all along its way, and the mouse has a ring around it" {
   tab = open_page()
   tab.click("Pause")
   tab.click("Sow")
-  point_at(tab, vec2(85, 3))
-  tab.pointer_down()
-  point_at(tab, vec2(120, 3))
-  tab.pointer_up()
+  Hand.mouse.press(tab, on_canvas(tab, vec2(85, 3)), drag_to: on_canvas(tab, vec2(120, 3)))
   point_at(tab, vec2(84, 56))
   look(tab)
   expect seed_near(tab, 110) >= 3 and seed_near(tab, 140) == 0
@@ -48,9 +45,7 @@ test "a tap sows, but a pinch only zooms" {
   tab.finger_up()
   tab.click("Show all")
 
-  (x, y) = on_canvas(tab, vec2(124, 3))
-  tab.finger_down(canvas, x, y)
-  tab.finger_up()
+  Hand.finger.press(tab, on_canvas(tab, vec2(124, 3)))
   look(tab)
   expect seed_near(tab, 124) >= 3 and seed_near(tab, 109) == 0
 }
@@ -101,7 +96,7 @@ fn picture_after(tool: Tool, steps: fn(BrowserTab)) -> List<TestColor> {
   pass_days(tab, 30)
   tab.click("Pause")
   look(tab)
-  row = colors_along(tab, vec2(94, 44.8), 70)
+  row = colors_from(tab, (470.0, 224.0), 70)
   tab.close()
   row
 }
@@ -112,10 +107,11 @@ test "the keys do just what the mouse does, with every tool" {
   for tool in Tool.all {
     by_mouse = picture_after(tool, tab => {
       tab.click("Zoom in")
-      tab.point_at(css("canvas"), 504.0, 224.0)
-      tab.pointer_down()
-      if tool == :look { tab.point_at(css("canvas"), 420.0, 280.0) }
-      tab.pointer_up()
+      Hand.mouse.press(
+        tab,
+        (504.0, 224.0),
+        drag_to: if tool == :look { (420.0, 280.0) } else { none },
+      )
     })
 
     by_keys = picture_after(tool, tab => {
@@ -159,14 +155,12 @@ test "a pinch with one finger on Sow digs nothing, and a drag afterward does" {
   for finger in [1, 2] { tab.finger_up(finger: finger) }
   expect plots_lost(tab) == "0"
 
-  tab.finger_down(stage, x, y - 70.0)
-  tab.finger_move(stage, x, y - 240.0)
-  tab.finger_up()
+  Hand.finger.press(tab, (x, y - 70.0), drag_to: (x, y - 240.0))
   expect plots_lost(tab) == "101"
 }
 
 // Finger 1 lands on the plain, and finger 2 on `other`. If they move, so does the one that's left.
-fn pinch(tab: BrowserTab, other: (F64, F64), lands_first: Int, lifts_first: Int, moves: Bool) {
+fn pinch(tab: BrowserTab, other: Pixel, lands_first: Int, lifts_first: Int, moves: Bool) {
   stage = css(".stage")
   for finger in [lands_first, 3 - lands_first] {
     (x, y) = if finger == 1 { (195.0, 240.0) } else { other }
@@ -213,8 +207,7 @@ test "two fingers use no tool, wherever they are over the plain and however they
   }
 
   tab.cancel_touch()
-  tab.finger_down(css(".stage"), 195.0, 240.0)
-  tab.finger_up()
+  Hand.finger.press(tab, (195.0, 240.0))
   expect plots_lost(tab) != "0"
 }
 
@@ -225,15 +218,12 @@ test "two fingers on the buttons stop the mouse too, and one on the notebook sto
     tab.finger_down("Sow", 10.0 * F64(finger), 10.0, finger: finger)
   }
 
-  tab.point_at(css("canvas"), 195.0, 240.0)
-  tab.pointer_down()
-  tab.pointer_up()
+  Hand.mouse.press(tab, (195.0, 240.0))
   for finger in [1, 2] { tab.finger_up(finger: finger) }
   expect plots_lost(tab) == "0"
 
   tab.finger_down(css(".notebook"), 5.0, 100.0, finger: 2)
-  tab.finger_down(css(".stage"), 195.0, 240.0)
-  tab.finger_up()
+  Hand.finger.press(tab, (195.0, 240.0))
   expect plots_lost(tab) != "0"
 }
 
@@ -245,7 +235,6 @@ test "a finger that slides away from a legend that has gone doesn't stop the nex
   tab.press("w")
   tab.finger_move(css(".notebook"), 5.0, 50.0, finger: 2)
   tab.finger_up(finger: 2)
-  tab.finger_down(css(".stage"), 195.0, 240.0)
-  tab.finger_up()
+  Hand.finger.press(tab, (195.0, 240.0))
   expect plots_lost(tab) != "0"
 }

@@ -1,6 +1,8 @@
 import shading { vec2 }
 import test_tabs { BrowserTab, TestColor, css, wait }
-import ./helpers { colors_along, is_water, look, open_page, order, pass_days, wait_for_beat }
+import ./helpers {
+  Hand, colors_from, is_water, look, open_page, order, pass_days, use_tool, wait_for_beat,
+}
 
 with test_tabs
 
@@ -45,22 +47,15 @@ test "the key 0 shows all only while the plain has the focus" {
   set_time_limit(15m)
   tab = open_page(width: 390, height: 844, is_paused: true)
   look(tab)
-  top_row = colors_along(tab, vec2(70, 0), 40)
+  top_row = colors_from(tab, (175.0, 0.0), 40)
   tab.click("Move")
   tab.press("0")
   look(tab)
-  expect can_zoom_out(tab) and colors_along(tab, vec2(70, 0), 40) == top_row
+  expect can_zoom_out(tab) and colors_from(tab, (175.0, 0.0), 40) == top_row
 
   tab.press_in(css("canvas"), "0")
   look(tab)
   expect is_between_margins(tab, 115, 375) and not can_zoom_out(tab)
-}
-
-fn click_at(tab: BrowserTab, tool: Str, x: F64, y: F64) {
-  tab.click(tool)
-  tab.point_at(css("canvas"), x, y)
-  tab.pointer_down()
-  tab.pointer_up()
 }
 
 // Takes these steps on a paused phone that shows all, and gives the goats time to come. Returns
@@ -82,11 +77,14 @@ test "a tool does nothing in a margin, and digs where the plain is shown" {
   set_time_limit(15m)
   untouched = phone_after(tab => tab.click("Dig"))
   expect untouched == phone_after(tab => {
-    for tool in ["Graze", "Sow", "Dig"] { click_at(tab, tool, 195.0, 105.0) }
+    for tool in ["Graze", "Sow", "Dig"] {
+      tab.click(tool)
+      Hand.mouse.press(tab, (195.0, 105.0))
+    }
   })
 
   // The hollow's pool is a plot or so below its center, which is at row 180.
-  dug = phone_after(tab => click_at(tab, "Dig", 195.0, 180.0))
+  dug = phone_after(tab => use_tool(tab, "Dig", vec2(84, 28)))
   expect is_water(dug[(184 - 85) / 3]) and not is_water(untouched[(184 - 85) / 3])
 }
 

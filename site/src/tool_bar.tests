@@ -1,6 +1,8 @@
 import shading { Vec2, vec2 }
 import test_tabs { BrowserTab, css, wait }
-import ./helpers { color_of, look, on_canvas, open_page, order, pass_days, point_at, use_tool }
+import ./helpers {
+  Hand, color_of, look, on_canvas, open_page, order, pass_days, point_at, use_tool,
+}
 
 with test_tabs
 
@@ -54,18 +56,10 @@ type Way = slow_click | tap | enter
 
 // Uses the tool in the middle of the plain.
 fn Way.use_on(self, tab: BrowserTab) {
-  (x, y) = on_canvas(tab, vec2(84, 56))
+  center = on_canvas(tab, vec2(84, 56))
   match self {
-    :slow_click => {
-      tab.point_at(css("canvas"), x, y)
-      tab.pointer_down()
-      wait(100ms)
-      tab.pointer_up()
-    }
-    :tap => {
-      tab.finger_down(css("canvas"), x, y)
-      tab.finger_up()
-    }
+    :slow_click => Hand.mouse.press(tab, center, hold: 100ms)
+    :tap => Hand.finger.press(tab, center)
     :enter => {
       tab.focus("Pause")
       for key in ["shift+tab", "enter"] { tab.press(key) }
@@ -96,32 +90,26 @@ test "a click, a tap or Enter is only told when it's refused, and each refusal g
   expect hint(tab) == Tool.sow.hint
 }
 
-fn click_pixel(tab: BrowserTab, x: F64, y: F64) {
-  tab.point_at(css("canvas"), x, y)
-  tab.pointer_down()
-  tab.pointer_up()
-}
-
 test "a click in a margin or on Control isn't told that an earlier dig was too close" {
   set_time_limit(15m)
   tab = open_page(width: 390, height: 844, is_paused: true)
   tab.set_frame_rate(25)
   for button in ["Show all", "Dig"] { tab.click(button) }
-  for _ in 0..2 { click_pixel(tab, 195.0, 180.0) }
+  for _ in 0..2 { Hand.mouse.press(tab, (195.0, 180.0)) }
   expect hint(tab) == too_close
 
   wait(4s)
-  click_pixel(tab, 195.0, 105.0)
+  Hand.mouse.press(tab, (195.0, 105.0))
   expect hint(tab) == usual
 
   tab.click("Start an experiment")
   wait(50ms)
   tab.click("Control")
-  click_pixel(tab, 195.0, 180.0)
+  Hand.mouse.press(tab, (195.0, 180.0))
   tab.click("Mine")
   expect hint(tab) == usual
 
-  click_pixel(tab, 195.0, 180.0)
+  Hand.mouse.press(tab, (195.0, 180.0))
   expect hint(tab) == too_close
 }
 
@@ -133,11 +121,7 @@ test "a dig that's refused while a notice has the line's place is told once ther
   tab.click("Pause")
   tab.resize(360, 320)
   order(tab, "Dig")
-  for _ in 0..2 {
-    tab.finger_down(css("canvas"), 100.0, 75.0)
-    tab.finger_up()
-  }
-
+  for _ in 0..2 { Hand.finger.press(tab, (100.0, 75.0)) }
   wait(50ms)
   expect tab.has_text(css(".notice"), "Sow") and not tab.is_visible(css(".hint"))
   tab.resize(390, 664)

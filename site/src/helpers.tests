@@ -183,6 +183,9 @@ pub fn play_until(tab: BrowserTab, day: Size, section: Str = "experiment") {
 // The day, my cover and the control's, and the plots gained and lost.
 pub fn figures(tab: BrowserTab) -> List<Text> { tab.texts(css(".experiment :is(h2 span, dd)")) }
 
+pub const opening_question =
+  "Lower the rain and then raise it. Does the grass come back the way that it went?"
+
 // The points of a line of the trace, or of the record's chart.
 pub fn drawn(tab: BrowserTab, line: Str) -> List<Text> {
   drawing = tab.attribute(css("polyline.{line}"), "points") else panic("the line is on the page")

@@ -1,7 +1,8 @@
 // The chart of cover against rainfall, and the button that runs a drought to fill it in.
 import ./climate { Stage }
 import ./controls
-import ./trace { Chart, Gap, Mark }
+import ./trace { Chart, Mark }
+import ./trace_words { describe, finding, percent }
 
 // The corners of the plotted area, in the chart's own units.
 const left = 32.0
@@ -50,23 +51,6 @@ fn y_of(cover: Int) -> F64 { bottom - (bottom - top) * F64(cover) / 1000.0 }
 
 fn points(marks: [Mark]) -> Text {
   marks.map(mark => "{x_of(mark.rainfall).to_fixed(1)},{y_of(mark.cover).to_fixed(1)}").join(" ")
-}
-
-fn percent(cover: Int) -> Int { (cover + 5) / 10 }
-
-fn finding(widest_gap: Gap?) -> Text {
-  gap = widest_gap
-    else return "Lower the rain and then raise it. Does the grass come back the way that it went?"
-
-  "At {gap.rainfall} mm, grass covered {percent(gap.in_decline)}% in decline, "
-    + "but only {percent(gap.in_recovery)}% in recovery."
-}
-
-table describe(stage: Stage) -> Str {
-  :waiting    => "The rain is on its way"
-  :drying     => "The rain is failing"
-  :recovering => "The rain is returning"
-  :settling   => "The rain is settling"
 }
 
 expect points([Mark { rainfall: 0, cover: 0 }, Mark { rainfall: 500, cover: 1000 }])

@@ -1,8 +1,8 @@
 import shading { vec2 }
 import test_tabs { TestColor, css, open_tab, role, wait }
 import ./helpers {
-  color_of, colors_along, every_place_where, is_earth, is_green, is_water, look, middle, open_page,
-  order, pass_days, places_where, use_tool,
+  color_of, colors_along, every_place_where, is_earth, is_green, is_water, look, open_page,
+  pass_days, places_where, use_tool,
 }
 
 with test_tabs
@@ -69,52 +69,6 @@ test "the wheel zooms in on the place under the pointer" {
   expect pixels.count(at => is_green(tab.color_at(css("canvas"), at.x, at.y))) * 10 > near.size * 8
 }
 
-test "in any window, the buttons fit over the plain without covering each other" {
-  set_time_limit(15m)
-  tab = open_tab("/")
-  tab.click("Soil water")
-  for height in [320, 480, 700, 1000] {
-    for width in 360..=1080 by 20 {
-      tab.resize(width, height)
-      expect not tab.overflows_horizontally(css(".notebook"))
-      helpers.expect_buttons_to_fit(tab, width)
-    }
-  }
-}
-
-// Besides the phones, these put the plain on each side of every size where its layout changes.
-const widths = [360, 390, 560, 561, 568, 620, 621, 700, 701, 720, 950, 951, 1030, 1031]
-const heights = [320, 465, 466, 517, 518, 740, 844]
-
-test "the buttons fit for a finger or a mouse, in a count and then in an experiment" {
-  set_time_limit(15m)
-  tab = open_page(is_paused: true, has_touch_screen: each(true, false))
-  tab.click("Dig")
-  for button in [
-    "Count from now",
-    "Soil water",
-    "Start an experiment",
-    "Difference",
-    "Soil water",
-  ] {
-    order(tab, button)
-    for height in heights {
-      for width in widths {
-        tab.resize(width, height)
-        expect not tab.overflows_horizontally(css("html, .notebook, .bar, .year, button"))
-        helpers.expect_buttons_to_fit(tab, width)
-      }
-    }
-  }
-}
-
-test "on a narrow phone, the buttons are still tall enough for a finger" {
-  set_time_limit(15m)
-  tab = open_page(is_paused: true, has_touch_screen: true)
-  tab.resize(360, 740)
-  expect tab.bounding_boxes(css(".bar button")).all(box => box.height >= 44.0 and box.width >= 40.0)
-}
-
 test "a hollow is still there after the GPU has been lost and found" {
   set_time_limit(15m)
   tab = open_page()
@@ -124,14 +78,6 @@ test "a hollow is still there after the GPU has been lost and found" {
   wait(2100ms)
   look(tab)
   expect is_water(color_of(tab, vec2(14, 34.2)))
-}
-
-test "a browser that has lost its GPU for a while isn't told that it has no WebGPU" {
-  set_time_limit(15m)
-  tab = open_page()
-  tab.lose_gpu(missing_for: 5s)
-  wait(3s)
-  expect tab.texts(role(:alert)) != ["This page needs a browser that has WebGPU."]
 }
 
 test "the student is told to wait for just as long as the GPU is away, each time that it goes" {
@@ -150,14 +96,6 @@ test "the student is told to wait for just as long as the GPU is away, each time
     wait(2s)
     expect tab.texts(role(:alert)) == []
   }
-}
-
-test "on a small phone that's held sideways, Move is on the screen" {
-  set_time_limit(15m)
-  tab = open_tab("/")
-  tab.resize(568, 320)
-  button = tab.bounding_box("Move")
-  expect button.x + button.width <= tab.bounding_box(css(".stage")).width
 }
 
 test "no button drops the keyboard's focus when it's pressed, and pressed again" {

@@ -193,14 +193,3 @@ pub fn drawn(tab: BrowserTab, line: Str) -> List<Text> {
 }
 
 pub fn middle(box: BoundingBox) -> Pixel { (box.x + box.width / 2.0, box.y + box.height / 2.0) }
-
-// All that floats over the plain has to be inside it, and clear of the rest.
-pub fn expect_buttons_to_fit(tab: BrowserTab, window_width: Int) {
-  stage = tab.bounding_box(css(".stage"))
-  boxes = tab.bounding_boxes(css(".bar, .hint, .zoom button, .notice"))
-  for i, box in boxes {
-    expect box.x >= 0.0 and box.x + box.width <= stage.width <= F64(window_width)
-    expect box.y >= 0.0 and box.y + box.height <= stage.height
-    expect not boxes[..i].any(other => other.overlaps(box))
-  }
-}

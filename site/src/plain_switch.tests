@@ -108,42 +108,6 @@ test "C steps round the three, but only during an experiment" {
   }
 }
 
-test "in any window, the switch fits over the plain without covering anything" {
-  set_time_limit(15m)
-  tab = open_page(is_paused: true)
-  order(tab, "Start an experiment")
-  for button in ["Difference", "Soil water", "Dig"] { tab.click(button) }
-  for height in [320, 480, 700, 844] {
-    for width in [360, 390, 480, 560, 568, 680, 720, 740, 940, 960, 1080] {
-      tab.resize(width, height)
-      expect not tab.overflows_horizontally(css("html, .notebook, .plain-switch"))
-      helpers.expect_buttons_to_fit(tab, width)
-    }
-  }
-
-  // On a phone the legend shows, and about half of the plain's height is clear.
-  tab.resize(390, 844)
-  legend = tab.bounding_box(css(".tints"))
-  clear = tab.bounding_box(css(".hint")).y - (legend.y + legend.height)
-  expect clear > tab.bounding_box(css("canvas")).height * 0.45
-}
-
-test "a touch screen has larger buttons, and the switch still has room on a phone" {
-  set_time_limit(15m)
-  tab = open_page(is_paused: true, has_touch_screen: true)
-  order(tab, "Start an experiment")
-  for button in ["Difference", "Soil water", "Dig"] { tab.tap(button) }
-  for (width, height) in [(390, 844), (568, 320), (360, 320)] {
-    tab.resize(width, height)
-    switch = tab.bounding_box(css(".plain-switch"))
-    others = tab.bounding_boxes(css(".bar:not(.plain-switch), .hint, .zoom button"))
-    expect not others.any(other => other.overlaps(switch))
-    expect not tab.overflows_horizontally(css("html, .notebook"))
-  }
-
-  helpers.expect_buttons_to_fit(tab, 360)
-}
-
 test "Move works on Control, and the advice to sow is hidden there" {
   set_time_limit(15m)
   tab = open_page(is_paused: true)

@@ -1,7 +1,7 @@
 import shading { vec2 }
-import test_tabs { BrowserTab, TestColor, css, wait }
+import test_tabs { BrowserTab, TestColor, css }
 import ./helpers {
-  Hand, colors_from, is_water, look, open_page, order, pass_days, use_tool, wait_for_beat,
+  Hand, colors_from, is_water, look, open_page, pass_days, use_tool, wait_for_beat,
 }
 
 with test_tabs
@@ -117,87 +117,6 @@ test "a ring is never drawn in a margin, and the arrows keep it on the plain" {
   expect by_mouse == rows_at_edge(tab) and by_mouse.0 != with_ring
 }
 
-fn expect_clear_notice(tab: BrowserTab, width: Int, height: Int) {
-  tab.resize(width, height)
-  expect tab.is_visible(css(".notice")) and not tab.overflows_horizontally(css(".notice"))
-  helpers.expect_buttons_to_fit(tab, width)
-}
-
-test "on the smallest phone, the notice that there's no WebGPU can be read" {
-  set_time_limit(15m)
-  tab = open_page(has_touch_screen: true, has_gpu: false)
-  expect tab.has_text(css(".notice"), "needs a browser")
-  expect_clear_notice(tab, 360, 320)
-}
-
-test "on the smallest phone, the notice of a lost GPU can be read" {
-  set_time_limit(15m)
-  tab = open_page(width: 360, height: 320, is_paused: true, has_touch_screen: true)
-  tab.lose_gpu()
-  wait(100ms)
-  expect tab.has_text(css(".notice"), "taken its GPU away")
-  expect_clear_notice(tab, 360, 320)
-}
-
-test "on small phones the advice to sow can be read, in an experiment too" {
-  set_time_limit(15m)
-  tab = open_page(is_paused: true, has_touch_screen: true)
-  tab.type("Rainfall", "0")
-  pass_days(tab, 900)
-  for buttons in [["Pause"][..], ["Start an experiment", "Difference", "Soil water"][..]] {
-    for button in buttons { order(tab, button) }
-    expect tab.has_text(css(".notice"), "Sow")
-    for (width, height) in [(360, 320), (360, 400), (568, 320), (375, 553), (667, 331)] {
-      expect_clear_notice(tab, width, height)
-    }
-  }
-}
-
-// These put the plain on each side of every size where its layout changes. A narrow window gives it
-// 58% of its height, and a wide one all of it.
-fn expect_clear_notice_in_any_window(tab: BrowserTab) {
-  for width in [360, 560, 621] {
-    for height in [320, 465, 466, 517, 518, 586, 587, 724, 725] {
-      expect_clear_notice(tab, width, height)
-    }
-  }
-
-  for width in [561, 950, 951, 1031] {
-    for height in [320, 340, 341, 420, 421] { expect_clear_notice(tab, width, height) }
-  }
-
-  // Where there's room, it doesn't take the place of the line over the tools.
-  expect_clear_notice(tab, 390, 664)
-  expect tab.is_visible(css(".hint"))
-}
-
-test "the notice that there's no WebGPU is clear in any window" {
-  set_time_limit(15m)
-  tab = open_page(has_touch_screen: each(true, false), has_gpu: false)
-  expect tab.has_text(css(".notice"), "needs a browser")
-  for button in ["Sow", "Soil water"] {
-    tab.click(button)
-    expect_clear_notice_in_any_window(tab)
-  }
-}
-
-// The others take years to come about, so the advice for dormant seed stands for them.
+// The others take years to come about, so in layout.tests the advice for dormant seed stands for
+// them.
 expect Life.all.all(life => (advice(life) else "").size <= (advice(:dormant) else "").size)
-
-test "the longest advice, and a lost GPU's notice, are clear in any window with any legends" {
-  set_time_limit(15m)
-  tab = open_page(is_paused: true, has_touch_screen: each(true, false))
-  tab.type("Rainfall", "0")
-  pass_days(tab, 480)
-  tab.click("Pause")
-  for button in ["Sow", "Soil water", "Start an experiment", "Difference"] {
-    order(tab, button)
-    expect tab.has_text(css(".notice"), "its seed is waiting")
-    expect_clear_notice_in_any_window(tab)
-  }
-
-  tab.lose_gpu()
-  wait(100ms)
-  expect tab.has_text(css(".notice"), "taken its GPU away")
-  expect_clear_notice_in_any_window(tab)
-}

@@ -29,6 +29,7 @@ main {
 
 /* The browser takes no finger for itself, even on a button, since that one couldn't then be counted. */
 .stage {
+  --edge: 12px;
   position: relative;
   display: flex;
   flex-direction: column;
@@ -51,8 +52,8 @@ canvas:focus-visible { outline: 3px solid var(--sand); outline-offset: -3px; }
 
 .bar { display: flex; align-items: center; gap: 2px; padding: 4px; }
 .bar button[aria-pressed="true"] { color: var(--earth); background: var(--sand); }
-.clock { position: absolute; top: 12px; right: 12px; }
-.switches { position: absolute; top: 12px; left: 12px; display: flex; align-items: start; gap: 6px; pointer-events: none; }
+.clock { position: absolute; top: var(--edge); right: 12px; }
+.switches { position: absolute; top: var(--edge); left: 12px; display: flex; align-items: start; gap: 6px; pointer-events: none; }
 .switches .bar { flex-direction: column; align-items: stretch; pointer-events: auto; }
 .plain-switch [role="group"] { display: flex; gap: 2px; }
 .tints { display: grid; margin: 0; padding: 2px 8px; font-size: 12px; }
@@ -61,7 +62,7 @@ canvas:focus-visible { outline: 3px solid var(--sand); outline-offset: -3px; }
 .year { min-width: 5.5em; padding-inline: 10px 4px; font-variant-numeric: tabular-nums; }
 .tools {
   position: relative;
-  margin: 0 12px 12px;
+  margin: 0 12px var(--edge);
   display: grid;
   justify-items: center;
   gap: 6px;
@@ -70,56 +71,85 @@ canvas:focus-visible { outline: 3px solid var(--sand); outline-offset: -3px; }
 
 .tools .bar { pointer-events: auto; }
 .hint { margin: 0; padding: 3px 12px; text-align: center; background: rgb(34 26 20 / 0.72); box-shadow: none; }
-.notice { position: absolute; top: 108px; left: 50%; width: max-content; max-width: min(85%, 26em); margin: 0; padding: 10px 16px; translate: -50%; text-align: center; pointer-events: none; }
+.notice { width: max-content; margin: 0; text-align: center; pointer-events: none; }
 
-.zoom { position: absolute; right: 4px; bottom: 8px; width: 130px; }
+/* This box has no height, and the zoom buttons stand 8 pixels above it. */
+.zoom { position: absolute; top: calc(100% - 8px); right: 4px; width: 130px; }
 
-@container (max-width: 620px) {
-  .zoom { top: 100px; bottom: auto; }
-  .hint { font-size: 12px; }
-  .switches { flex-direction: column; gap: 4px; }
-  .plain-switch button { flex: auto; min-height: 28px; padding: 4px 8px; font-size: 12px; line-height: 20px; }
-}
+/*
+ * There are three layouts over the plain. They go by the plain's size, and not the window's.
+ *
+ *   Wide    Over 620 across. The switches are side by side, and the zoom buttons are by the tools.
+ *   Narrow  Those no longer fit. The switches are stacked, and the zoom buttons go under the clock.
+ *   Short   Narrow, and 420 down or less. The shorter it is, the more it gives up.
+ *
+ * Each height is a round number above what the worst case needs, which is a plain 360 across on a
+ * touch screen, in an experiment with both legends. The switches then take 168 pixels at the top,
+ * and the tools and their line take 110 at the bottom. src/layout.tests tries each side of each size.
+ */
 
-/* A finger's buttons are larger. They keep their height here, and give up some width to the year. */
+/* A finger's buttons are larger, so they give up some width to the year a little before Narrow. */
 @media (pointer: coarse) {
-  @container (max-width: 700px) {
-    .bar { font-size: 14px; }
-    .bar > button { padding-inline: 8px; font-size: 14px; }
+  @container (width <= 700px) {
+    .bar, .bar > button { font-size: 14px; }
+    .bar > button { padding-inline: 8px; }
     .bar > .icon { width: clamp(32px, (100cqw - 240px) / 3, 44px); min-width: 0; }
   }
+}
 
-  @container (max-width: 620px) and (height > 300px) { .zoom { top: 108px; } }
+/* In all but Short, a notice hangs from the top. It starts below the zoom buttons of Narrow. */
+@container (width > 620px) or (height > 420px) {
+  .notice { position: absolute; top: var(--under-switches, 108px); left: 50%; max-width: min(85%, 26em); padding: 10px 16px; translate: -50%; }
+}
 
-  @container (max-width: 620px) and (height <= 300px) {
-    .switches, .clock { top: 4px; }
-    .tools { margin-bottom: 4px; }
+/* Narrow. */
+@container (width <= 620px) {
+  .switches { flex-direction: column; gap: 4px; }
+  .plain-switch button { flex: auto; min-height: 28px; padding: 4px 8px; font-size: 12px; line-height: 20px; }
+  .hint { font-size: 12px; }
+  .zoom { top: 100px; }
+
+  /* An experiment's switch pushes a hanging notice down. These are heights, each with its gap. */
+  .stage:has(.legend) .notice { --soil-legend: 26px; }
+  .stage:has(.tints) .notice { --tints-legend: 40px; }
+  .stage:has(.plain-switch) .notice {
+    --plain-switch: 40px;
+    --legends: max(26px, var(--soil-legend, 0px) + var(--tints-legend, 0px)); /* Room is kept for one. */
+    --under-switches: calc(var(--edge) + var(--map-switch, 44px) + var(--plain-switch) + var(--legends));
   }
-}
 
-/* The notice keeps below the switch and the legends. */
-@container (max-width: 620px) and (height > 420px) {
-  .stage:has(.plain-switch) .notice { top: 122px; }
-  .stage:has(.tints) .notice { top: 136px; }
-  .stage:has(.tints):has(.legend) .notice { top: 162px; }
-  @media (pointer: coarse) { .stage:has(.plain-switch) .notice { margin-top: 12px; } }
-}
+  /* A finger's bars are 12 pixels taller. */
+  @media (pointer: coarse) {
+    .notice { --map-switch: 56px; }
+    .zoom { top: calc(var(--edge) + 96px); }
+  }
 
-/* With less room it's as small as the line over the tools, and stands on that line or in its place. */
-@container (max-width: 620px) and (height <= 420px) {
-  .notice { position: relative; inset: auto; align-self: center; max-width: calc(100% - 24px); margin-bottom: 6px; padding: 3px 12px; translate: none; font-size: 12px; }
-  @container (height <= 340px) { .stage:has(.notice):has(.plain-switch) .hint { display: none; } }
-  @container (height <= 270px) { .stage:has(.notice) .hint { display: none; } }
-}
+  /* Short. A hanging notice needs 373, so a smaller one stands on the line over the tools. */
+  @container (height <= 420px) {
+    .notice { position: relative; align-self: center; max-width: calc(100% - 24px); margin-bottom: 6px; padding: 3px 12px; font-size: 12px; }
+  }
 
-/* Here the notebook's dots have to serve as the tints' legend, and a finger gets a mouse's buttons. */
-@container (max-width: 620px) and (height <= 270px) {
-  .tints { display: none; }
-  .stage:has(.plain-switch) :is(.switches, .clock) { top: 4px; }
-  .stage:has(.plain-switch) .tools { margin-bottom: 4px; }
-  .stage:has(.plain-switch) .bar { font-size: 14px; }
-  .stage:has(.plain-switch) .bar > button { min-width: 32px; min-height: 32px; padding-block: 0; font-size: 14px; }
-  .stage:has(.plain-switch) .bar > .icon { width: 32px; }
+  /* That needs 324 in an experiment, so there the notice takes the line's place. */
+  @container (height <= 340px) {
+    .stage:has(.plain-switch):has(.notice) .hint { display: none; }
+  }
+
+  /* A finger's bars need 278 even so, and move nearer the top and the bottom. */
+  @container (height <= 300px) {
+    @media (pointer: coarse) { .stage > * { --edge: 4px; } }
+  }
+
+  /*
+   * That needs 262, and a plain can be as short as 200. So any notice takes the line's place, the
+   * notebook's dots serve as the tints' legend, and an experiment's bars are as low as a mouse's.
+   */
+  @container (height <= 270px) {
+    .stage:has(.notice) .hint, .tints { display: none; }
+    .stage:has(.plain-switch) > * { --edge: 4px; }
+    .stage:has(.plain-switch) :is(.bar, .bar > button) { font-size: 14px; }
+    .stage:has(.plain-switch) .bar > button { min-width: 32px; min-height: 32px; padding-block: 0; }
+    .stage:has(.plain-switch) .bar > .icon { width: 32px; }
+  }
 }
 
 /* The notebook. */
@@ -175,6 +205,7 @@ dt i, .tints i { display: inline-block; width: 8px; height: 8px; margin-right: 8
 
 @media (hover: none) { .keys { display: none; } }
 
+/* In a narrow window, the notebook goes under the plain. */
 @media (max-width: 720px) and (orientation: portrait), (max-width: 560px) {
   main { grid-template: max(58%, 200px) minmax(0, 1fr) / minmax(0, 1fr); }
 }

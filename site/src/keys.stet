@@ -1,8 +1,12 @@
-// The keyboard's shortcuts, and the sheet that lists them.
+// The keyboard's shortcuts, the keys that work on the plain, and the sheet that lists them.
+import extra/gestures
 import widgets/dialog
 import widgets/shortcuts { Command }
 import ./controls
+import ./navigation
 import ./play
+import ./pointer
+import ./ring
 import ./tools { Tool }
 
 type Action = pick_up(Tool) | soil | next_plain | pause | fast | help
@@ -19,6 +23,9 @@ const commands: List<Command<Action>> = [
   Command { id: :help, label: "List these keys", keys: "?" },
 ]
 
+// An arrow moves the ring by this share of what it would move the view.
+const share_of_a_pan = 0.25
+
 var listener = shortcuts.Listener()
 var shows_sheet = false
 
@@ -33,6 +40,25 @@ pub fn press(event: KeyEvent) {
     :fast => controls.set_pace(if controls.pace == :fast { :steady } else { :fast })
     :help => @shows_sheet = true
   }
+}
+
+// The arrows move the ring, and Enter uses the tool there. Move has no ring, so its arrows move the
+// view.
+pub fn press_on_plain(event: KeyEvent) {
+  if event.key == "Enter" and ring.pixel is some((x, y)) { pointer.click_tool(x, y) }
+
+  motion = gestures.key(event, navigation.viewport.width, navigation.viewport.height) else return
+  event.prevent_default()
+  if controls.tool == :look or motion.scale != 1.0 {
+    navigation.follow(motion)
+  } else {
+    ring.nudge(-motion.dx * share_of_a_pan, -motion.dy * share_of_a_pan)
+  }
+}
+
+// The ring appears when Tab brings the focus to the canvas, but not when a finger does.
+pub fn lift_on_plain(event: KeyEvent) {
+  if event.key == "Tab" { ring.nudge(0.0, 0.0) }
 }
 
 pub view KeysButton() {

@@ -4,7 +4,8 @@ import gpu
 import graphics
 import ./controls { Input }
 import ./marker { Marker }
-import ./pointer
+import ./navigation
+import ./ring
 import ./scene { Scene }
 import ./study { Comparison, Ending, Study }
 import ./world { Readings }
@@ -134,14 +135,14 @@ fn end_experiment(edit study: Study, edit scene: Scene, ending: Ending) {
 
 fn show(edit scene: Scene, study: Study, canvas: HTMLCanvasElement, seconds: F64) {
   graphics.resize_to_display(canvas, most_pixels)
-  pointer.resize(F64(canvas.client_width), F64(canvas.client_height))
+  navigation.resize(F64(canvas.client_width), F64(canvas.client_height))
   scene.follow(study, if controls.pace == :paused { 0.0 } else { seconds })
   scene.tint(if controls.showing == :difference { study.changes() } else { none })
   scene.fade_soil_map(controls.shows_soil, seconds)
-  scene.draw(canvas, controls.showing, pointer.outlook.camera(), tool_marker())
+  scene.draw(canvas, controls.showing, navigation.viewport.camera(), tool_marker())
 }
 
 fn tool_marker() -> Marker? {
   if not controls.is_tool_in_hand { return none }
-  Marker { at: try pointer.place, reach: controls.tool.reach }
+  Marker { at: try ring.place, reach: controls.tool.reach }
 }

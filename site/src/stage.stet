@@ -3,10 +3,13 @@ import browser
 import extra/zoomable/buttons
 import ./clock_bar { ClockBar }
 import ./controls
+import ./keys
 import ./map_switch { MapSwitch }
+import ./navigation
 import ./plain_switch { PlainSwitch }
 import ./play { Graphics }
 import ./pointer
+import ./ring
 import ./tool_bar { ToolBar }
 import ./world { Life }
 
@@ -27,12 +30,12 @@ pub view Stage() {
       on.pointermove={pointer.move(event)}
       on.pointerup={pointer.lift(event)}
       on.pointercancel={pointer.cancel(event)}
-      on.pointerleave={pointer.leave()}
+      on.pointerleave={ring.hide()}
       on.contextmenu={event.prevent_default()}
-      on.wheel.prevent={pointer.turn_wheel(event)}
-      on.keydown={pointer.press_key(event)}
-      on.keyup={pointer.lift_key(event)}
-      on.blur={pointer.leave()}
+      on.wheel.prevent={navigation.turn_wheel(event)}
+      on.keydown={keys.press_on_plain(event)}
+      on.keyup={keys.lift_on_plain(event)}
+      on.blur={ring.hide()}
     ></canvas>
     if trouble(play.graphics_card) is some(words) {
       <p class="notice" role="alert">{words}</p>
@@ -49,9 +52,9 @@ pub view Stage() {
     <ToolBar/>
     <div class="zoom">
       <buttons.Buttons
-        can_zoom_in={pointer.outlook.can_zoom_in()}
-        can_zoom_out={pointer.outlook.can_zoom_out()}
-        on.zoom={pointer.zoom_by(value)}
+        can_zoom_in={navigation.viewport.can_zoom_in()}
+        can_zoom_out={navigation.viewport.can_zoom_out()}
+        on.zoom={navigation.zoom_by(value)}
       />
     </div>
   </div>

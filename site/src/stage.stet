@@ -6,6 +6,7 @@ import ./controls
 import ./keys
 import ./map_switch { MapSwitch }
 import ./navigation
+import ./pinch
 import ./plain_switch { PlainSwitch }
 import ./play { Graphics }
 import ./pointer
@@ -16,9 +17,9 @@ import ./world { Life }
 pub view Stage() {
   <div
     class="stage"
-    on.pointerdown={pointer.count_finger(event)}
-    on.pointerup={pointer.forget_finger(event)}
-    on.pointercancel={pointer.forget_finger(event)}
+    on.pointerdown={pinch.add_finger(event)}
+    on.pointerup={pinch.remove_finger(event)}
+    on.pointercancel={pinch.remove_finger(event)}
   >
     <canvas
       role="application"

@@ -16,9 +16,8 @@ pub table Showing | label: Str {
   difference      | "Difference"
 }
 
-// A mouse gives its order as it goes down, before anyone knows whether it will be dragged. So
-// `clicked` comes afterward, and says that the last order was a click's, a tap's or Enter's.
-pub type Input = order(Order) | clicked | start_experiment | end_experiment(Ending)
+// `end_of_click` is for refusal.stet, and the world ignores it.
+pub type Input = order(Order) | end_of_click | start_experiment | end_experiment(Ending)
 
 pub var pace = Pace.steady
 pub var tool = Tool.graze
@@ -27,13 +26,6 @@ pub var showing = Showing.mine
 
 // The control is only for looking at, so there every tool but Move is put down.
 pub live is_tool_in_hand = @tool != :look and @showing != :control
-
-// The line over the tools.
-pub live hint: Str = match @showing {
-  :control => "The control is left alone."
-  _ if say_too_close.running => "Too close to a fresh hollow."
-  else => @tool.hint
-}
 
 var inputs: List<Input> = []
 
@@ -51,7 +43,7 @@ pub fn show_next() {
 
 pub fn give(order: Order) { @inputs.push(:order(order)) }
 
-pub fn finish_click() { @inputs.push(:clicked) }
+pub fn end_click() { @inputs.push(:end_of_click) }
 
 pub fn start_experiment() { @inputs.push(:start_experiment) }
 
@@ -68,10 +60,4 @@ pub fn aim_as_ordered(take aim: Conditions) -> Conditions {
   }
 
   aim
-}
-
-pub action say_too_close() {
-  restart if running
-
-  await sleep(3s)
 }

@@ -5,6 +5,7 @@ import graphics
 import ./controls { Input }
 import ./marker { Marker }
 import ./navigation
+import ./refusal
 import ./ring
 import ./scene { Scene }
 import ./study { Comparison, Ending, Study }
@@ -79,7 +80,7 @@ fn take_readings(study: Study) {
 
 fn run_until_gpu_is_lost(edit study: Study, canvas: HTMLCanvasElement) {
   card = @graphics_card
-  var scene = Scene(), days_owed = 0.5, next_reading = 0.0, was_too_close = false
+  var scene = Scene(), days_owed = 0.5, next_reading = 0.0, refusals = refusal.Listener()
   var last_frame = await Window.next_frame(), last_pace = controls.pace
   loop {
     now = await Window.next_frame()
@@ -89,12 +90,10 @@ fn run_until_gpu_is_lost(edit study: Study, canvas: HTMLCanvasElement) {
 
     inputs = controls.take_inputs()
     for input in inputs {
+      refusals.hear(input, study)
       match input {
-        :order(order) => {
-          was_too_close = study.is_too_close(order)
-          study.obey(order)
-        }
-        :clicked => if was_too_close { controls.say_too_close() }
+        :order(order) => study.obey(order)
+        :end_of_click => {}
         :start_experiment => start_experiment(edit study, edit scene)
         :end_experiment(ending) => end_experiment(edit study, edit scene, ending)
       }

@@ -43,7 +43,7 @@ pub fn lift(event: PointerEvent) {
   if not is_tap { return }
   match @purpose {
     :move_view => {}
-    :tool_by_mouse(gave_order) => if gave_order { controls.finish_click() }
+    :tool_by_mouse(gave_order) => if gave_order { controls.end_click() }
     :tool_by_finger => click_tool(event.x, event.y)
   }
 }
@@ -60,7 +60,7 @@ fn drag_tool(motion: Motion) {
 
 // A tap, or Enter, is a whole click at once.
 pub fn click_tool(x: F64, y: F64) {
-  if use_tool(x, y) { controls.finish_click() }
+  if use_tool(x, y) { controls.end_click() }
 }
 
 // Returns whether that gave an order. There's none in a pinch, on Control, with Move, or where the

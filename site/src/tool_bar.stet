@@ -1,11 +1,19 @@
 // The buttons that choose a tool, and a line on how to use the chosen one.
 import icons { Icon }
 import ./controls
+import ./refusal
 import ./tools { Tool }
+
+// The line over the tools.
+live line: Str = match controls.showing {
+  :control => "The control is left alone."
+  _ if refusal.is_being_told => refusal.words
+  else => controls.tool.hint
+}
 
 pub view ToolBar() {
   <div class="tools">
-    <p class="hint" aria-live="polite">{controls.hint}</p>
+    <p class="hint" aria-live="polite">{@line}</p>
     <div class="bar" role="group" aria-label="Tools">
       for tool in Tool.all {
         <button

@@ -2,7 +2,7 @@
 import browser
 import gpu
 import graphics
-import ./controls { Input }
+import ./controls { Input, Pace }
 import ./marker { Marker }
 import ./navigation
 import ./refusal
@@ -80,40 +80,62 @@ fn take_readings(study: Study) {
 
 fn run_until_gpu_is_lost(edit study: Study, canvas: HTMLCanvasElement) {
   card = @graphics_card
-  var scene = Scene(), days_owed = 0.5, next_reading = 0.0, refusals = refusal.Listener()
-  var last_frame = await Window.next_frame(), last_pace = controls.pace
+  var scene = Scene(), refusals = refusal.Listener()
+  var timekeeper = Timekeeper { last_frame: await Window.next_frame() }
+  var reader = Reader { last_pace: controls.pace }
   loop {
     now = await Window.next_frame()
     if @graphics_card != card { return take_readings(study) }
-    seconds = min((now - last_frame) / 1000.0, longest_frame)
-    last_frame = now
 
-    inputs = controls.take_inputs()
-    for input in inputs {
-      refusals.hear(input, study)
-      match input {
-        :order(order) => study.obey(order)
-        :end_of_click => {}
-        :start_experiment => start_experiment(edit study, edit scene)
-        :end_experiment(ending) => end_experiment(edit study, edit scene, ending)
-      }
-    }
-
-    days_owed += min(seconds * controls.pace.days_a_second, most_days_in_a_frame)
-    while days_owed >= 1.0 {
-      study.pass_day()
-      days_owed -= 1.0
-    }
-
-    // A pause shows the day that it stopped on at once.
-    if now >= next_reading or not inputs.is_empty() or controls.pace != last_pace {
-      take_readings(study)
-      next_reading = now + seconds_between_readings * 1000.0
-      last_pace = controls.pace
-    }
-
+    had_inputs = obey_inputs(edit study, edit scene, edit refusals)
+    seconds = timekeeper.catch_up(edit study, now)
+    reader.read_if_due(study, now, had_inputs)
     show(edit scene, study, canvas, seconds)
   }
+}
+
+// At the steady pace a frame is worth just about one day. If nothing were owed at first, a frame
+// that came a little early would pass no day, and the next would pass two. Half a day absorbs that.
+type Timekeeper { last_frame: F64, days_owed: F64 = 0.5 }
+
+// Passes the days that have fallen due since the last frame, and returns the seconds since then.
+fn Timekeeper.catch_up(edit self, edit study: Study, now: F64) -> F64 {
+  seconds = min((now - @last_frame) / 1000.0, longest_frame)
+  @last_frame = now
+  @days_owed += min(seconds * controls.pace.days_a_second, most_days_in_a_frame)
+  while @days_owed >= 1.0 {
+    study.pass_day()
+    @days_owed -= 1.0
+  }
+
+  seconds
+}
+
+type Reader { last_pace: Pace, next_reading: F64 = 0.0 }
+
+// An order shows at once, and so does the day that a pause stopped on.
+fn Reader.read_if_due(edit self, study: Study, now: F64, had_inputs: Bool) {
+  if now >= @next_reading or had_inputs or controls.pace != @last_pace {
+    take_readings(study)
+    @next_reading = now + seconds_between_readings * 1000.0
+    @last_pace = controls.pace
+  }
+}
+
+// Returns whether any were waiting.
+fn obey_inputs(edit study: Study, edit scene: Scene, edit refusals: refusal.Listener) -> Bool {
+  inputs = controls.take_inputs()
+  for input in inputs {
+    refusals.hear(input, study)
+    match input {
+      :order(order) => study.obey(order)
+      :end_of_click => {}
+      :start_experiment => start_experiment(edit study, edit scene)
+      :end_experiment(ending) => end_experiment(edit study, edit scene, ending)
+    }
+  }
+
+  not inputs.is_empty()
 }
 
 // A button may be pressed again before the next frame, and then only its first press counts.

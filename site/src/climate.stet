@@ -86,30 +86,22 @@ pub fn Climate.pass_day(edit self) {
     slope: @aim.slope,
   }
 
+  // A drought that's waiting is ordered afresh each day, and so starts when the rain arrives.
   if @stage() == :waiting { @start_drought() }
 }
 
 // Returns the drought as it is a day later, or none if it's over.
 fn Drought.move_slider(self, edit slider: Rainfall) -> Drought? {
-  goal = match @stage {
+  (goal, next): (Rainfall, Stage?) = match @stage {
     :waiting => return self
-    :drying => min(depth_of_drought, @usual)
-    :recovering => max(height_of_recovery, @usual)
-    :settling => @usual
+    :drying => (min(depth_of_drought, @usual), :recovering)
+    :recovering => (max(height_of_recovery, @usual), :settling)
+    :settling => (@usual, none)
   }
 
   days = @days + 1
   if days % days_for_each_millimeter_of_drought == 0 { slider = toward(slider, goal, 1) }
-  if slider != goal { Drought { ..self, days } } else { @next_stage() }
-}
-
-fn Drought.next_stage(self) -> Drought? {
-  match @stage {
-    :waiting => Drought { stage: :drying, usual: @usual }
-    :drying => Drought { stage: :recovering, usual: @usual }
-    :recovering => Drought { stage: :settling, usual: @usual }
-    :settling => none
-  }
+  if slider != goal { Drought { ..self, days } } else { Drought { stage: try next, usual: @usual } }
 }
 
 fn toward(from: Rainfall, goal: Rainfall, step: Size) -> Rainfall {

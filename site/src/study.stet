@@ -109,7 +109,7 @@ spec fn Experiment.is_a_day_after(self, dawn: Experiment, mine: World) -> Bool {
 // Catches up with the student's world, which has just passed a day.
 fn Experiment.pass_day(edit self, mine: World) {
   @control.pass_day()
-  day = @control.day() - @start.day()
+  day = @days()
   if day == @record.next_day() { @record.add(measure(day, mine, @control)) }
 }
 

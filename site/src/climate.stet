@@ -12,8 +12,8 @@ const height_of_recovery = 900
 
 // A drought waits for the rain to reach the slider. It then dries the plain slowly, brings back
 // more rain than it had, and settles to the rain that it began with.
-pub type Stage = waiting | drying | recovering | settling
-data Drought { stage: Stage, usual: Rainfall, days: Size = 0 }
+pub type Phase = waiting | drying | recovering | settling
+data Drought { phase: Phase, usual: Rainfall, days: Size = 0 }
 
 pub type Climate {
   pub readonly now: Conditions,
@@ -22,7 +22,7 @@ pub type Climate {
 }
   // Once a drought is under way the rain keeps up with the slider, whose goal is still ahead.
   claim if @drought is some(drought) {
-    match drought.stage {
+    match drought.phase {
       :waiting => true
       :drying => @now.rainfall == @aim.rainfall >= min(depth_of_drought, drought.usual)
       :recovering => @now.rainfall == @aim.rainfall <= max(height_of_recovery, drought.usual)
@@ -34,7 +34,7 @@ pub fn Climate.new(conditions: Conditions) -> Climate {
   Climate { now: conditions, aim: conditions }
 }
 
-pub fn Climate.stage(self) -> Stage? { @drought?.stage }
+pub fn Climate.phase(self) -> Phase? { @drought?.phase }
 
 // This takes the rain back from a drought that's running.
 pub fn Climate.set_rainfall(edit self, rainfall: Rainfall) {
@@ -45,8 +45,8 @@ pub fn Climate.set_rainfall(edit self, rainfall: Rainfall) {
 pub fn Climate.set_slope(edit self, slope: Slope) { @aim.slope = slope }
 
 pub fn Climate.start_drought(edit self) {
-  stage: Stage = if @now.rainfall == @aim.rainfall { :drying } else { :waiting }
-  @drought = Drought { stage, usual: @aim.rainfall }
+  phase: Phase = if @now.rainfall == @aim.rainfall { :drying } else { :waiting }
+  @drought = Drought { phase, usual: @aim.rainfall }
 }
 
 pub fn Climate.stop_drought(edit self) { @drought = none }
@@ -57,19 +57,19 @@ pub fn Climate.stop_drought(edit self) { @drought = none }
 pub spec fn Climate.is_a_day_after(self, dawn: Climate) -> Bool {
   @now.slope == @aim.slope == dawn.aim.slope
     and @now.rainfall - dawn.now.rainfall == (@aim.rainfall - dawn.now.rainfall).clamp(-2, 2)
-    and (if dawn.stage() is none { @aim == dawn.aim and @stage() is none })
-    and (if dawn.stage() == :waiting { @aim == dawn.aim and @has_a_new_drought() })
+    and (if dawn.phase() is none { @aim == dawn.aim and @phase() is none })
+    and (if dawn.phase() == :waiting { @aim == dawn.aim and @has_a_new_drought() })
 }
 
 // Whether a drought has yet to move the slider, and is waiting just if the rain hasn't reached it.
 pub spec fn Climate.has_a_new_drought(self) -> Bool {
-  stage: Stage = if @now.rainfall == @aim.rainfall { :drying } else { :waiting }
-  @drought == Drought { stage, usual: @aim.rainfall, days: 0 }
+  phase: Phase = if @now.rainfall == @aim.rainfall { :drying } else { :waiting }
+  @drought == Drought { phase, usual: @aim.rainfall, days: 0 }
 }
 
 // Whether the day's rain went no other way than the drought's button said at dawn.
 pub spec fn Climate.is_as_announced(self, dawn: Climate) -> Bool {
-  match dawn.stage() {
+  match dawn.phase() {
     some(:drying) | some(:settling) => @now.rainfall <= dawn.now.rainfall
     some(:recovering) => @now.rainfall >= dawn.now.rainfall
     else => true
@@ -87,12 +87,12 @@ pub fn Climate.pass_day(edit self) {
   }
 
   // A drought that's waiting is ordered afresh each day, and so starts when the rain arrives.
-  if @stage() == :waiting { @start_drought() }
+  if @phase() == :waiting { @start_drought() }
 }
 
 // Returns the drought as it is a day later, or none if it's over.
 fn Drought.move_slider(self, edit slider: Rainfall) -> Drought? {
-  (goal, next): (Rainfall, Stage?) = match @stage {
+  (goal, next): (Rainfall, Phase?) = match @phase {
     :waiting => return self
     :drying => (min(depth_of_drought, @usual), :recovering)
     :recovering => (max(height_of_recovery, @usual), :settling)
@@ -101,7 +101,7 @@ fn Drought.move_slider(self, edit slider: Rainfall) -> Drought? {
 
   days = @days + 1
   if days % days_for_each_millimeter_of_drought == 0 { slider = toward(slider, goal, 1) }
-  if slider != goal { Drought { ..self, days } } else { Drought { stage: try next, usual: @usual } }
+  if slider != goal { Drought { ..self, days } } else { Drought { phase: try next, usual: @usual } }
 }
 
 fn toward(from: Rainfall, goal: Rainfall, step: Size) -> Rainfall {

@@ -19,18 +19,18 @@ test "a drought falls to 100 mm, rises to 900 and settles where it began" {
   var climate = climate_of(600)
   climate.start_drought()
   climate.pass_days(500 * 3)
-  expect climate.now.rainfall == 100 and climate.stage() == :recovering
+  expect climate.now.rainfall == 100 and climate.phase() == :recovering
   climate.pass_days(800 * 3)
-  expect climate.now.rainfall == 900 and climate.stage() == :settling
+  expect climate.now.rainfall == 900 and climate.phase() == :settling
   climate.pass_days(300 * 3)
-  expect climate.now.rainfall == 600 and climate.stage() is none
+  expect climate.now.rainfall == 600 and climate.phase() is none
 }
 
 test "a drought ends from any rainfall" (rainfall: Rainfall) {
   var climate = climate_of(rainfall)
   climate.start_drought()
   climate.pass_days(6000)
-  expect climate.now.rainfall == rainfall and climate.stage() is none
+  expect climate.now.rainfall == rainfall and climate.phase() is none
 }
 
 test "a drought that waits goes just as one that's ordered when the rain arrives" (
@@ -42,7 +42,7 @@ test "a drought that waits goes just as one that's ordered when the rain arrives
   var early = copy patient
   early.start_drought()
   while patient.now.rainfall != to {
-    expect early.stage() == :waiting and (early.now, early.aim) == (patient.now, patient.aim)
+    expect early.phase() == :waiting and (early.now, early.aim) == (patient.now, patient.aim)
     early.pass_day()
     patient.pass_day()
   }
@@ -52,12 +52,12 @@ test "a drought that waits goes just as one that's ordered when the rain arrives
 }
 
 test "choosing the rain ends a drought, and choosing the slope doesn't" {
-  (rainfall, stage) = each((600, Stage.drying), (300, Stage.waiting))
+  (rainfall, phase) = each((600, Phase.drying), (300, Phase.waiting))
   var climate = climate_of(600)
   climate.set_rainfall(rainfall)
   climate.start_drought()
   climate.set_slope(0)
-  expect climate.stage() == stage
+  expect climate.phase() == phase
   climate.set_rainfall(700)
-  expect climate.stage() is none
+  expect climate.phase() is none
 }

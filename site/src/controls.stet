@@ -25,7 +25,7 @@ pub var shows_soil = false
 pub var showing = Showing.mine
 
 // The control is only for looking at, so there every tool but Move is put down.
-pub live is_tool_in_hand = @tool != :look and @showing != :control
+pub live is_tool_in_hand = @tool != :move and @showing != :control
 
 var inputs: List<Input> = []
 

@@ -1,6 +1,8 @@
 import shading { vec2 }
 import test_tabs { BrowserTab, css, wait }
-import ./helpers { Hand, figures, middle, on_canvas, open_page, order, play_until, wait_for_frame }
+import ./helpers {
+  Hand, experiment_figures, middle, on_canvas, open_page, order, play_until, wait_for_frame,
+}
 
 with test_tabs
 
@@ -32,16 +34,16 @@ test "a double click on Go back leaves the true start" {
   set_time_limit(15m)
   tab = answer_on_day_ten(each("Dig", "Graze"), "Go back to the start")
   order(tab, "Start an experiment")
-  expect figures(tab)[1] == "40.7%"
+  expect experiment_figures(tab)[1] == "40.7%"
   play_until(tab, 200)
-  expect figures(tab)[1] == "40.6%"
+  expect experiment_figures(tab)[1] == "40.6%"
 }
 
 test "a double click on Cancel doesn't call the goats" {
   set_time_limit(15m)
   tab = answer_on_day_ten("Graze", "Cancel")
   play_until(tab, 200)
-  expect figures(tab)[3..] == ["0", "0"]
+  expect experiment_figures(tab)[3..] == ["0", "0"]
 }
 
 test "a double click on Keep my plain doesn't call the goats" {
@@ -49,7 +51,7 @@ test "a double click on Keep my plain doesn't call the goats" {
   tab = answer_on_day_ten("Graze", "Keep my plain")
   order(tab, "Start an experiment")
   play_until(tab, 200)
-  expect figures(tab)[1] == "40.5%"
+  expect experiment_figures(tab)[1] == "40.5%"
 }
 
 test "a double click on Close digs nothing, and a click a second later does" {
@@ -57,12 +59,12 @@ test "a double click on Close digs nothing, and a click a second later does" {
   tab = open_experiment("Dig")
   tab.click("Keyboard shortcuts")
   double_click(tab, "Close")
-  expect figures(tab)[4] == "0"
+  expect experiment_figures(tab)[4] == "0"
 
   wait(1s)
   Hand.mouse.press(tab, on_canvas(tab, vec2(84, 28)))
   wait_for_frame()
-  expect figures(tab)[4] == "24"
+  expect experiment_figures(tab)[4] == "24"
 }
 
 // Presses a point of the window, whatever is there, and drags this far to the right.
@@ -127,7 +129,7 @@ test "a press is a separate one if it's over half a second later, or over 40 pix
     wait(gap)
     press_window(tab, hand, x + slip, y)
     wait(200ms)
-    expect (figures(tab)[4] != "0") == is_separate
+    expect (experiment_figures(tab)[4] != "0") == is_separate
     tab.press_in("End the experiment", "enter")
     tab.press_in("Go back to the start", "enter")
     wait(200ms)

@@ -39,10 +39,10 @@ pub view ExperimentPanel(comparison: Comparison?) {
 view Figures(now: Comparison) {
   <h2 class="reading">"Experiment" <span>"Day {now.days.with_commas()}"</span></h2>
   <dl>
-    <div><dt><i class="mine"></i>"My cover"</dt><dd>{in_percent(now.my_cover)}</dd></div>
+    <div><dt><i class="mine"></i>"My cover"</dt><dd>{describe_cover(now.my_cover)}</dd></div>
     <div>
       <dt><i class="control"></i>"The control's cover"</dt>
-      <dd>{in_percent(now.control_cover)}</dd>
+      <dd>{describe_cover(now.control_cover)}</dd>
     </div>
     <div>
       <dt><i class="gained"></i>"Plots gained"</dt><dd>{now.tally.gained.with_commas()}</dd>
@@ -51,7 +51,8 @@ view Figures(now: Comparison) {
   </dl>
 }
 
-fn in_percent(tenths: Size) -> Text { "{tenths / 10}.{tenths % 10}%" }
+// A cover is in tenths of a percent.
+fn describe_cover(cover: Size) -> Text { "{cover / 10}.{cover % 10}%" }
 
 view EndDialog(on.close) {
   fn end(ending: Ending) {

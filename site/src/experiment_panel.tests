@@ -1,8 +1,8 @@
 import shading { vec2 }
 import test_tabs { BrowserTab, TestColor, css, role, wait }
 import ./helpers {
-  Hand, colors_from, drawn, end_experiment, figures, look, open_page, order, pass_days, play_until,
-  use_tool, wait_for_frame,
+  Hand, colors_from, drawn, end_experiment, experiment_figures, look, open_page, order, pass_days,
+  play_until, use_tool, wait_for_frame,
 }
 
 with test_tabs
@@ -10,13 +10,13 @@ with test_tabs
 test "the figures follow a dig in a pause, and the chart and the download follow the days" {
   set_time_limit(15m)
   tab = open_page(is_paused: true)
-  expect figures(tab) == [] and tab.texts(css(".ledger h2 span")) == ["753 mm"]
+  expect experiment_figures(tab) == [] and tab.texts(css(".ledger h2 span")) == ["753 mm"]
   order(tab, "Start an experiment")
-  expect figures(tab) == ["Day 0", "40.7%", "40.7%", "0", "0"]
+  expect experiment_figures(tab) == ["Day 0", "40.7%", "40.7%", "0", "0"]
 
   use_tool(tab, "Dig", vec2(84, 28))
   wait_for_frame()
-  expect figures(tab) == ["Day 0", "40.6%", "40.7%", "0", "24"]
+  expect experiment_figures(tab) == ["Day 0", "40.6%", "40.7%", "0", "24"]
   expect drawn(tab, "mine") == ["32.0,23.5", "32.0,23.5"]
 
   play_until(tab, 365)
@@ -62,7 +62,7 @@ test "an experiment can be started, kept going and ended by the keyboard alone" 
 
   for key in ["p", "enter", "shift+tab", "shift+tab", "enter"] { tab.press(key) }
   wait_for_frame()
-  expect figures(tab) == [] and tab.is_focused("Start an experiment")
+  expect experiment_figures(tab) == [] and tab.is_focused("Start an experiment")
   expect tab.attribute("Play", "aria-pressed") == "true"
 }
 
@@ -108,7 +108,7 @@ test "orders that pile up while the GPU is away are obeyed in turn, and a second
   use_tool(tab, "Dig", vec2(84, 28))
   tab.click("Start an experiment")
   wait(2500ms)
-  expect figures(tab) == ["Day 0", "40.6%", "40.7%", "0", "24"]
+  expect experiment_figures(tab) == ["Day 0", "40.6%", "40.7%", "0", "24"]
 
   tab.lose_gpu(missing_for: 1s)
   wait(200ms)
@@ -116,5 +116,5 @@ test "orders that pile up while the GPU is away are obeyed in turn, and a second
   wait(2500ms)
   tab.click("Start an experiment")
   wait(200ms)
-  expect figures(tab) == ["Day 0", "40.6%", "40.6%", "0", "0"]
+  expect experiment_figures(tab) == ["Day 0", "40.6%", "40.6%", "0", "0"]
 }

@@ -181,7 +181,9 @@ pub fn play_until(tab: BrowserTab, day: Size, section: Str = "experiment") {
 }
 
 // The day, my cover and the control's, and the plots gained and lost.
-pub fn figures(tab: BrowserTab) -> List<Text> { tab.texts(css(".experiment :is(h2 span, dd)")) }
+pub fn experiment_figures(tab: BrowserTab) -> List<Text> {
+  tab.texts(css(".experiment :is(h2 span, dd)"))
+}
 
 pub const opening_question =
   "Lower the rain and then raise it. Does the grass come back the way that it went?"

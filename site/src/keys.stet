@@ -15,7 +15,7 @@ const commands: List<Command<Action>> = [
   Command { id: :pick_up(:graze), label: "Graze", keys: "g" },
   Command { id: :pick_up(:sow), label: "Sow", keys: "s" },
   Command { id: :pick_up(:dig), label: "Dig", keys: "d" },
-  Command { id: :pick_up(:look), label: "Move about", keys: "m" },
+  Command { id: :pick_up(:move), label: "Move about", keys: "m" },
   Command { id: :soil, label: "Show or hide the soil water", keys: "w" },
   Command { id: :next_plain, label: "In an experiment, switch the plain", keys: "c" },
   Command { id: :pause, label: "Pause or play", keys: "p" },
@@ -49,7 +49,7 @@ pub fn press_on_plain(event: KeyEvent) {
 
   motion = gestures.key(event, navigation.viewport.width, navigation.viewport.height) else return
   event.prevent_default()
-  if controls.tool == :look or motion.scale != 1.0 {
+  if controls.tool == :move or motion.scale != 1.0 {
     navigation.follow(motion)
   } else {
     ring.nudge(-motion.dx * share_of_a_pan, -motion.dy * share_of_a_pan)

@@ -1,6 +1,6 @@
 import test_tabs { BrowserTab, css, open_tab, wait }
 import ./helpers {
-  dig_twenty, end_experiment, figures, open_page, order, play_until, wait_for_frame,
+  dig_twenty, end_experiment, experiment_figures, open_page, order, play_until, wait_for_frame,
 }
 import ./world { World }
 
@@ -27,7 +27,7 @@ test "during an experiment, the control's account is beside mine" with test_tabs
   tab.type("Rainfall", "200")
   dig_twenty(tab)
   play_until(tab, 1095)
-  expect figures(tab) == ["Day 1,095", "5.0%", "2.4%", "871", "384"]
+  expect experiment_figures(tab) == ["Day 1,095", "5.0%", "2.4%", "871", "384"]
   expect tab.texts(css(".ledger h2 span, .headings span")) == ["1,484 mm", "Mine", "Control"]
   expect tab.texts(css(".ledger dl > div")) == [
     "Used by plants 676 mm 586 mm on the control",

@@ -1,8 +1,9 @@
 import shading { Vec2, vec2 }
 import test_tabs { BrowserTab, TestColor, css, wait }
 import ./helpers {
-  Hand, color_of, colors_along, colors_from, dig_twenty, end_experiment, figures, is_water, look,
-  open_page, order, pass_days, play_until, point_at, twenty_places, use_tool, wait_for_beat,
+  Hand, color_of, colors_along, colors_from, dig_twenty, end_experiment, experiment_figures,
+  is_water, look, open_page, order, pass_days, play_until, point_at, twenty_places, use_tool,
+  wait_for_beat,
 }
 
 with test_tabs
@@ -26,7 +27,7 @@ test "the control has no hollows and takes no tools, and keeping my plain drops 
   tab.type("Rainfall", "200")
   dig_twenty(tab)
   play_until(tab, 1095)
-  (mine, measured) = (picture(tab), figures(tab))
+  (mine, measured) = (picture(tab), experiment_figures(tab))
   expect chosen(tab) == ["Mine"]
 
   tab.press("c")
@@ -37,7 +38,7 @@ test "the control has no hollows and takes no tools, and keeping my plain drops 
   for tool in ["Graze", "Sow", "Dig"] {
     use_tool(tab, tool, vec2(35, 60))
     point_at(tab, vec2(35, 60))
-    expect picture(tab) == control and figures(tab) == measured
+    expect picture(tab) == control and experiment_figures(tab) == measured
   }
 
   tab.click("Mine")
@@ -135,12 +136,12 @@ test "an experiment outlasts a lost GPU, and can still go back" {
   order(tab, "Start an experiment")
   use_tool(tab, "Dig", vec2(14, 33))
   play_until(tab, 30)
-  measured = figures(tab)
+  measured = experiment_figures(tab)
   tab.click("Control")
   tab.lose_gpu(missing_for: 1s)
   wait(2100ms)
   look(tab)
-  expect figures(tab) == measured and chosen(tab) == ["Control"]
+  expect experiment_figures(tab) == measured and chosen(tab) == ["Control"]
   expect not is_water(color_of(tab, vec2(14, 34.2)))
 
   tab.click("Mine")

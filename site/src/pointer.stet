@@ -28,7 +28,7 @@ pub fn press(event: PointerEvent) {
 }
 
 fn begin(event: PointerEvent, is_alone: Bool) -> Purpose {
-  if not is_alone or event.button != 0 or controls.tool == :look { return :move_view }
+  if not is_alone or event.button != 0 or controls.tool == :move { return :move_view }
   if event.touch { :tool_by_finger } else { :tool_by_mouse(use_tool(event.x, event.y)) }
 }
 

@@ -1,8 +1,8 @@
 import shading { vec2 }
 import test_tabs { BrowserTab, TestColor, css, wait }
 import ./helpers {
-  Hand, Pixel, colors_along, colors_from, figures, look, middle, on_canvas, open_page, order,
-  pass_days, point_at, wait_for_beat,
+  Hand, Pixel, colors_along, colors_from, experiment_figures, look, middle, on_canvas, open_page,
+  order, pass_days, point_at, wait_for_beat,
 }
 import ./tools { Tool }
 
@@ -103,21 +103,21 @@ fn picture_after(tool: Tool, steps: fn(BrowserTab)) -> List<TestColor> {
 
 test "the keys do just what the mouse does, with every tool" {
   set_time_limit(60m)
-  untouched = picture_after(:look, tab => tab.click("Zoom in"))
+  untouched = picture_after(:move, tab => tab.click("Zoom in"))
   for tool in Tool.all {
     by_mouse = picture_after(tool, tab => {
       tab.click("Zoom in")
       Hand.mouse.press(
         tab,
         (504.0, 224.0),
-        drag_to: if tool == :look { (420.0, 280.0) } else { none },
+        drag_to: if tool == :move { (420.0, 280.0) } else { none },
       )
     })
 
     by_keys = picture_after(tool, tab => {
       tab.focus("Pause")
       for key in ["shift+tab", "+"] { tab.press(key) }
-      for _ in 0..(if tool == :look { 1 } else { 4 }) {
+      for _ in 0..(if tool == :move { 1 } else { 4 }) {
         for key in ["right", "up"] { tab.press(key) }
       }
 
@@ -139,7 +139,7 @@ fn open_phone_to_dig() -> BrowserTab {
 
 fn plots_lost(tab: BrowserTab) -> Text {
   wait(100ms)
-  figures(tab)[4]
+  experiment_figures(tab)[4]
 }
 
 test "a pinch with one finger on Sow digs nothing, and a drag afterward does" {

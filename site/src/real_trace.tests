@@ -18,7 +18,7 @@ fn spans(line: [Mark], least: Int, most: Int) -> Bool {
 }
 
 // A mark's millimeters, and its cover as the page rounds it.
-fn figures(mark: Mark) -> (Int, Int) { (mark.rainfall, percent(mark.cover)) }
+fn rain_and_percent(mark: Mark) -> (Int, Int) { (mark.rainfall, percent(mark.cover)) }
 
 test "a rise that came before the decline is no recovery from it" {
   set_time_limit(8m)
@@ -34,7 +34,7 @@ test "a rise with no decline before it moves only the dot" {
   var world = World()
   chart = follow(edit world, [:set_rainfall(800)], 365)
   expect chart.decline == [] and chart.recovery == []
-  expect figures(chart.now) == (800, 54)
+  expect rain_and_percent(chart.now) == (800, 54)
 }
 
 test "what a change of slope does to the grass isn't drawn as a decline" {
@@ -44,7 +44,7 @@ test "what a change of slope does to the grass isn't drawn as a decline" {
   chart = follow(edit world, [:set_slope(0)], 730)
   expect spans(chart.decline, 630, 640) and chart.decline.all(mark => 400 <= mark.cover <= 410)
   expect chart.recovery == [] and finding(chart.widest_gap) == opening_question
-  expect figures(chart.now) == (630, 51)
+  expect rain_and_percent(chart.now) == (630, 51)
 }
 
 test "a trace made by hand keeps its lines and its sentence when the slope changes" {
@@ -57,7 +57,8 @@ test "a trace made by hand keeps its lines and its sentence when the slope chang
     == "At 530 mm, grass covered 40% in decline, but only 12% in recovery."
 
   level = follow(edit world, [:set_slope(0)], 730)
-  expect figures(level.recovery[34]) == (640, 33) and figures(level.now) == (640, 52)
+  expect rain_and_percent(level.recovery[34]) == (640, 33)
+    and rain_and_percent(level.now) == (640, 52)
   expect level == Chart { ..sloping, now: level.now }
 }
 
@@ -72,7 +73,7 @@ test "a drought's trace outlasts its settling, until the next drought" {
   expect finding(settled.widest_gap)
     == "At 510 mm, grass covered 32% in decline, but only 13% in recovery."
   expect spans(settled.decline, 100, 640) and spans(settled.recovery, 100, 900)
-  expect figures(settled.now) == (640, 40)
+  expect rain_and_percent(settled.now) == (640, 40)
   expect settled == Chart { ..settling, now: settled.now }
 
   next = follow(edit world, [:start_drought], 30)
@@ -90,7 +91,7 @@ test "more rain doesn't reopen the trace of a drought that was stopped while set
   expect finding(wet.widest_gap)
     == "At 510 mm, grass covered 32% in decline, but only 13% in recovery."
   expect wet == Chart { ..settling, now: wet.now }
-  expect figures(wet.now) == (1000, 76)
+  expect rain_and_percent(wet.now) == (1000, 76)
 }
 
 test "a drought carries on a decline that was begun by hand" {
@@ -104,13 +105,13 @@ test "a drought carries on a decline that was begun by hand" {
 }
 
 // The drought's button, without its "Stop".
-fn stage_of(world: World) -> Text? { "{describe(try world.readings().drought)}" }
+fn phase_of(world: World) -> Text? { "{describe(try world.readings().drought)}" }
 
 test "a drought that's ordered as the rain falls waits for it to get there" {
   set_time_limit(8m)
   var world = World()
   expect follow(edit world, [:set_rainfall(100), :start_drought], 200).now.rainfall == 240
-  expect stage_of(world) == "The rain is on its way" and world.readings().aim.rainfall == 100
+  expect phase_of(world) == "The rain is on its way" and world.readings().aim.rainfall == 100
   expect follow(edit world, [], 69).now.rainfall == 102
   expect follow(edit world, [], 1).now.rainfall == 100
 
@@ -128,7 +129,7 @@ test "a drought that's ordered as the rain rises waits for it to get there" {
   expect follow(edit world, [:set_rainfall(1000), :start_drought], 179).now.rainfall == 998
   expect follow(edit world, [], 1).now.rainfall == 1000
   expect follow(edit world, [], 30).now.rainfall == 990
-  expect stage_of(world) == "The rain is failing"
+  expect phase_of(world) == "The rain is failing"
 
   chart = follow(edit world, [], 6000 - 210)
   expect spans(chart.decline, 100, 1000) and spans(chart.recovery, 100, 1000)
@@ -141,7 +142,7 @@ test "a drought that's stopped while it waits leaves the slider and the trace al
   var world = World()
   expect follow(edit world, [:set_rainfall(1000), :start_drought], 30).now.rainfall == 700
   world.obey(:stop_drought)
-  expect stage_of(world) is none
+  expect phase_of(world) is none
 
   chart = follow(edit world, [], 365)
   expect chart.now.rainfall == 1000 and chart.decline == [] and chart.recovery == []

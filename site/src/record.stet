@@ -82,7 +82,7 @@ pub fn to_csv(rows: [Row]) -> Text {
     sheet.write_row([
       "{row.day}",
       "{row.conditions.rainfall}",
-      runoff.in_percent(row.conditions.slope),
+      runoff.fall_in_percent(row.conditions.slope),
       "{row.tally.green_mine}",
       "{row.tally.green_control}",
       "{row.tally.gained}",

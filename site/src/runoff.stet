@@ -187,4 +187,4 @@ fn even_out(edit water: Water, from: Size, to: Size, excess: Int) {
 fn share_of(amount: Size, share: Share) -> Size { (gauge(amount) * share + whole - 1) / whole }
 
 // The steepest slope is called a fall of 2 in 100, which is typical of real banded plains.
-pub fn in_percent(slope: Slope) -> Text { (F64(slope) / 50.0).to_fixed(1) }
+pub fn fall_in_percent(slope: Slope) -> Text { (F64(slope) / 50.0).to_fixed(1) }

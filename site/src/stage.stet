@@ -24,7 +24,7 @@ pub view Stage() {
     <canvas
       role="application"
       tabindex="0"
-      class.movable={controls.tool == :look}
+      class.movable={controls.tool == :move}
       aria-label="A dry plain from the air, with grass in bands that climb the slope"
       on.mount={await play.run(element)}
       on.pointerdown={pointer.press(event)}

@@ -14,7 +14,7 @@ fn Study.running(self) -> read Experiment { @experiment else panic("an experimen
 fn Study.compared(self) -> Comparison { @comparison() else panic("an experiment is running") }
 
 // The day, my cover and the control's, and the plots gained and lost.
-fn Study.figures(self) -> List<Int> {
+fn Study.summary(self) -> List<Int> {
   now = @compared()
   [now.days, now.my_cover, now.control_cover, now.tally.gained, now.tally.lost]
 }
@@ -43,9 +43,9 @@ test "one hollow loses plots at once, and has gained some in a year" {
   set_time_limit(8m)
   var study = started()
   study.obey(:dig(vec2(84, 28)))
-  expect study.figures() == [0, 406, 407, 0, 24]
+  expect study.summary() == [0, 406, 407, 0, 24]
   study.pass_days(365)
-  expect study.figures() == [365, 404, 406, 22, 57]
+  expect study.summary() == [365, 404, 406, 22, 57]
 
   lines = study.lines()
   expect lines.size == 13 and lines[12] == "360,640,1.5,7617,7657,19,59"
@@ -58,7 +58,7 @@ test "twenty hollows double the cover at 200 mm, and on the same ground lower it
   study.obey(:set_rainfall(200))
   study.dig_twenty()
   study.pass_days(1095)
-  expect study.figures() == [1095, 50, 24, 871, 384]
+  expect study.summary() == [1095, 50, 24, 871, 384]
   expect study.readings().ledger
     == Ledger { rained: 1484, used: 676, evaporated: 636, gone_downhill: 138, soil: 6, surface: 28 }
   expect study.compared().control_ledger
@@ -71,7 +71,7 @@ test "twenty hollows double the cover at 200 mm, and on the same ground lower it
   study.obey(:set_rainfall(300))
   study.dig_twenty()
   study.pass_days(1095)
-  expect study.figures() == [1095, 88, 99, 1194, 1410]
+  expect study.summary() == [1095, 88, 99, 1194, 1410]
 }
 
 test "what was done before the start is done to the control too" {
@@ -82,10 +82,10 @@ test "what was done before the start is done to the control too" {
   study.start_experiment()
   for _ in 0..365 {
     study.pass_day()
-    expect study.figures()[3..] == [0, 0]
+    expect study.summary()[3..] == [0, 0]
   }
 
-  expect study.figures() == [365, 403, 403, 0, 0]
+  expect study.summary() == [365, 403, 403, 0, 0]
   expect study.mine.hollows().size == 1 and study.running().control.hollows().size == 1
 }
 
@@ -96,7 +96,7 @@ test "goats that are called just after the start graze only my plain" {
   study.start_experiment()
   study.obey(:graze(vec2(40, 70)))
   study.pass_days(365)
-  expect study.figures() == [365, 403, 404, 53, 76]
+  expect study.summary() == [365, 403, 404, 53, 76]
 }
 
 // The rain, and the covers in percent, that the trace's sentence gives.

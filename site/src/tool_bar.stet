@@ -25,7 +25,7 @@ pub view ToolBar() {
             :graze => <Icon name={icons.scissors}/>
             :sow => <Icon name={icons.sprout}/>
             :dig => <Icon name={icons.shovel}/>
-            :look => <Icon name={icons.hand}/>
+            :move => <Icon name={icons.hand}/>
           }
           {tool.label}
         </button>

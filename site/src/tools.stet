@@ -9,7 +9,7 @@ pub table Tool | label: Str | reach: F32         | hint: Str {
   graze        | "Graze"    | herd.reach         | "Click or drag to call the goats, who graze that patch bare."
   sow          | "Sow"      | world.sowing_reach | "Drag to scatter seed. It lies dormant until the soil is wet enough."
   dig          | "Dig"      | hollows.radius     | "Click or drag to dig hollows. They catch runoff until they silt up."
-  look         | "Move"     | 0                  | "Drag to move about. Scroll or pinch to zoom."
+  move         | "Move"     | 0                  | "Drag to move about. Scroll or pinch to zoom."
 }
 
 pub fn Tool.order_at(self, place: Vec2) -> Order? {
@@ -17,6 +17,6 @@ pub fn Tool.order_at(self, place: Vec2) -> Order? {
     :graze => :graze(place)
     :sow => :sow(place)
     :dig => :dig(place)
-    :look => none
+    :move => none
   }
 }

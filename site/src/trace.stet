@@ -92,7 +92,7 @@ pub fn Trace.record(edit self, day: Size, dawn: Climate, dusk: Climate, cover: S
   claim @has_gained_only(Facts { day, conditions: dusk.now, cover }, old self)
 
   // A drought is over by dusk on the day of its last fall, so this has to go by dawn.
-  if dawn.stage() == :settling { return }
+  if dawn.phase() == :settling { return }
 
   (rainfall, slope) = (dusk.now.rainfall, dusk.now.slope)
   if slope != @slope { @trend = none }
@@ -106,7 +106,7 @@ pub fn Trace.record(edit self, day: Size, dawn: Climate, dusk: Climate, cover: S
   if @trend == :recovery { @recovery[slot] = measurement }
 
   // The day that the rain reaches its height is the last of the recovery.
-  if dusk.stage() == :settling { @trend = none }
+  if dusk.phase() == :settling { @trend = none }
 }
 
 // All that the page shows of a trace.

@@ -68,7 +68,7 @@ test "the trace reaches both ends of the rainfall" {
 
 type Nudge = Int where -12 <= it <= 12
 
-// `finish_stage` stops on the very day that a drought moves on, where an order is likeliest to slip
+// `finish_phase` stops on the very day that a drought moves on, where an order is likeliest to slip
 // past the trace.
 type Step =
   | set_rainfall(Rainfall)
@@ -77,16 +77,16 @@ type Step =
   | start_drought
   | stop_drought
   | wait(days: u8)
-  | finish_stage
+  | finish_phase
 
 type Steps = List<Step> where it.size <= 24
 
 data Day { rainfall: Int, change: Int, has_new_slope: Bool, settles: Bool, starts_settling: Bool }
 
 // Each day's cover is its number, so a mark shows the day that it was measured.
-data Study { climate: Climate = steady(640), trace: Trace = Trace(), days: List<Day> = [] }
+data History { climate: Climate = steady(640), trace: Trace = Trace(), days: List<Day> = [] }
 
-fn Study.pass_day(edit self) {
+fn History.pass_day(edit self) {
   dawn = @climate
   @climate.pass_day()
   @trace.record(@days.size + 1, dawn, @climate, @days.size)
@@ -94,12 +94,12 @@ fn Study.pass_day(edit self) {
     rainfall: @climate.now.rainfall,
     change: @climate.now.rainfall - dawn.now.rainfall,
     has_new_slope: @climate.now.slope != dawn.now.slope,
-    settles: dawn.stage() == :settling,
-    starts_settling: dawn.stage() != :settling and @climate.stage() == :settling,
+    settles: dawn.phase() == :settling,
+    starts_settling: dawn.phase() != :settling and @climate.phase() == :settling,
   })
 }
 
-fn Study.follow(edit self, step: Step) {
+fn History.follow(edit self, step: Step) {
   match step {
     :set_rainfall(rainfall) => @climate.set_rainfall(rainfall)
     :nudge_rainfall(nudge) => @climate.set_rainfall((@climate.now.rainfall + nudge).clamp(0, 1000))
@@ -107,9 +107,9 @@ fn Study.follow(edit self, step: Step) {
     :start_drought => @climate.start_drought()
     :stop_drought => @climate.stop_drought()
     :wait(days) => for _ in 0..days { @pass_day() }
-    :finish_stage => {
-      stage = @climate.stage() else return
-      while @climate.stage() == stage { @pass_day() }
+    :finish_phase => {
+      phase = @climate.phase() else return
+      while @climate.phase() == phase { @pass_day() }
     }
   }
 }
@@ -148,11 +148,11 @@ fn marks_of(days: [Day], from: Int, until: Int) -> List<(Int, Int)> {
 }
 
 fn expect_agreement(steps: [Step]) {
-  var study = Study {}
+  var history = History {}
   for step in steps {
-    study.follow(step)
-    expect (study.trace.pairs(:decline), study.trace.pairs(:recovery))
-      == lines_by_search(study.days)
+    history.follow(step)
+    expect (history.trace.pairs(:decline), history.trace.pairs(:recovery))
+      == lines_by_search(history.days)
   }
 }
 
@@ -172,7 +172,7 @@ test "any two orders may come on the day that a drought moves on, or soon after"
   ]
 
   drought = [Step.set_rainfall(each(50, 640, 1000)), :start_drought]
-    + List.filled(each(0..=4), Step.finish_stage)
+    + List.filled(each(0..=4), Step.finish_phase)
   for first in orders {
     for second in orders {
       expect_agreement(drought + [first, second, :wait(1), :wait(30)])

@@ -1,5 +1,5 @@
 // The chart of cover against rainfall, and the button that runs a drought to fill it in.
-import ./climate { Stage }
+import ./climate { Phase }
 import ./controls
 import ./trace { Chart, Mark }
 import ./trace_words { describe, finding, percent }
@@ -10,7 +10,7 @@ const right = 284.0
 const top = 8.0
 const bottom = 128.0
 
-pub view TracePanel(chart: Chart, drought: Stage?) {
+pub view TracePanel(chart: Chart, drought: Phase?) {
   <section class="stack trace" aria-label="Decline and recovery">
     <h2 class="reading">"Grass cover" <span>"{percent(chart.now.cover)}%"</span></h2>
     <svg viewBox="0 0 290 146" role="img" aria-label="Grass cover against rainfall">
@@ -25,7 +25,7 @@ pub view TracePanel(chart: Chart, drought: Stage?) {
       class.primary={drought is none}
       on.click={controls.give(if drought is none { :start_drought } else { :stop_drought })}
     >
-      if drought is some(stage) { "{describe(stage)} · Stop" } else { "Run a drought" }
+      if drought is some(phase) { "{describe(phase)} · Stop" } else { "Run a drought" }
     </button>
   </section>
 }

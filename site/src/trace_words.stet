@@ -1,5 +1,5 @@
 // The words and figures that go with the trace.
-import ./climate { Stage }
+import ./climate { Phase }
 import ./trace { Gap }
 
 // A cover is in tenths of a percent.
@@ -13,7 +13,7 @@ pub fn finding(widest_gap: Gap?) -> Text {
     + "but only {percent(gap.in_recovery)}% in recovery."
 }
 
-pub table describe(stage: Stage) -> Str {
+pub table describe(phase: Phase) -> Str {
   :waiting    => "The rain is on its way"
   :drying     => "The rain is failing"
   :recovering => "The rain is returning"

@@ -57,5 +57,5 @@ fn choose(pattern: Pattern) {
 }
 
 fn describe(slope: Slope) -> Text {
-  if slope == 0 { "level" } else { "{runoff.in_percent(slope)}%" }
+  if slope == 0 { "level" } else { "{runoff.fall_in_percent(slope)}%" }
 }

@@ -2,7 +2,7 @@
 // own chances too, so a copy of it goes just as it does.
 import random
 import shading { Vec2, fract, noise, step, vec2 }
-import ./climate { Climate, Stage }
+import ./climate { Climate, Phase }
 import ./herd { Goat, Herd }
 import ./hollows { Hollow }
 import ./land { whole_plain }
@@ -46,7 +46,7 @@ pub type World {
   claim if @count is some(count) { count.day <= @plain.day }
   claim @trace.latest_day() <= @plain.day
   // A trace has ended by the time that a drought is settling.
-  claim if @climate.stage() == :settling { not @trace.is_being_drawn() }
+  claim if @climate.phase() == :settling { not @trace.is_being_drawn() }
 
 // What the student can ask of the world.
 pub type Order =
@@ -68,7 +68,7 @@ pub type Life = green | dormant | sparse | dead
 pub data Readings {
   year: Size,
   aim: Conditions,
-  drought: Stage?,
+  drought: Phase?,
   life: Life,
   ledger: Ledger,
   days_counted: Size?,
@@ -131,7 +131,7 @@ pub fn World.pass_day(edit self) {
   )
 
   // A drought's settling never changes the lines.
-  claim if old @climate.stage() == :settling { @trace.is_at_rest_since(old @trace) }
+  claim if old @climate.phase() == :settling { @trace.is_at_rest_since(old @trace) }
 
   // Nor do the steady years after it, since only a fall of the rain changes a trace that has ended.
   claim if not (old @trace).is_being_drawn()
@@ -172,8 +172,8 @@ pub fn World.obey(edit self, order: Order) {
   // A drought starts only when it's asked for, and stops when the student takes the rain back.
   claim match order {
     :start_drought => @climate.has_a_new_drought()
-    :stop_drought | :set_rainfall(_) => @climate.stage() is none
-    else => @climate.stage() == old @climate.stage()
+    :stop_drought | :set_rainfall(_) => @climate.phase() is none
+    else => @climate.phase() == old @climate.phase()
   }
 
   // Seed comes only with an order to sow, and only within the sower's reach.
@@ -286,7 +286,7 @@ pub fn World.readings(self) -> Readings {
     none => result.days_counted is none
   }
 
-  claim result.aim == @climate.aim and result.drought == @climate.stage()
+  claim result.aim == @climate.aim and result.drought == @climate.phase()
 
   // The student is told that rain alone can't help, that the grass has gone, or that seed is
   // waiting, only if that's so.
@@ -299,7 +299,7 @@ pub fn World.readings(self) -> Readings {
   Readings {
     year: @plain.day / runoff.days_in_year,
     aim: @climate.aim,
-    drought: @climate.stage(),
+    drought: @climate.phase(),
     life: @life(),
     ledger: @ledger(),
     days_counted: @count.map(count => @plain.day - count.day),

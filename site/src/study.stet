@@ -108,8 +108,8 @@ spec fn Experiment.is_a_day_after(self, dawn: Experiment, mine: World) -> Bool {
 
 // Catches up with the student's world, which has just passed a day.
 fn Experiment.pass_day(edit self, mine: World) {
+  day = @days() + 1
   @control.pass_day()
-  day = @days()
   if day == @record.next_day() { @record.add(measure(day, mine, @control)) }
 }
 

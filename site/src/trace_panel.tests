@@ -108,4 +108,8 @@ test "a drought that ends by itself leaves the focus where it is" {
   wait(25ms * 810)
   expect tab.is_visible("Run a drought")
   expect tab.is_focused(if has_tabbed_on { "Start an experiment" } else { "Run a drought" })
+
+  // This is README.md's example.
+  expect tab.texts(css(".finding"))
+    == ["At 510 mm, grass covered 32% in decline, but only 13% in recovery."]
 }

@@ -1,5 +1,6 @@
-// Whether a press on the canvas uses the tool. `begin` settles what a press is for as it goes down.
-// `use_tool` has what can still stop the tool after that, since it may change during a drag.
+// What a mouse or a finger does on the canvas. Whether it uses the tool is settled in two steps.
+// `begin` says what the press is for, once, as it goes down. `use_tool` then asks, at each pixel,
+// about the things that can change during a drag.
 import browser
 import extra/gestures { Motion }
 import ./controls
@@ -15,10 +16,10 @@ const stride = 12.0
 // moves or lifts.
 type Purpose = move_view | tool_by_mouse(gave_order: Bool) | tool_by_finger
 
-// What the latest press is for, and any that were already down with it.
+// A new press sets this for any that are already down too, so a second finger moves the view.
 var purpose = Purpose.move_view
 
-// This tells taps from drags, and follows only the presses that `press` gives it.
+// This tells taps from drags. It has just what's down on the canvas, by mouse or by finger.
 var pointers = gestures.Pointers()
 
 pub fn press(event: PointerEvent) {

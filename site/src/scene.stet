@@ -78,8 +78,7 @@ pub fn Scene.end_experiment(edit self, ending: Ending) {
 pub fn Scene.follow(edit self, study: Study, seconds: F64) {
   @mine.follow(study.sight(), seconds)
   if study.sight_of_control() is some(sight) {
-    // A scene that replaced a lost GPU's didn't see the experiment start, and so has no control
-    // yet.
+    // A scene that's made after a lost GPU didn't see the experiment start, so it has no control.
     if @control is none { @control = Picture() }
     if edit @control is some(picture) { picture.follow(sight, seconds) }
   }

@@ -29,7 +29,7 @@ These are proved for any rain and slope, and whatever you graze, sow or dig:
 It's only tested that water runs downhill, that the patterns form, and that recovery lags behind decline. What a click orders, and what the page shows, are only tested too.
 
     stet prove   # proves the rules
-    stet test    # runs the tests, which can take half an hour, since the GPU is drawn in software
+    stet test    # runs the tests, which can take over half an hour, since the GPU is drawn in software
 
 ## The exact rules
 The numbered rules are **proved** of the world that the page runs. Where one speaks of a figure or a line, it's proved to be worked out correctly, and showing it is only tested. The rules with bullets are **only tested**.
